@@ -1,0 +1,96 @@
+// How one digit is carved, and what is left of it once the stone has been chipped.
+//
+// A digit's face is a grid of patches, each of which is either whole or lost. Bars lie on the
+// lowest tiers, and the dots sit centered on the tier above them. This is thirteen:
+//
+//     . . . . . . .   tier 3
+//     . o . o . o .   tier 2
+//     = = = = = = =   tier 1
+//     = = = = = = =   tier 0
+
+pub const tiers = 4
+pub const patches_per_tier = 7
+pub const patch_count = 28
+
+pub type Digit = Int where 0 <= it <= 19
+
+// Patches are numbered from the bottom left, a tier at a time.
+pub type Patch = Int where 0 <= it < patch_count
+
+pub type Mark = bare | dot | bar | shell
+
+pub const all_digits: List<Digit> = List.filled_by(20, digit => digit)
+pub const all_patches: List<Patch> = List.filled_by(patch_count, patch => patch)
+
+table has_dot(dots: Int, across: Int) -> Bool {
+  1 | 3                => true
+  2 | 2 or 4           => true
+  3 | 1 or 3 or 5      => true
+  4 | 0 or 2 or 4 or 6 => true
+  _ | _                => false
+}
+
+pub fn mark_at(digit: Digit, patch: Patch) -> Mark {
+  (tier, across) = (patch / patches_per_tier, patch % patches_per_tier)
+  bars = digit / 5
+  if digit == 0 and tier <= 1 and 1 <= across <= 5 { return :shell }
+  if tier < bars { return :bar }
+  if tier == bars and has_dot(digit % 5, across) { return :dot }
+  :bare
+}
+
+// A carving is worth its digit, at one for a dot and five for a bar, and only zero has a shell.
+const is_each_read_rightly: Bool = all_digits.all(digit => {
+  marks = all_patches.map(patch => mark_at(digit, patch))
+  bars = marks.count(mark => mark == :bar) / patches_per_tier
+  marks.count(mark => mark == :dot) + 5 * bars == digit and marks.has(:shell) == (digit == 0)
+})
+
+claim is_each_read_rightly
+
+// What survives of one digit. A lost patch is none, so a face can't give away what was there.
+pub data Face { marks: [Mark?; patch_count] }
+
+pub fn Face.carved(digit: Digit) -> Face {
+  claim every patch: Patch { result.marks[patch] == mark_at(digit, patch) }
+
+  var marks: [Mark?; patch_count] = [none; patch_count]
+  for patch in 0..patch_count { marks[patch] = mark_at(digit, patch) }
+  Face { marks }
+}
+
+pub fn Face.without(self, lost: [Patch]) -> Face {
+  claim every patch: Patch {
+    result.marks[patch] == if lost.has(patch) { none } else { @marks[patch] }
+  }
+
+  var marks = @marks
+  for patch in lost { marks[patch] = none }
+  Face { marks }
+}
+
+pub fn Face.is_worn(self) -> Bool { @marks.any(mark => mark is none) }
+
+pub fn Face.clashes_at(self, patch: Patch, digit: Digit) -> Bool {
+  @marks[patch] is some(mark) and mark != mark_at(digit, patch)
+}
+
+pub fn Face.allows(self, digit: Digit) -> Bool {
+  // A candidate is allowed just when its carving agrees with all the surviving stone.
+  claim result == every patch: Patch {
+    @marks[patch] is none or @marks[patch] == mark_at(digit, patch)
+  }
+
+  for patch in 0..patch_count {
+    if @clashes_at(patch, digit) { return false }
+  }
+
+  true
+}
+
+pub fn Face.candidates(self) -> List<Digit> { all_digits.filter(digit => @allows(digit)) }
+
+// No two digits are carved alike.
+pub proof fn whole_face_allows_one_digit(carved: Digit, candidate: Digit) {
+  claim Face.carved(carved).allows(candidate) == (candidate == carved)
+}
