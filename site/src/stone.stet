@@ -1,0 +1,97 @@
+// The monument as it is found: all that a restorer has to go on.
+import ./carving { Digit, Face, Patch }
+import ./grid { Index, Line, Place, Spot, Table, all_spots, spot_count, totals }
+
+// A spot that was never carved has no face. Carvers left off leading zeros, as we do.
+pub data Stone { faces: [Face?; spot_count] }
+
+pub fn Stone.carved(table: Table) -> Stone {
+  claim every spot: Spot {
+    every digit: Digit { result.allows(spot, digit) == (digit == table.digit(spot)) }
+  }
+
+  var faces: [Face?; spot_count] = [none; spot_count]
+  for number in 0..spot_count {
+    invariant every done in 0..number { shows_only(faces[done], table.digits[done]) }
+
+    faces[number] = fresh_face(table, grid.spot_at(number))
+  }
+
+  Stone { faces }
+}
+
+fn fresh_face(table: Table, spot: Spot) -> Face? {
+  claim shows_only(result, table.digit(spot))
+
+  if table.numeral(:row(spot.row), spot.column) < grid.place_values[spot.place] { return none }
+  Face.carved(table.digit(spot))
+}
+
+spec fn shows_only(face: Face?, carved: Digit) -> Bool {
+  if face is some(whole) {
+    every digit: Digit { whole.allows(digit) == (digit == carved) }
+  } else {
+    carved == 0
+  }
+}
+
+pub fn Stone.face(self, spot: Spot) -> Face? { @faces[spot.number()] }
+
+pub fn Stone.is_carved(self, spot: Spot) -> Bool { @faces[spot.number()] is not none }
+
+pub fn Stone.is_worn(self, spot: Spot) -> Bool {
+  @faces[spot.number()] is some(face) and face.is_worn()
+}
+
+pub fn Stone.worn_spots(self) -> List<Spot> { all_spots.filter(spot => @is_worn(spot)) }
+
+pub fn Stone.allows(self, spot: Spot, digit: Digit) -> Bool {
+  if @faces[spot.number()] is some(face) { face.allows(digit) } else { digit == 0 }
+}
+
+pub fn Stone.candidates(self, spot: Spot) -> List<Digit> {
+  claim every digit: Digit { result.has(digit) == @allows(spot, digit) }
+
+  var allowed = List<Digit>()
+  for digit in 0..20 {
+    if @allows(spot, digit) { allowed.push(digit) }
+  }
+
+  allowed
+}
+
+pub fn Stone.chipped(self, spot: Spot, lost: [Patch]) -> Stone {
+  // Wear can hide what was carved, but never contradicts it.
+  claim every other: Spot {
+    every digit: Digit {
+      if @allows(other, digit) { result.allows(other, digit) }
+    }
+  }
+
+  var faces = @faces
+  if @faces[spot.number()] is some(face) { faces[spot.number()] = face.without(lost) }
+  Stone { faces }
+}
+
+// What the puzzle asks for: a table whose sums are exact, and which agrees with all the stone.
+pub spec fn Stone.is_restored_by(self, table: Table) -> Bool {
+  table.is_exact() and every spot: Spot { @allows(spot, table.digit(spot)) }
+}
+
+// Whether a numeral is carved as high as this place.
+pub fn Stone.reaches(self, line: Line, along: Index, place: Place) -> Bool {
+  (place == 0 and @is_carved(line.spot(along, 0)))
+    or (place <= 1 and @is_carved(line.spot(along, 1)))
+    or @is_carved(line.spot(along, 2))
+}
+
+// Two numerals can carry one twenty into a place, and three can carry two.
+pub fn Stone.largest_carry(self, line: Line, place: Place) -> Int {
+  claim 0 <= result <= 2
+  claim every table: Table {
+    if @is_restored_by(table) { table.carry(line, place) <= result }
+  }
+
+  if place == 0 or not @reaches(line, totals, place) { return 0 }
+  if @reaches(line, 2, 0) { 2 } else { 1 }
+}
