@@ -9,6 +9,8 @@ pub type Index = Int where 0 <= it <= 3
 // The index of the row, and of the column, that holds the totals.
 pub const totals = 3
 
+pub const all_indexes: List<Index> = [0, 1, 2, totals]
+
 // The ones are place 0, the twenties are place 1, and the four-hundreds are place 2.
 pub type Place = Int where 0 <= it <= 2
 
