@@ -1,0 +1,38 @@
+// A worn stone together with its answer. The claims here are the puzzle's promise to its player,
+// and since `chip` is the only way to wear one down, no setter can break them.
+import ./carving { Patch }
+import ./deduction { is_deducible }
+import ./grid { Entry, Spot, Table }
+import ./stone { Stone }
+
+pub type Puzzle {
+  pub readonly stone: Stone,
+  pub readonly original: Table,
+  // The most doubtful digits that one step of the solution has to weigh at once.
+  pub readonly most_open: Int,
+}
+  // The original's sums are exact, and it agrees with all the surviving stone.
+  claim @stone.is_restored_by(@original)
+  // No other table does both.
+  claim every other: Table {
+    if @stone.is_restored_by(other) { other == @original }
+  }
+  // Once the stone has been chipped, every digit can still be found without a guess.
+  claim @stone == Stone.carved(@original) or is_deducible(@stone, @most_open)
+
+pub fn Puzzle.new(entries: [Entry; 9], most_open: Int) -> Puzzle {
+  original = Table.totaling(entries)
+  Puzzle { stone: Stone.carved(original), original, most_open }
+}
+
+// Knocks these patches off a digit, unless that would leave some digit impossible to deduce.
+pub fn Puzzle.chip(edit self, spot: Spot, lost: [Patch]) -> Bool {
+  claim result == is_deducible((old @stone).chipped(spot, lost), @most_open)
+  claim @stone == if result { (old @stone).chipped(spot, lost) } else { old @stone }
+  claim @original == old @original
+
+  chipped = @stone.chipped(spot, lost)
+  if not is_deducible(chipped, @most_open) { return false }
+  @stone = chipped
+  true
+}

@@ -1,0 +1,98 @@
+// Invents a table, carves it, and chips it. The same grade and number always give the same stone.
+import random { Rng }
+import ./carving { Face, Patch, all_patches, patches_per_tier, tiers }
+import ./grid { Entry, Spot, all_spots }
+import ./puzzle { Puzzle }
+
+// `places` is the height of a total. `worn` is how many digits the setter tries to wear, and
+// `most_open` is how many of them a player may have to weigh in one place of one sum.
+pub table Grade | title: Str | rows: Int | columns: Int | places: Int | worn: Int | most_open: Int {
+  step          | "Step"     | 2         | 2            | 2           | 6         | 1
+  lintel        | "Lintel"   | 2         | 3            | 2           | 13        | 2
+  altar         | "Altar"    | 2         | 3            | 3           | 21        | 2
+  stela         | "Stela"    | 3         | 3            | 3           | 31        | 3
+}
+
+// The stones of a grade are numbered as far as three places can count.
+pub type StoneNumber = Int where 1 <= it <= 7999
+
+// A digit keeps at least this many patches, so that there is always something to look at.
+const fewest_patches = 5
+
+// Left to chance, most chips say little more than "five or over". So each digit is dealt one of
+// these as the number of candidates to aim for, and many keep a telling dot.
+const doubt_targets = [2, 2, 3, 4, 5, 9, 10, 16]
+
+const chips_to_sketch = 80
+const chips_to_try = 4
+
+pub fn set(grade: Grade, number: StoneNumber) -> Puzzle {
+  var rng = random.stream(number, Int(grade))
+  var puzzle = Puzzle(invent_entries(grade, edit rng), grade.most_open)
+  var spots = all_spots.filter(spot => puzzle.stone.is_carved(spot))
+  rng.shuffle(edit spots)
+
+  var worn = 0
+  for spot in spots {
+    face = puzzle.stone.face(spot) else continue
+    for lost in telling_chips(face, edit rng) {
+      if puzzle.chip(spot, lost) {
+        worn += 1
+        break
+      }
+    }
+
+    if worn == grade.worn { break }
+  }
+
+  puzzle
+}
+
+fn invent_entries(grade: Grade, edit rng: Rng) -> [Entry; 9] {
+  var entries: [Entry; 9] = [0; 9]
+  for row in 0..grade.rows {
+    for column in 0..grade.columns {
+      entries[row * 3 + column] = if grade.places == 2 {
+        rng.between(3, 19)
+      } else {
+        rng.between(20, 399)
+      }
+    }
+  }
+
+  entries
+}
+
+// A few chips that would leave this digit in doubt, with the nearest to its target first.
+fn telling_chips(face: Face, edit rng: Rng) -> List<List<Patch>> {
+  target = doubt_targets[rng.below(doubt_targets.size)]
+  var chips = List<(Int, List<Patch>)>()
+  for _ in 0..chips_to_sketch {
+    lost = random_bite(edit rng) + random_bite(edit rng)
+    left = face.without(lost)
+    doubt = left.candidates().size
+    if doubt > 1 and left.marks.count(mark => mark is not none) >= fewest_patches {
+      chips.push(((doubt - target).abs(), lost))
+    }
+  }
+
+  chips.sort_by(chip => chip.0)
+  chips.truncate(chips_to_try)
+  chips.map(chip => chip.1)
+}
+
+// Stone flakes from its edges, so a bite is round, with its center on the face's rim.
+fn random_bite(edit rng: Rng) -> List<Patch> {
+  (width, height) = (patches_per_tier - 1, tiers - 1)
+  (x, y) = if rng.below(2) == 0 {
+    (rng.between(0, width), height * rng.below(2))
+  } else {
+    (width * rng.below(2), rng.between(0, height))
+  }
+
+  radius_squared = rng.between(3, 18)
+  all_patches.filter(patch => {
+    (across, up) = (patch % patches_per_tier - x, patch / patches_per_tier - y)
+    across * across + 2 * up * up <= radius_squared
+  })
+}

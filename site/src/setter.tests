@@ -1,0 +1,74 @@
+import ./carving { Digit }
+import ./deduction { is_deducible }
+import ./grid { Index, Table }
+import ./stone { Stone }
+
+fn entry_choices(stone: Stone, row: Index, column: Index) -> List<Digit> {
+  stone.candidates(Spot { row, column, place: 0 })
+}
+
+// Counts the answers to a two-row stone of one-place entries by trying them all, with no deduction.
+fn count_answers(stone: Stone) -> Int {
+  var answers = 0
+  for top in possible_rows(stone, 0) {
+    for next in possible_rows(stone, 1) {
+      table = Table.totaling([top[0], top[1], top[2], next[0], next[1], next[2], 0, 0, 0])
+      if all_spots.all(spot => stone.allows(spot, table.digit(spot))) { answers += 1 }
+    }
+  }
+
+  answers
+}
+
+fn possible_rows(stone: Stone, row: Index) -> List<[Entry; 3]> {
+  var rows = List<[Entry; 3]>()
+  for a in entry_choices(stone, row, 0) {
+    for b in entry_choices(stone, row, 1) {
+      for c in entry_choices(stone, row, 2) {
+        ones = Spot { row, column: grid.totals, place: 0 }
+        if stone.allows(ones, (a + b + c) % 20) { rows.push([a, b, c]) }
+      }
+    }
+  }
+
+  rows
+}
+
+test "trying every table finds just one answer" {
+  grade = each(Grade.step, Grade.lintel)
+  number = each(1..=10)
+  expect count_answers(set(grade, number).stone) == 1
+}
+
+test "a stone is well worn, and each worn digit is in doubt" {
+  grade = each(Grade.all)
+  number = each(1, 2, 3, 500, 7999)
+  stone = set(grade, number).stone
+  worn = stone.worn_spots()
+  expect grade.worn * 2 / 3 <= worn.size <= grade.worn
+  expect worn.all(spot => stone.candidates(spot).size > 1)
+  expect is_deducible(stone, grade.most_open)
+}
+
+test "nothing is carved outside the grade's rows, columns and places" {
+  grade = each(Grade.all)
+  number = each(1..=5)
+  stone = set(grade, number).stone
+  for spot in all_spots.filter(spot => stone.is_carved(spot)) {
+    expect spot.row < grade.rows or spot.row == grid.totals
+    expect spot.column < grade.columns or spot.column == grid.totals
+    expect spot.place < grade.places
+  }
+}
+
+test "the setter stops at the chip that would leave two answers" {
+  var puzzle = Puzzle([6, 17, 0, 8, 5, 0, 0, 0, 0], 4)
+  for (row, column) in [(0, 0), (0, 1), (1, 0)] {
+    expect puzzle.chip(Spot { row, column, place: 0 }, all_patches)
+  }
+
+  last = Spot { row: 1, column: 1, place: 0 }
+  expect count_answers(puzzle.stone.chipped(last, all_patches)) > 1
+  expect not puzzle.chip(last, all_patches)
+  expect not puzzle.stone.is_worn(last)
+}
