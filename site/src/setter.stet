@@ -1,7 +1,7 @@
 // Invents a table, carves it, and chips it. The same grade and number always give the same stone.
 import random { Rng }
 import ./carving { Face, Patch, all_patches, patches_per_tier, tiers }
-import ./grid { Entry, Spot, all_spots }
+import ./grid { Entry, Index, Place, all_spots }
 import ./puzzle { Puzzle }
 
 // `places` is the height of a total. `worn` is how many digits the setter tries to wear, and
@@ -11,6 +11,14 @@ pub table Grade | title: Str | rows: Int | columns: Int | places: Int | worn: In
   lintel        | "Lintel"   | 2         | 3            | 2           | 13        | 2
   altar         | "Altar"    | 2         | 3            | 3           | 21        | 2
   stela         | "Stela"    | 3         | 3            | 3           | 31        | 3
+}
+
+pub fn Grade.row_indexes(self) -> List<Index> { with_totals(@rows) }
+pub fn Grade.column_indexes(self) -> List<Index> { with_totals(@columns) }
+pub fn Grade.places_from_top(self) -> List<Place> { grid.all_places[..@places].reversed() }
+
+fn with_totals(count: Int) -> List<Index> {
+  grid.all_indexes.filter(index => index < count or index == grid.totals)
 }
 
 // The stones of a grade are numbered as far as three places can count.
@@ -63,22 +71,24 @@ fn invent_entries(grade: Grade, edit rng: Rng) -> [Entry; 9] {
   entries
 }
 
-// A few chips that would leave this digit in doubt, with the nearest to its target first.
+// A few chips that would leave this digit in doubt, with the nearest to its target first, and
+// the smaller of two that are as near.
 fn telling_chips(face: Face, edit rng: Rng) -> List<List<Patch>> {
   target = doubt_targets[rng.below(doubt_targets.size)]
-  var chips = List<(Int, List<Patch>)>()
+  var chips = List<(Int, Int, List<Patch>)>()
   for _ in 0..chips_to_sketch {
     lost = random_bite(edit rng) + random_bite(edit rng)
     left = face.without(lost)
     doubt = left.candidates().size
-    if doubt > 1 and left.marks.count(mark => mark is not none) >= fewest_patches {
-      chips.push(((doubt - target).abs(), lost))
+    surviving = left.marks.count(mark => mark is not none)
+    if doubt > 1 and surviving >= fewest_patches {
+      chips.push(((doubt - target).abs(), -surviving, lost))
     }
   }
 
-  chips.sort_by(chip => chip.0)
+  chips.sort_by(chip => (chip.0, chip.1))
   chips.truncate(chips_to_try)
-  chips.map(chip => chip.1)
+  chips.map(chip => chip.2)
 }
 
 // Stone flakes from its edges, so a bite is round, with its center on the face's rim.

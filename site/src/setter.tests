@@ -1,6 +1,6 @@
 import ./carving { Digit }
 import ./deduction { is_deducible }
-import ./grid { Index, Table }
+import ./grid { Spot, Table }
 import ./stone { Stone }
 
 fn entry_choices(stone: Stone, row: Index, column: Index) -> List<Digit> {

@@ -1,0 +1,19 @@
+.glyph { display: block; width: 100%; height: auto; fill: currentColor; overflow: visible }
+.definitions { position: absolute; width: 0; height: 0 }
+
+.surviving { color: var(--old-paint, #7d3a26); fill: currentColor; transition: color 1.2s }
+.recarved { color: var(--new-paint, var(--maya-blue)); fill: currentColor; transition: color 1.2s }
+.scar { fill: #a29377 }
+.plaster { fill: var(--plaster, #f7f1e0); transition: fill 1.2s }
+
+.shell-mark { fill-opacity: 0.22; stroke: currentColor; stroke-width: 3.4; stroke-linejoin: round }
+.shell-ribs { fill: none; stroke: currentColor; stroke-width: 2.4; stroke-linecap: round }
+
+@media (prefers-reduced-motion: no-preference) {
+  .recarved { animation: chisel 0.45s steps(7) }
+}
+
+@keyframes chisel {
+  from { clip-path: inset(0 100% 0 0) }
+  to { clip-path: inset(0) }
+}

@@ -1,0 +1,95 @@
+// Draws one digit, whole or worn.
+import ./carving { Digit, Face }
+import ./outlines
+
+pub view Glyph(digit: Digit) {
+  <svg class="glyph" viewBox="-8 -7 114 74" aria-hidden="true">
+    <Marks face={Face.carved(digit)}/>
+  </svg>
+}
+
+// A face in relief. Once it has been recarved, its scar is filled and the new marks show in blue.
+pub view Relief(face: Face, seed: Int, recarved: Digit? = none) {
+  <svg class="glyph" viewBox="-8 -7 114 74" aria-hidden="true">
+    if recarved is some(digit) {
+      <path class="plaster" d={outlines.scar(face, seed)} filter="url(#plaster)"/>
+      <g filter="url(#raised)">
+        <g class="recarved" key={digit}><Marks face={Face.carved(digit)}/></g>
+        <g class="surviving"><Marks face={face}/></g>
+      </g>
+    } else {
+      <g class="surviving" filter="url(#raised)"><Marks face={face}/></g>
+      if face.is_worn() {
+        <path class="scar" d={outlines.scar(face, seed)} filter="url(#hollow)"/>
+      }
+    }
+  </svg>
+}
+
+view Marks(face: Face) {
+  for i, bar in outlines.bars(face) key i {
+    <rect class="bar" x={bar.x} y={bar.y} width={bar.width} height={outlines.bar_height} rx="3.5"/>
+  }
+  for i, dot in outlines.dots(face) key i {
+    <circle class="dot" cx={dot.x} cy={dot.y} r={outlines.dot_radius}/>
+  }
+  if outlines.has_shell(face) {
+    <path class="shell-mark" d="M16 45C20 27 78 27 82 45C78 63 20 63 16 45Z"/>
+    <path class="shell-ribs" d="M17 45Q49 51 81 45M36 33Q33 40 36 47M49 32V48M62 33Q65 40 62 47"/>
+  }
+}
+
+// The lighting that every relief shares. Draw it once on the page.
+pub view Lighting() {
+  <svg class="definitions" aria-hidden="true">
+    <filter id="raised" filterUnits="userSpaceOnUse" x="-8" y="-7" width="114" height="74">
+      <feDropShadow
+        dx="-0.7"
+        dy="-0.8"
+        stdDeviation="0.2"
+        flood-color="#fff8e4"
+        flood-opacity="0.8"
+      />
+      <feDropShadow dx="1.2" dy="1.6" stdDeviation="0.7" flood-color="#2a1708" flood-opacity="0.6"/>
+    </filter>
+    <filter id="plaster" filterUnits="userSpaceOnUse" x="-8" y="-7" width="114" height="74">
+      <feTurbulence type="fractalNoise" baseFrequency="0.16" numOctaves="3" result="grain"/>
+      <feDisplacementMap
+        in="SourceGraphic"
+        in2="grain"
+        scale="4"
+        xChannelSelector="R"
+        yChannelSelector="G"
+      />
+    </filter>
+    <filter
+      id="hollow"
+      filterUnits="userSpaceOnUse"
+      x="-8"
+      y="-7"
+      width="114"
+      height="74"
+      color-interpolation-filters="sRGB"
+    >
+      <feTurbulence type="fractalNoise" baseFrequency="0.16" numOctaves="3" result="grain"/>
+      <feDisplacementMap
+        in="SourceGraphic"
+        in2="grain"
+        scale="4"
+        xChannelSelector="R"
+        yChannelSelector="G"
+        result="hole"
+      />
+      <feDiffuseLighting in="grain" surfaceScale="1.6" diffuseConstant="1.2" result="rough">
+        <feDistantLight azimuth="225" elevation="52"/>
+      </feDiffuseLighting>
+      <feComposite in="rough" in2="hole" operator="arithmetic" k1="1" result="floor"/>
+      <feOffset in="hole" dx="2" dy="2.6"/>
+      <feGaussianBlur stdDeviation="1.2" result="lit"/>
+      <feFlood flood-color="#1d1408" flood-opacity="0.7"/>
+      <feComposite in2="lit" operator="out"/>
+      <feComposite in2="floor" operator="atop"/>
+      <feDropShadow dx="0.7" dy="0.9" stdDeviation="0.2" flood-color="#fff8e4" flood-opacity="0.8"/>
+    </filter>
+  </svg>
+}

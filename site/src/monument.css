@@ -1,0 +1,90 @@
+.monument {
+  /* A face is as large as the window's height and width both allow. */
+  --face-height: clamp(2.1rem, min((100dvh - 19rem) / var(--faces-high), (100vw - 9.5rem) / var(--faces-wide) / 1.54), 4.6rem);
+  --face-width: calc(var(--face-height) * 1.54);
+  --gap: clamp(0.5rem, 1.4vw, 1.1rem);
+  --cut: #5b4a31;
+
+  position: relative;
+  display: grid;
+  gap: 0.55rem;
+  width: fit-content;
+  margin-inline: auto;
+  padding: 1rem clamp(0.4rem, 1.5vw, 1.2rem) 1.4rem;
+  color: var(--cut);
+  border-radius: 46% 43% 7px 10px / 4.6rem 4.2rem 7px 10px;
+  background:
+    radial-gradient(40% 14% at 0% 100%, #4d6b2fa0, transparent),
+    radial-gradient(30% 10% at 100% 100%, #4d6b2f90, transparent),
+    radial-gradient(22% 12% at 96% 6%, #6d7d4560, transparent),
+    var(--limestone);
+  box-shadow:
+    inset 3px 3px 3px #fff6dd90, inset -6px -4px 9px #3a280f80,
+    9px 3px 0 #6c5c40, 10px 4px 0 #40351f, 0 1.5rem 4rem #000a, 0 0 9rem #f5c56a22;
+}
+
+.step { --faces-high: 6; --faces-wide: 3 }
+.lintel { --faces-high: 6; --faces-wide: 4 }
+.altar { --faces-high: 9; --faces-wide: 4 }
+.stela { --faces-high: 12; --faces-wide: 4 }
+
+.crest {
+  height: 2.9rem;
+  margin-inline: auto;
+  fill: none;
+  stroke: var(--ornament, #8b7650);
+  stroke-width: 3;
+  stroke-linejoin: round;
+  stroke-linecap: round;
+  filter: drop-shadow(1px 1px 0 #fff6ddc0);
+  transition: stroke 1.2s;
+}
+
+.tier {
+  display: grid;
+  grid-template-columns: 2.9rem repeat(var(--faces-wide), var(--face-width)) 1.7rem;
+  column-gap: var(--gap);
+}
+
+/* A double line is cut above the totals, as under any sum. */
+.tier.totals { padding-top: 0.55rem; border-top: 4px double #7d6a48 }
+
+.label {
+  font: 700 0.68rem / 1.1 var(--font-heading);
+  letter-spacing: 0.06em;
+  text-align: center;
+  text-transform: uppercase;
+  text-shadow: 1px 1px 0 #fff6dda0;
+}
+
+.town { display: grid; gap: 0.25rem; place-content: center; justify-items: center }
+.town :global(svg) { width: 1.9rem; height: 1.9rem; filter: drop-shadow(1px 1px 0 #fff6ddc0) }
+.place-values { display: grid; align-items: center; margin-left: -0.3rem; letter-spacing: 0; text-align: left }
+
+.numeral {
+  position: relative;
+  border-radius: 0.8rem;
+  background: #fff8e030;
+  box-shadow: inset 2px 2px 4px #4a351680, inset -1px -1px 1px #fff6ddb0, 0 0 0 1px #6b573340;
+}
+
+.numeral.total { background: #b9803a30 }
+
+/* A plus stands between the numerals of a row, and an equals sign before their total. */
+.numeral + .numeral::before {
+  content: "+";
+  position: absolute;
+  top: 50%;
+  right: 100%;
+  width: var(--gap);
+  font: 700 var(--gap) / 0 var(--font-sans);
+  text-align: center;
+}
+
+.numeral.row-total::before { content: "=" }
+
+.face { position: relative; display: block; width: 100%; height: var(--face-height); padding: 4% 5% }
+.face + .face { box-shadow: 0 -1px 0 #6b573338, inset 0 1px 0 #fff6dd70 }
+
+.blank { display: grid; place-items: center; color: var(--ornament, #9c8860); transition: color 1.2s }
+.blank :global(svg) { width: auto; height: calc(var(--face-height) * 0.52); filter: drop-shadow(1px 1px 0 #fff6ddc0) }

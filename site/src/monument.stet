@@ -1,0 +1,77 @@
+// Draws the stone, with its table of numerals.
+import icons { Icon }
+import ./glyph { Relief }
+import ./grid { Index, Place, Spot, totals }
+import ./names
+import ./setter { Grade }
+import ./stone { Stone }
+
+pub view Monument(grade: Grade, stone: Stone) {
+  <section class="monument {grade.name}" aria-label="The stone">
+    <Crest/>
+    <div class="tier headings">
+      <span></span>
+      for column in grade.column_indexes() { <span class="label">{names.tribute(column)}</span> }
+    </div>
+    for row in grade.row_indexes() {
+      <div class="tier" class.totals={row == totals}>
+        <div class="town label"><Icon name={town_sign(row)}/>{names.town(row)}</div>
+        for column in grade.column_indexes() {
+          <Numeral grade={grade} stone={stone} row={row} column={column}/>
+        }
+        <div class="place-values label" aria-hidden="true">
+          for place in grade.places_from_top() { <span>"×{grid.place_values[place]}"</span> }
+        </div>
+      </div>
+    }
+  </section>
+}
+
+view Numeral(grade: Grade, stone: Stone, row: Index, column: Index) {
+  is_total = row == totals or column == totals
+
+  <div class="numeral" class.total={is_total} class.row-total={column == totals}>
+    for place in grade.places_from_top() {
+      spot = Spot { row, column, place }
+      if stone.face(spot) is some(face) {
+        <div class="face"><Relief face={face} seed={spot.number()}/></div>
+      } else {
+        <div class="face blank">
+          if not is_total { <Icon name={tribute_sign(column)}/> }
+        </div>
+      }
+    }
+  </div>
+}
+
+// The sun rising between two scrolls.
+view Crest() {
+  <svg class="crest" viewBox="-130 -44 260 48" aria-hidden="true">
+    for side in [-1, 1] {
+      <g transform="scale({side} 1)">
+        <path d="M44 0h16v-9h9v-9h9v-9h24v27h-16v-17h8v8"/>
+        <path d="M108 0h7v-8h7v8h6"/>
+      </g>
+    }
+    for ray in -3..=3 { <path d="M-4 -30l4 -9l4 9" transform="rotate({ray * 26})"/> }
+    <path d="M-25 0a25 25 0 0 1 50 0ZM-16 0a16 16 0 0 1 32 0"/>
+    <circle cy="-5.5" r="3"/>
+  </svg>
+}
+
+fn town_sign(row: Index) -> icons.Drawing {
+  match row {
+    0 => icons.bird
+    1 => icons.turtle
+    2 => icons.rabbit
+    else => icons.sun
+  }
+}
+
+fn tribute_sign(column: Index) -> icons.Drawing {
+  match column {
+    0 => icons.bean
+    1 => icons.gem
+    else => icons.feather
+  }
+}

@@ -1,0 +1,27 @@
+import ./carving { Digit, Patch }
+
+test "a whole face is drawn with its own dots and bars" {
+  digit: Digit = each(0..20)
+  face = Face.carved(digit)
+  expect dots(face).size == digit % 5
+  expect bars(face).map(bar => bar.width) == List.filled(digit / 5, 98.0)
+  expect has_shell(face) == (digit == 0)
+  expect scar(face, 1) == ""
+}
+
+test "a chip breaks a bar in two, and takes a dot" {
+  face = Face.carved(7).without([2, 9])
+  expect dots(face) == [Point { x: 63.0, y: 37.5 }]
+  expect bars(face).map(bar => (bar.x, bar.width)) == [(0.0, 31.5), (38.5, 59.5)]
+  expect scar(face, 1).split('M').list().size - 1 == 2
+}
+
+test "a scar's edge stays close to the patches that are lost" (lost: List<Patch>, seed: u16) {
+  face = Face.carved(19).without(lost)
+  for across in 1..patches_per_tier {
+    for tier in 1..tiers {
+      (drawn, exact) = (ragged_corner(face, across, tier, seed), point(F64(across), F64(tier)))
+      expect (drawn.x - exact.x).abs() < 4.5 and (drawn.y - exact.y).abs() < 4.5
+    }
+  }
+}
