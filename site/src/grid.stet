@@ -62,8 +62,14 @@ pub fn Table.adds_up(self, line: Line) -> Bool {
   @numeral(line, 0) + @numeral(line, 1) + @numeral(line, 2) == @numeral(line, totals)
 }
 
-pub spec fn Table.is_exact(self) -> Bool {
-  every line: Line { @adds_up(line) }
+pub fn Table.is_exact(self) -> Bool {
+  claim result == every line: Line { @adds_up(line) }
+
+  for index in 0..4 {
+    if not @adds_up(:row(index)) or not @adds_up(:column(index)) { return false }
+  }
+
+  true
 }
 
 fn Table.place_sum(self, line: Line, place: Place) -> Int {

@@ -1,0 +1,133 @@
+// A restoration in progress: the digits that the player has recarved, and the carries noted.
+import ./carving { Digit }
+import ./deduction { Options, PlaceSum, Unknown, all_unknowns, unknown_count }
+import ./grid { Index, Line, Spot, Table, all_spots, spot_count }
+import ./puzzle { Puzzle }
+import ./stone { Stone }
+
+pub type Work { pub readonly puzzle: Puzzle, written: [Int?; unknown_count] }
+  // Whatever has been recarved is a digit, and agrees with all the surviving stone.
+  claim every unknown: Unknown {
+    if @written[unknown.number()] is some(value) { can_write(@puzzle.stone, unknown, value) }
+  }
+
+pub fn can_write(stone: Stone, unknown: Unknown, value: Int) -> Bool {
+  match unknown {
+    :digit(spot) => stone.is_worn(spot) and 0 <= value <= 19 and stone.allows(spot, value)
+    :carry(line, place) => 0 <= value <= stone.largest_carry(line, place)
+  }
+}
+
+pub fn Work.new(puzzle: Puzzle) -> Work { Work { puzzle, written: [none; unknown_count] } }
+
+pub fn Work.written_at(self, unknown: Unknown) -> Int? { @written[unknown.number()] }
+
+// Returns false, and changes nothing, if the stone rules the value out.
+pub fn Work.write(edit self, unknown: Unknown, value: Int) -> Bool {
+  claim result == can_write(@puzzle.stone, unknown, value)
+  claim every other: Unknown {
+    @written_at(other)
+      == if result and other == unknown { some(value) } else { old @written_at(other) }
+  }
+
+  if not can_write(@puzzle.stone, unknown, value) { return false }
+  @written[unknown.number()] = value
+  true
+}
+
+pub fn Work.erase(edit self, unknown: Unknown) { @written[unknown.number()] = none }
+
+// The digit that stands at a spot now, or none if it's worn and hasn't been recarved.
+pub fn Work.digit(self, spot: Spot) -> Digit? {
+  claim if result is some(digit) { @puzzle.stone.allows(spot, digit) }
+  claim if @is_right_so_far() and result is some(digit) { digit == @puzzle.original.digit(spot) }
+
+  prove @written_at(:digit(spot)) == @written[spot.number()]
+  if not @puzzle.stone.is_worn(spot) { return @puzzle.original.digit(spot) }
+  Digit.of(try @written[spot.number()])
+}
+
+pub fn Work.missing_spots(self) -> List<Spot> { all_spots.filter(spot => @digit(spot) is none) }
+
+// The table as it stands, with zeros for the missing digits.
+fn Work.draft(self) -> Table {
+  claim every spot: Spot { result.digit(spot) == (@digit(spot) else 0) }
+
+  var digits: [Digit; spot_count] = [0; spot_count]
+  for number in 0..spot_count { digits[number] = @digit(grid.spot_at(number)) else 0 }
+  Table { digits }
+}
+
+pub fn Work.numeral(self, line: Line, along: Index) -> Int? {
+  claim if @is_right_so_far() and result is some(value) {
+    value == @puzzle.original.numeral(line, along)
+  }
+
+  ones = try @digit(line.spot(along, 0))
+  twenties = try @digit(line.spot(along, 1))
+  four_hundreds = try @digit(line.spot(along, 2))
+  ones + 20 * twenties + 400 * four_hundreds
+}
+
+pub type Verdict = open | exact | wrong
+
+// Whether all that has been written so far is what the original had.
+pub spec fn Work.is_right_so_far(self) -> Bool {
+  every unknown: Unknown {
+    if @written_at(unknown) is some(value) { value == unknown.value_in(@puzzle.original) }
+  }
+}
+
+// A line is judged by its digits alone, once it has them all.
+pub fn Work.line_verdict(self, line: Line) -> Verdict {
+  claim if @is_right_so_far() { result != :wrong }
+
+  first = @numeral(line, 0) else return :open
+  second = @numeral(line, 1) else return :open
+  third = @numeral(line, 2) else return :open
+  total = @numeral(line, grid.totals) else return :open
+  if first + second + third == total { :exact } else { :wrong }
+}
+
+// The game is won by making the sums exact, and that happens just when every digit is the original.
+pub fn Work.is_restored(self) -> Bool {
+  claim result == every spot: Spot { @digit(spot) == @puzzle.original.digit(spot) }
+
+  for number in 0..spot_count {
+    if @digit(grid.spot_at(number)) is none { return false }
+  }
+
+  draft = @draft()
+  prove every spot: Spot { @digit(spot) == draft.digit(spot) } by {
+    prove grid.spot_at(spot.number()) == spot
+  }
+
+  prove every spot: Spot { @puzzle.stone.allows(spot, draft.digit(spot)) }
+  prove if draft.is_exact() {
+    @puzzle.stone.is_restored_by(draft) and draft == @puzzle.original
+  }
+
+  draft.is_exact()
+}
+
+// What the stone allows, narrowed to whatever has been written.
+pub fn Work.options(self) -> Options {
+  claim if @is_right_so_far() { result.admit(@puzzle.original) }
+
+  var options = Options(@puzzle.stone)
+  for unknown in all_unknowns {
+    if @written_at(unknown) is some(value) { options.settle(unknown, value) }
+  }
+
+  options
+}
+
+// A place is judged once it has all its digits, and is exact only when its carries are noted too.
+pub fn Work.place_verdict(self, sum: PlaceSum) -> Verdict {
+  claim if @is_right_so_far() { result != :wrong }
+
+  options = @options()
+  if options.open_digits(sum) > 0 { return :open }
+  if not options.can_balance(sum) { return :wrong }
+  if options.is_open(sum.term(0)) or options.is_open(sum.term(5)) { :open } else { :exact }
+}

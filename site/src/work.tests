@@ -1,0 +1,43 @@
+import ./samples { ones, small_puzzle }
+
+fn recarved(digits: [Int]) -> Work {
+  var work = Work(small_puzzle())
+  for at, digit in digits {
+    if not work.write(:digit(ones(at / 2, at % 2)), digit) { panic("{digit} should be allowed") }
+  }
+
+  work
+}
+
+test "only a worn digit can be recarved, and only as one that agrees with the stone" {
+  var work = Work(small_puzzle())
+  allowed =
+    List.filled_by(22, value => value - 1).filter(value => work.write(:digit(ones(0, 0)), value))
+  expect allowed == [6, 8] and work.digit(ones(0, 0)) == 8
+  expect not work.write(:digit(ones(0, 3)), 3)
+  expect not work.write(:digit(ones(1, 0)), 20)
+  work.erase(:digit(ones(0, 0)))
+  expect work.missing_spots().size == 4
+}
+
+test "a line is judged when its last digit is in" {
+  expect recarved([6]).line_verdict(:row(0)) == :open
+  expect recarved([6, 17]).line_verdict(:row(0)) == :exact
+  expect recarved([8, 17]).line_verdict(:row(0)) == :wrong
+  expect recarved([8]).numeral(:row(0), 0) == 8 and recarved([8]).numeral(:row(0), 1) is none
+}
+
+test "a place is exact once its carry is noted, and wrong if the note is" {
+  var work = recarved([6, 17])
+  sum = PlaceSum { line: :row(0), place: 0 }
+  expect work.place_verdict(sum) == :open
+  expect work.write(:carry(:row(0), 1), 0) and work.place_verdict(sum) == :wrong
+  expect work.write(:carry(:row(0), 1), 1) and work.place_verdict(sum) == :exact
+  expect not work.write(:carry(:row(0), 1), 2)
+}
+
+test "the stone is restored when rows and columns are all exact" {
+  expect recarved([6, 17, 8, 5]).is_restored()
+  expect not recarved([6, 17, 8]).is_restored()
+  expect not recarved([6, 17, 5, 8]).is_restored()
+}
