@@ -1,0 +1,51 @@
+// Finds what a player could work out next, from the stone and from what they've written.
+import ./deduction { Deduction, Options, PlaceSum, Unknown }
+import ./work { Work }
+
+pub type Hint = mistake(Unknown) | step(Deduction)
+
+// Nothing sound can be built on a mistake, so one of those is pointed out first.
+pub fn next_hint(work: Work) -> Hint? {
+  // A hint never blames something that's right, and never gives a value that's wrong.
+  claim if result is some(:mistake(unknown)) {
+    work.written_at(unknown) is some(value) and value != unknown.value_in(work.puzzle.original)
+  }
+
+  claim if result is some(:step(step)) { step.value == step.unknown.value_in(work.puzzle.original) }
+
+  if first_mistake(work) is some(unknown) { return :mistake(unknown) }
+  options = work.options()
+  useful = options.deductions(4).filter(step => is_useful(options, step.unknown))
+  :step(try useful.min_by(step => effort(options, step)))
+}
+
+fn first_mistake(work: Work) -> Unknown? {
+  claim if result is none { work.is_right_so_far() }
+  claim if result is some(unknown) {
+    work.written_at(unknown) is some(value) and value != unknown.value_in(work.puzzle.original)
+  }
+
+  for number in 0..deduction.unknown_count {
+    unknown = deduction.unknown_at(number)
+    if work.written_at(unknown) is some(value) and value != unknown.value_in(work.puzzle.original) {
+      return unknown
+    }
+  }
+
+  prove every unknown: Unknown { deduction.unknown_at(unknown.number()) == unknown }
+  none
+}
+
+// A carry only helps if there's still a digit to find on one side of it.
+fn is_useful(options: Options, unknown: Unknown) -> Bool {
+  :carry(line, place) = unknown else return true
+  options.open_digits(PlaceSum { line, place }) > 0
+    or options.open_digits(PlaceSum { line, place: place - 1 }) > 0
+}
+
+// A step is easier the less is in doubt, and a digit is worth more than a carry that's as easy.
+fn effort(options: Options, step: Deduction) -> Int {
+  open_digits = options.open_digits(step.sum)
+  if step.unknown is :carry(_, _) { return 2 * open_digits + 3 }
+  2 * open_digits + if options.is_open(step.sum.term(0)) { 2 } else { 0 }
+}

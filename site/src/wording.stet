@@ -1,0 +1,73 @@
+// Puts the stone's limits, and the steps of a solution, into words.
+import ./carving { Digit, Face, Mark, all_patches, mark_at }
+import ./deduction { Deduction, Options, PlaceSum, Term, Unknown }
+import ./names
+
+// Lists numbers that are in order, as in "0–3, 6 or 8".
+pub fn choices(values: [Int]) -> Text {
+  var parts = List<Text>(), start = 0
+  for at, value in values {
+    if values.get(at + 1) == value + 1 { continue }
+    if at - start >= 2 {
+      parts.push("{values[start]}–{value}")
+    } else {
+      parts.append(values[start..at + 1].map(single => "{single}"))
+    }
+
+    start = at + 1
+  }
+
+  last = parts.pop() else return "nothing"
+  if parts.is_empty() { last } else { "{parts.join(", ")} or {last}" }
+}
+
+table mark_name(mark: Mark) -> Str {
+  :bare  => "bare stone"
+  :dot   => "a dot"
+  :bar   => "a bar"
+  :shell => "a shell"
+}
+
+// Why the stone rules a digit out, or none if it doesn't.
+pub fn objection(face: Face, digit: Digit) -> Text? {
+  patch = try all_patches.first_where(patch => face.clashes_at(patch, digit))
+  surviving = try face.marks[patch]
+  "{digit} needs {mark_name(mark_at(digit, patch))} where {mark_name(surviving)} survives."
+}
+
+pub fn place_sum(sum: PlaceSum) -> Text {
+  "the {names.place(sum.place)} of the {names.line(sum.line)}"
+}
+
+pub fn unknown(unknown: Unknown) -> Text {
+  match unknown {
+    :digit(spot) => "the {names.place(spot.place)} digit of {names.numeral(spot.row, spot.column)}"
+    :carry(line, place) => "the carry into {place_sum(PlaceSum { line, place })}"
+  }
+}
+
+// A step's sum as it's said at school, as in "1 carried + ? + (6 or 8) → write 3, carry 1".
+pub fn working(options: Options, step: Deduction, addends: Int) -> Text {
+  var added = List<Text>()
+  if options.of(step.sum.term(0)) != [0] { added.push("{term_text(options, step, 0)} carried") }
+  for term in 1..=addends { added.push(term_text(options, step, term)) }
+  "{added.join(" + ")} → write {term_text(options, step, 4)}, carry {term_text(options, step, 5)}"
+}
+
+fn term_text(options: Options, step: Deduction, term: Term) -> Text {
+  unknown = step.sum.term(term)
+  if unknown == step.unknown { return "?" }
+  if options.is_open(unknown) {
+    "({choices(options.of(unknown))})"
+  } else {
+    choices(options.of(unknown))
+  }
+}
+
+pub fn conclusion(options: Options, step: Deduction) -> Text {
+  could_be = choices(options.of(step.unknown))
+  match step.unknown {
+    :digit(_) => "The stone allows {could_be}, and only {step.value} works."
+    :carry(_, _) => "The carry could be {could_be}, and only {step.value} works."
+  }
+}

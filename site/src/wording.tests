@@ -1,0 +1,35 @@
+import ./samples { ones, small_puzzle }
+
+expect choices([]) == "nothing"
+expect choices([7]) == "7"
+expect choices([6, 7]) == "6 or 7"
+expect choices([5, 6, 7]) == "5–7"
+expect choices([0, 1, 2, 3, 6, 8, 9]) == "0–3, 6, 8 or 9"
+
+test "an objection names the marks that clash" {
+  centered_dot = Face.carved(6).without(all_patches.filter(patch => patch != 10))
+  expect objection(centered_dot, 8) is none
+  expect objection(centered_dot, 7) == "7 needs bare stone where a dot survives."
+  expect objection(centered_dot, 12) == "12 needs a bar where a dot survives."
+}
+
+test "a step is shown as a sum, with what each term could be" {
+  options = Options(small_puzzle().stone)
+  digit = Deduction {
+    sum: PlaceSum { line: :row(0), place: 0 },
+    unknown: :digit(ones(0, 0)),
+    value: 6,
+  }
+
+  expect working(options, digit, 2) == "? + (17 or 19) → write 3, carry (0 or 1)"
+  expect conclusion(options, digit) == "The stone allows 6 or 8, and only 6 works."
+
+  carry = Deduction {
+    sum: PlaceSum { line: :row(0), place: 1 },
+    unknown: :carry(:row(0), 1),
+    value: 1,
+  }
+
+  expect working(options, carry, 2) == "? carried + 0 + 0 → write 1, carry 0"
+  expect unknown(carry.unknown) == "the carry into the twenties of the Heron row"
+}
