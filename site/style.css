@@ -10,4 +10,13 @@
   --limestone: url(./limestone.svg), linear-gradient(150deg, #e6d8b6, #d3c29a 55%, #bba97f);
 }
 
-body { background: linear-gradient(#0b1a22, #12302e 60%, #0c1d16) fixed }
+/* The bench's cards are sheets of bark paper. */
+.paper {
+  padding: 0.9rem 1rem;
+  border-radius: 0.6rem;
+  background: #f5ecd7;
+  color: #33281a;
+  box-shadow: inset 0 0 2.5rem #c9a96838, 0 0.5rem 1.5rem #0007;
+}
+
+.paper h2 { margin: 0; font-size: 1.2rem; letter-spacing: 0 }

@@ -1,11 +1,52 @@
+import icons { Icon }
+import widgets/tooltips
+import ./chisel { Chisel }
+import ./game
 import ./glyph { Lighting }
 import ./monument { Monument }
-import ./setter
 
 view Page() {
-  <main class="dark">
+  <div class="page dark">
     <Lighting/>
-    <h1>"The Worn Number Stone"</h1>
-    <Monument grade={:altar} stone={setter.set(:altar, 1).stone}/>
-  </main>
+    <header>
+      <hgroup>
+        <h1>"The Worn Number Stone"</h1>
+        <p>"Recarve the worn digits, so that every row and column adds up in twenties."</p>
+      </hgroup>
+    </header>
+    <main>
+      <div class="site"><Monument/></div>
+      <div class="bench">
+        <Toolbar/>
+        if game.selected is some(spot) and game.stone.face(spot) is some(face) {
+          <Chisel spot={spot} face={face}/>
+        }
+      </div>
+    </main>
+    <tooltips.Tooltips/>
+  </div>
+}
+
+view Toolbar() {
+  live worn = game.stone.worn_spots().size
+
+  <div class="toolbar">
+    <p class="count">"{@worn - game.work.missing_spots().size} of {@worn} recarved"</p>
+    <Tool
+      label="Undo"
+      icon={icons.undo_2}
+      disabled={not game.can_undo}
+      on.click={game.step_back()}
+    />
+    <Tool
+      label="Redo"
+      icon={icons.redo_2}
+      disabled={not game.can_redo}
+      on.click={game.step_forward()}
+    />
+  </div>
+}
+
+view Tool(label: Str, icon: icons.Drawing, ...button) {
+  <button class="ghost icon" aria-label={label} data-tip={label} ...><Icon name={icon}/></button>
 }

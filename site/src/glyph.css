@@ -9,6 +9,10 @@
 .shell-mark { fill-opacity: 0.22; stroke: currentColor; stroke-width: 3.4; stroke-linejoin: round }
 .shell-ribs { fill: none; stroke: currentColor; stroke-width: 2.4; stroke-linecap: round }
 
+.clashes { position: relative }
+.tracing { color: #fffdf5; fill: #fffdf540; stroke: #fffdf5; stroke-width: 1.2 }
+.clash { stroke: #f0210c; stroke-width: 2.4; stroke-linecap: round; filter: drop-shadow(0 0 1px white) }
+
 @media (prefers-reduced-motion: no-preference) {
   .recarved { animation: chisel 0.45s steps(7) }
 }

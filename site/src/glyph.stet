@@ -1,5 +1,5 @@
 // Draws one digit, whole or worn.
-import ./carving { Digit, Face }
+import ./carving { Digit, Face, all_patches }
 import ./outlines
 
 pub view Glyph(digit: Digit) {
@@ -18,24 +18,46 @@ pub view Relief(face: Face, seed: Int, recarved: Digit? = none) {
         <g class="surviving"><Marks face={face}/></g>
       </g>
     } else {
-      <g class="surviving" filter="url(#raised)"><Marks face={face}/></g>
+      <g class="surviving" filter="url(#raised)"><Bars face={face}/></g>
       if face.is_worn() {
         <path class="scar" d={outlines.scar(face, seed)} filter="url(#hollow)"/>
       }
+      // A dot is whole or lost, so the scar's ragged edge mustn't cover any of one.
+      <g class="surviving" filter="url(#raised)"><Dots face={face}/></g>
+    }
+  </svg>
+}
+
+// Lays a digit's outline over a relief, and crosses the patches where the two disagree.
+pub view Clashes(face: Face, digit: Digit) {
+  <svg class="glyph clashes" viewBox="-8 -7 114 74" aria-hidden="true">
+    <g class="tracing"><Marks face={Face.carved(digit)}/></g>
+    for patch in all_patches if face.clashes_at(patch, digit) {
+      middle = outlines.center(patch)
+      <path class="clash" d="M{middle.x - 3.5} {middle.y - 3.5}l7 7m0 -7l-7 7"/>
     }
   </svg>
 }
 
 view Marks(face: Face) {
+  <Bars face={face}/>
+  <Dots face={face}/>
+}
+
+// The shell is drawn here too, since a chip can break it as it does a bar.
+view Bars(face: Face) {
   for i, bar in outlines.bars(face) key i {
     <rect class="bar" x={bar.x} y={bar.y} width={bar.width} height={outlines.bar_height} rx="3.5"/>
-  }
-  for i, dot in outlines.dots(face) key i {
-    <circle class="dot" cx={dot.x} cy={dot.y} r={outlines.dot_radius}/>
   }
   if outlines.has_shell(face) {
     <path class="shell-mark" d="M16 45C20 27 78 27 82 45C78 63 20 63 16 45Z"/>
     <path class="shell-ribs" d="M17 45Q49 51 81 45M36 33Q33 40 36 47M49 32V48M62 33Q65 40 62 47"/>
+  }
+}
+
+view Dots(face: Face) {
+  for i, dot in outlines.dots(face) key i {
+    <circle class="dot" cx={dot.x} cy={dot.y} r={outlines.dot_radius}/>
   }
 }
 

@@ -86,5 +86,10 @@
 .face { position: relative; display: block; width: 100%; height: var(--face-height); padding: 4% 5% }
 .face + .face { box-shadow: 0 -1px 0 #6b573338, inset 0 1px 0 #fff6dd70 }
 
+.worn { border-radius: 0.5rem; cursor: pointer }
+.worn:hover { background: #fff8e070 }
+.worn[aria-pressed="true"] { z-index: 1; background: #fff8e090; box-shadow: 0 0 0 3px var(--maya-blue), 0 0 1rem 4px #7fe3eea0 }
+.worn:focus-visible { outline: 2px solid white; outline-offset: 3px }
+
 .blank { display: grid; place-items: center; color: var(--ornament, #9c8860); transition: color 1.2s }
 .blank :global(svg) { width: auto; height: calc(var(--face-height) * 0.52); filter: drop-shadow(1px 1px 0 #fff6ddc0) }

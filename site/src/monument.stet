@@ -1,12 +1,15 @@
 // Draws the stone, with its table of numerals.
 import icons { Icon }
+import ./carving { Face }
+import ./game
 import ./glyph { Relief }
-import ./grid { Index, Place, Spot, totals }
+import ./grid { Index, Spot, totals }
 import ./names
 import ./setter { Grade }
-import ./stone { Stone }
 
-pub view Monument(grade: Grade, stone: Stone) {
+pub view Monument() {
+  grade = game.grade
+
   <section class="monument {grade.name}" aria-label="The stone">
     <Crest/>
     <div class="tier headings">
@@ -17,7 +20,7 @@ pub view Monument(grade: Grade, stone: Stone) {
       <div class="tier" class.totals={row == totals}>
         <div class="town label"><Icon name={town_sign(row)}/>{names.town(row)}</div>
         for column in grade.column_indexes() {
-          <Numeral grade={grade} stone={stone} row={row} column={column}/>
+          <Numeral grade={grade} row={row} column={column}/>
         }
         <div class="place-values label" aria-hidden="true">
           for place in grade.places_from_top() { <span>"×{grid.place_values[place]}"</span> }
@@ -27,14 +30,14 @@ pub view Monument(grade: Grade, stone: Stone) {
   </section>
 }
 
-view Numeral(grade: Grade, stone: Stone, row: Index, column: Index) {
+view Numeral(grade: Grade, row: Index, column: Index) {
   is_total = row == totals or column == totals
 
   <div class="numeral" class.total={is_total} class.row-total={column == totals}>
     for place in grade.places_from_top() {
       spot = Spot { row, column, place }
-      if stone.face(spot) is some(face) {
-        <div class="face"><Relief face={face} seed={spot.number()}/></div>
+      if game.stone.face(spot) is some(face) {
+        <Carving spot={spot} face={face}/>
       } else {
         <div class="face blank">
           if not is_total { <Icon name={tribute_sign(column)}/> }
@@ -42,6 +45,27 @@ view Numeral(grade: Grade, stone: Stone, row: Index, column: Index) {
       }
     }
   </div>
+}
+
+view Carving(spot: Spot, face: Face) {
+  live digit = game.work.digit(spot)
+  live reading = if @digit is some(value) { "{value}" } else { "worn" }
+
+  if face.is_worn() {
+    <button
+      class="plain face worn"
+      id="spot-{spot.number()}"
+      aria-label="{names.spot(spot)}: {@reading}"
+      aria-pressed={game.selected == spot}
+      on.click={game.select(spot)}
+    >
+      <Relief face={face} seed={spot.number()} recarved={@digit}/>
+    </button>
+  } else {
+    <div class="face" role="img" aria-label="{names.spot(spot)}: {@reading}">
+      <Relief face={face} seed={spot.number()}/>
+    </div>
+  }
 }
 
 // The sun rising between two scrolls.

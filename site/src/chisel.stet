@@ -1,0 +1,61 @@
+// The selected digit close up, and the twenty carvings that it could be given.
+import icons { Icon }
+import ./carving { Digit, Face, all_digits }
+import ./game
+import ./glyph { Clashes, Glyph, Relief }
+import ./grid { Spot }
+import ./names
+import ./wording
+
+pub view Chisel(spot: Spot, face: Face) {
+  live recarved = game.work.digit(spot)
+
+  <section class="chisel paper light" aria-label="Chisel">
+    <div class="close-up">
+      <Relief
+        face={face}
+        seed={spot.number()}
+        recarved={if game.refused is none { @recarved } else { none }}
+      />
+      if game.refused is some(digit) { <Clashes face={face} digit={digit}/> }
+    </div>
+    <div class="caption">
+      <h2>{names.spot(spot)}</h2>
+      <p role="status" class.refusal={game.refused is not none}>
+        if game.refused is some(digit) {
+          {wording.objection(face, digit) else ""}
+        } else {
+          "What survives allows {wording.choices(face.candidates().map(digit => Int(digit)))}."
+        }
+      </p>
+    </div>
+    <button
+      class="ghost icon"
+      aria-label="Erase"
+      data-tip="Erase"
+      disabled={@recarved is none}
+      on.click={game.erase()}
+    >
+      <Icon name={icons.eraser}/>
+    </button>
+    <div class="candidates">
+      for digit in all_digits {
+        <Candidate digit={digit} is_allowed={face.allows(digit)} is_chosen={@recarved == digit}/>
+      }
+    </div>
+  </section>
+}
+
+// One that's ruled out can still be pressed, to see why.
+view Candidate(digit: Digit, is_allowed: Bool, is_chosen: Bool) {
+  <button
+    class="plain candidate"
+    class.allowed={is_allowed}
+    aria-label={if is_allowed { "Carve {digit}" } else { "Why not {digit}?" }}
+    aria-pressed={if is_allowed { is_chosen }}
+    on.click={game.recarve(digit)}
+  >
+    <Glyph digit={digit}/>
+    <span>"{digit}"</span>
+  </button>
+}

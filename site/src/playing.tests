@@ -1,0 +1,20 @@
+// Steps that the page tests share. The first stone is this one, with the bracketed digits worn.
+//
+//                cacao     jade     totals
+//     Heron        14   +   11   = [1][5]     25
+//     Turtle       12   +   [9]  =  1  1      21
+//     totals      1 6   + [1] 0  = [2][6]     26 + 20 = 46
+import test_tabs { BrowserTab, css }
+
+pub fn face(name: Str) -> Text { css(".monument [aria-label^='{name}:']") }
+
+// What a screen reader says that a digit on the stone is.
+pub fn reading(tab: BrowserTab, name: Str) -> Text {
+  label = tab.attribute(face(name), "aria-label") else panic("a face should have a label")
+  label[name.size + 2..]
+}
+
+pub fn carve(tab: BrowserTab, name: Str, digit: Int) {
+  tab.click(face(name))
+  tab.click("Carve {digit}")
+}
