@@ -4,6 +4,7 @@ import ./chisel { Chisel }
 import ./game
 import ./glyph { Lighting }
 import ./monument { Monument }
+import ./notebook { Notebook }
 
 view Page() {
   <div class="page dark">
@@ -20,6 +21,7 @@ view Page() {
         <Toolbar/>
         if game.selected is some(spot) and game.stone.face(spot) is some(face) {
           <Chisel spot={spot} face={face}/>
+          <Notebook spot={spot}/>
         }
       </div>
     </main>

@@ -2,7 +2,7 @@
 
 .close-up {
   display: grid;
-  width: 8.5rem;
+  width: 9.5rem;
   padding: 0.35rem;
   border-radius: 0.7rem;
   background: var(--limestone);

@@ -1,7 +1,8 @@
 // The stone that's being restored, and everything that the player can do to it.
 import extra/undo
 import ./carving { Digit }
-import ./grid { Spot }
+import ./deduction { Unknown }
+import ./grid { Line, Place, Spot }
 import ./setter { Grade }
 import ./work { Work }
 
@@ -38,6 +39,15 @@ pub fn erase() {
   spot = @selected else return
   var changed = copy @work
   changed.erase(:digit(spot))
+  commit(changed)
+}
+
+// Steps a carry's note through each value that it could have, and then back to blank.
+pub fn cycle_carry(line: Line, place: Place) {
+  carry = Unknown.carry(line, place)
+  var changed = copy @work
+  next = @work.written_at(carry).map(noted => noted + 1) else 0
+  if not changed.write(carry, next) { changed.erase(carry) }
   commit(changed)
 }
 

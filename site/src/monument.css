@@ -83,6 +83,9 @@
 
 .numeral.row-total::before { content: "=" }
 
+.seal { position: absolute; z-index: 2; top: 100%; left: 50%; translate: -50% -35%; filter: drop-shadow(0 1px 1px #0008) }
+.seal.across { top: 0.6rem; left: 100%; translate: -50% -50% }
+
 .face { position: relative; display: block; width: 100%; height: var(--face-height); padding: 4% 5% }
 .face + .face { box-shadow: 0 -1px 0 #6b573338, inset 0 1px 0 #fff6dd70 }
 

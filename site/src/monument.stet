@@ -3,8 +3,9 @@ import icons { Icon }
 import ./carving { Face }
 import ./game
 import ./glyph { Relief }
-import ./grid { Index, Spot, totals }
+import ./grid { Index, Line, Spot, totals }
 import ./names
+import ./notebook { Tick }
 import ./setter { Grade }
 
 pub view Monument() {
@@ -44,6 +45,15 @@ view Numeral(grade: Grade, row: Index, column: Index) {
         </div>
       }
     }
+    if column == totals { <Seal line={:row(row)}/> }
+    if row == totals { <Seal line={:column(column)}/> }
+  </div>
+}
+
+// Beside a total, this says whether its line adds up, once all its digits are in.
+view Seal(line: Line) {
+  <div class="seal" class.across={line is :row(_)}>
+    <Tick verdict={game.work.line_verdict(line)} subject="The {names.line(line)}"/>
   </div>
 }
 

@@ -1,7 +1,7 @@
 // Invents a table, carves it, and chips it. The same grade and number always give the same stone.
 import random { Rng }
 import ./carving { Face, Patch, all_patches, patches_per_tier, tiers }
-import ./grid { Entry, Index, Place, all_spots }
+import ./grid { Entry, Index, Line, Place, all_spots }
 import ./puzzle { Puzzle }
 
 // `places` is the height of a total. `worn` is how many digits the setter tries to wear, and
@@ -16,6 +16,10 @@ pub table Grade | title: Str | rows: Int | columns: Int | places: Int | worn: In
 pub fn Grade.row_indexes(self) -> List<Index> { with_totals(@rows) }
 pub fn Grade.column_indexes(self) -> List<Index> { with_totals(@columns) }
 pub fn Grade.places_from_top(self) -> List<Place> { grid.all_places[..@places].reversed() }
+
+pub fn Grade.indexes_along(self, line: Line) -> List<Index> {
+  if line is :row(_) { @column_indexes() } else { @row_indexes() }
+}
 
 fn with_totals(count: Int) -> List<Index> {
   grid.all_indexes.filter(index => index < count or index == grid.totals)

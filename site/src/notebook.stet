@@ -1,0 +1,118 @@
+// The two sums that pass through the selected digit, in our own figures, with room for carries.
+import icons { Icon }
+import ./deduction { PlaceSum, Unknown }
+import ./game
+import ./grid { Index, Line, Spot, totals }
+import ./names
+import ./wording
+import ./work { Verdict }
+
+pub view Notebook(spot: Spot) {
+  <div class="notebook paper light">
+    for i, line in spot.lines() key i { <Addition line={line}/> }
+    <p class="advice">
+      "Add from the ones upward. Press a dashed circle to note how many twenties were carried into that place."
+    </p>
+  </div>
+}
+
+view Addition(line: Line) {
+  live indexes = game.grade.indexes_along(line)
+
+  <section class="addition" aria-label={names.line(line)} style.--numerals={@indexes.size}>
+    <h2>
+      <Icon name={if line is :row(_) { icons.move_right } else { icons.move_down }}/>
+      {names.line(line)}
+    </h2>
+    for place in game.grade.places_from_top() {
+      <PlaceRow sum={PlaceSum { line, place }} indexes={@indexes}/>
+    }
+    <div class="figures whole">
+      <span class="caption">"in all"</span>
+      for along in @indexes {
+        <Sign along={along}/>
+        <span>{game.work.numeral(line, along).map(value => value.with_commas()) else "?"}</span>
+      }
+      <Tick verdict={game.work.line_verdict(line)} subject="The {names.line(line)}"/>
+    </div>
+  </section>
+}
+
+view PlaceRow(sum: PlaceSum, indexes: List<Index>) {
+  <div class="figures" class.current={game.selected?.place == sum.place}>
+    <span class="caption">"×{grid.place_values[sum.place]}"</span>
+    if game.stone.largest_carry(sum.line, sum.place) > 0 {
+      <Carry sum={sum}/>
+    } else {
+      <span></span>
+    }
+    for along in indexes {
+      <Sign along={along}/>
+      <Figure spot={sum.line.spot(along, sum.place)}/>
+    }
+    if game.stone.reaches(sum.line, totals, sum.place) {
+      <Tick verdict={game.work.place_verdict(sum)} subject="This place"/>
+    }
+  </div>
+}
+
+view Sign(along: Index) {
+  if along > 0 {
+    <span class="sign">
+      if along == totals { "=" } else { "+" }
+    </span>
+  }
+}
+
+view Carry(sum: PlaceSum) {
+  live noted = game.work.written_at(Unknown.carry(sum.line, sum.place))
+
+  <button
+    class="plain carry"
+    class.noted={@noted is not none}
+    aria-label="Carry into {wording.place_sum(sum)}: {@noted.map(value => "{value}") else "not noted"}"
+    on.click={game.cycle_carry(sum.line, sum.place)}
+  >
+    if @noted is some(value) { "+{value}" }
+  </button>
+}
+
+// A worn digit shows what it could be, until it's recarved.
+view Figure(spot: Spot) {
+  live digit = game.work.digit(spot)
+  live could_be = wording.choices(game.stone.candidates(spot).map(value => Int(value)))
+
+  if game.stone.is_worn(spot) {
+    <button
+      class="plain figure"
+      class.open={@digit is none}
+      aria-label="Go to {names.spot(spot)}: {@digit.map(value => "{value}") else @could_be}"
+      aria-pressed={game.selected == spot}
+      on.click={game.select(spot)}
+    >
+      if @digit is some(value) {
+        "{value}"
+      } else if @could_be.char_count() <= 12 {
+        {@could_be.replace(" or", ",")}
+      } else {
+        "?"
+      }
+    </button>
+  } else if game.stone.is_carved(spot) and @digit is some(value) {
+    <span class="figure">"{value}"</span>
+  } else {
+    <span class="figure uncarved">"·"</span>
+  }
+}
+
+pub view Tick(verdict: Verdict, subject: Str) {
+  match verdict {
+    :open => {}
+    :exact => <span class="tick exact" role="img" aria-label="{subject} adds up">
+      <Icon name={icons.check}/>
+    </span>
+    :wrong => <span class="tick wrong" role="img" aria-label="{subject} doesn't add up">
+      <Icon name={icons.x}/>
+    </span>
+  }
+}

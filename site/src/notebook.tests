@@ -1,0 +1,56 @@
+import test_tabs { BrowserTab, css, open_tab }
+import ./playing { carve, face }
+
+with test_tabs
+
+const heron_carry = "[aria-label^='Carry into the twenties of the Heron row']"
+
+fn figures(tab: BrowserTab, line: Str) -> List<Text> {
+  tab.texts(css("[aria-label='{line}'] .figure"))
+}
+
+fn ticks(tab: BrowserTab, line: Str) -> (Int, Int) {
+  (tab.count(css("[aria-label='{line}'] .exact")), tab.count(css("[aria-label='{line}'] .wrong")))
+}
+
+test "the notebook shows the selected digit's row and column, top place first" {
+  tab = open_tab("/")
+  expect figures(tab, "Heron row") == ["·", "·", "0–10", "14", "11", "5–8"]
+  expect figures(tab, "Totals column") == ["0–10", "1", "1–3", "5–8", "1", "5–8"]
+  tab.click(face("Turtle jade, ones"))
+  expect tab.texts(css(".addition h2")) == ["Turtle row", "Jade column"]
+  expect figures(tab, "Jade column") == ["·", "·", "0–8", "11", "7, 9", "0"]
+  tab.click("Go to Jade total, twenties: 0–8")
+  expect tab.texts(css(".chisel h2")) == ["Jade total, twenties"]
+}
+
+test "whole numerals are worked out once their digits are in" {
+  tab = open_tab("/")
+  whole = css("[aria-label='Heron row'] .whole > :not(.caption, .sign, .tick)")
+  carve(tab, "Heron total, ones", 7)
+  expect tab.texts(whole) == ["14", "11", "?"]
+  carve(tab, "Heron total, twenties", 3)
+  expect tab.texts(whole) == ["14", "11", "67"]
+}
+
+test "a carry steps through the values that it could have, and is checked against the digits" {
+  tab = open_tab("/")
+  carve(tab, "Heron total, ones", 5)
+  expect ticks(tab, "Heron row") == (0, 0)
+  tab.click(css(heron_carry))
+  expect tab.texts(css(heron_carry)) == ["+0"] and ticks(tab, "Heron row") == (0, 1)
+  tab.click(css(heron_carry))
+  expect tab.texts(css(heron_carry)) == ["+1"] and ticks(tab, "Heron row") == (1, 0)
+  tab.click(css(heron_carry))
+  expect tab.is_visible("Carry into the twenties of the Heron row: not noted")
+}
+
+test "the stone marks each finished line as exact or wrong" {
+  tab = open_tab("/")
+  seal = css(".monument [aria-label^='The Turtle row']")
+  expect tab.count(seal) == 0
+  carve(tab, "Turtle jade, ones", 7)
+  expect tab.attribute(seal, "aria-label") == "The Turtle row doesn't add up"
+  tab.click("Carve 9")
+  expect tab.attribute(seal, "aria-label") == "The Turtle row adds up"
+}
