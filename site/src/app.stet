@@ -1,10 +1,16 @@
-import icons { Icon }
+import icons
+import site
+import widgets/tabs
 import widgets/tooltips
 import ./chisel { Chisel }
 import ./game
 import ./glyph { Lighting }
 import ./monument { Monument }
 import ./notebook { Notebook }
+import ./picker { GradeTabs, StonePicker }
+import ./tool { Tool }
+
+const config = site.Config { base: "./" }
 
 view Page() {
   <div class="page dark">
@@ -14,9 +20,12 @@ view Page() {
         <h1>"The Worn Number Stone"</h1>
         <p>"Recarve the worn digits, so that every row and column adds up in twenties."</p>
       </hgroup>
+      <GradeTabs/>
     </header>
     <main>
-      <div class="site"><Monument/></div>
+      <tabs.Panel id="grades" class="site">
+        <Monument key={game.name.slug()}/><StonePicker/>
+      </tabs.Panel>
       <div class="bench">
         <Toolbar/>
         if game.selected is some(spot) and game.stone.face(spot) is some(face) {
@@ -46,9 +55,6 @@ view Toolbar() {
       disabled={not game.can_redo}
       on.click={game.step_forward()}
     />
+    <Tool label="Start over" icon={icons.rotate_ccw} on.click={game.start_over()}/>
   </div>
-}
-
-view Tool(label: Str, icon: icons.Drawing, ...button) {
-  <button class="ghost icon" aria-label={label} data-tip={label} ...><Icon name={icon}/></button>
 }

@@ -1,10 +1,11 @@
 // The selected digit close up, and the twenty carvings that it could be given.
-import icons { Icon }
+import icons
 import ./carving { Digit, Face, all_digits }
 import ./game
 import ./glyph { Clashes, Glyph, Relief }
 import ./grid { Spot }
 import ./names
+import ./tool { Tool }
 import ./wording
 
 pub view Chisel(spot: Spot, face: Face) {
@@ -29,15 +30,7 @@ pub view Chisel(spot: Spot, face: Face) {
         }
       </p>
     </div>
-    <button
-      class="ghost icon"
-      aria-label="Erase"
-      data-tip="Erase"
-      disabled={@recarved is none}
-      on.click={game.erase()}
-    >
-      <Icon name={icons.eraser}/>
-    </button>
+    <Tool label="Erase" icon={icons.eraser} disabled={@recarved is none} on.click={game.erase()}/>
     <div class="candidates">
       for digit in all_digits {
         <Candidate digit={digit} is_allowed={face.allows(digit)} is_chosen={@recarved == digit}/>

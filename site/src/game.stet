@@ -1,13 +1,23 @@
 // The stone that's being restored, and everything that the player can do to it.
+import router
+import storage
 import extra/undo
 import ./carving { Digit }
 import ./deduction { Unknown }
 import ./grid { Line, Place, Spot }
-import ./setter { Grade }
+import ./progress { Progress, StoneName }
 import ./work { Work }
 
-pub var grade = Grade.step
-pub var work = Work(setter.set(:step, 1))
+live saved = storage.slot("worn-number-stone", Progress {}, on.outside_change: catch_up())
+pub live progress = @saved.value
+
+live addressed = router.query("stone").map(slug => StoneName.read(slug)) else none
+
+pub var name: StoneName = @addressed
+  else StoneName.read(@progress.last_opened)
+  else StoneName { grade: :step, number: 1 }
+
+pub var work = @progress.resume(@name)
 var history = undo.History<Work>.new(max_steps: 200)
 
 pub var selected: Spot? = first_to_restore(@work)
@@ -15,9 +25,41 @@ pub var selected: Spot? = first_to_restore(@work)
 // The digit that was last tried on the selected spot, if the stone ruled it out.
 pub var refused: Digit? = none
 
+pub live grade = @name.grade
 pub live stone = @work.puzzle.stone
 pub live can_undo = @history.can_undo()
 pub live can_redo = @history.can_redo()
+
+// The address always names the stone, so that it can be shared, and so that Back returns to it.
+task follow_address {
+  restart on @addressed
+
+  if @addressed is some(wanted) and wanted != @name { open(wanted) }
+  slug = @name.slug()
+  if @addressed is none { router.replace("?stone={slug}") }
+  @saved.change(it => it.last_opened = copy slug)
+}
+
+pub fn go_to(wanted: StoneName) {
+  if wanted != @name { router.step("?stone={wanted.slug()}") }
+}
+
+fn open(wanted: StoneName) {
+  @name = wanted
+  @work = @progress.resume(wanted)
+  @history.clear()
+  @selected = first_to_restore(@work)
+  dismiss_messages()
+}
+
+// If another tab has worked on this stone, its marks replace these, and Undo mustn't erase them.
+fn catch_up() {
+  theirs = @progress.resume(@name)
+  if theirs == @work { return }
+  @work = theirs
+  @history.clear()
+  dismiss_messages()
+}
 
 // A sum is worked from the ones upward, so that's where to begin.
 fn first_to_restore(work: Work) -> Spot? {
@@ -51,6 +93,8 @@ pub fn cycle_carry(line: Line, place: Place) {
   commit(changed)
 }
 
+pub fn start_over() { commit(Work(@work.puzzle)) }
+
 fn commit(take changed: Work) {
   if changed != @work { @history.record(replace(edit @work, changed)) }
   after_change()
@@ -64,4 +108,10 @@ pub fn step_forward() {
   if @history.redo(edit @work) { after_change() }
 }
 
-fn after_change() { @refused = none }
+fn after_change() {
+  (current, latest) = (copy @name, copy @work)
+  @saved.change(it => it.keep(current, latest))
+  dismiss_messages()
+}
+
+fn dismiss_messages() { @refused = none }

@@ -3,7 +3,7 @@
 
 .addition {
   display: grid;
-  grid-template-columns: 2.1rem 1.9rem 1fr repeat(calc(var(--numerals) - 1), 0.6rem 1fr) 1.3rem;
+  grid-template-columns: 2.1rem 1.9rem 1fr repeat(calc(var(--numerals) - 1), 0.75rem 1fr) 1.3rem;
   align-content: start;
   font-variant-numeric: tabular-nums;
 }

@@ -1,0 +1,8 @@
+.grades { border: 0; box-shadow: none; gap: 0.3rem }
+.grades :global([role="tab"]) { display: grid; gap: 0; justify-items: center; height: auto; padding: 0.3rem 0.9rem }
+.grades :global([aria-selected="true"]) { border-color: var(--gold); color: var(--gold) }
+strong { font: 700 1.1rem var(--font-heading) }
+small { color: #b9cdc4 }
+
+nav { position: relative; display: flex; gap: 0.5rem; align-items: center; justify-content: center }
+h2 { margin: 0; color: var(--gold); font: 700 1.15rem var(--font-heading) }

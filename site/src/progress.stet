@@ -1,0 +1,57 @@
+// What is kept between visits. A stone can be set again from its name, so only the player's own
+// marks are saved.
+import json { Json }
+import ./deduction { UnknownNumber, all_unknowns, unknown_at }
+import ./setter { Grade, StoneNumber }
+import ./work { Work }
+
+pub data StoneName { grade: Grade, number: StoneNumber }
+
+// The name as it's written in an address, such as "altar-3".
+pub fn StoneName.slug(self) -> Text { "{@grade.name}-{@number}" }
+
+pub fn StoneName.read(slug: Str) -> StoneName? {
+  (grade, some(number)) = slug.cut('-') else return none
+  StoneName { grade: try Grade.from_name(grade), number: try StoneNumber.of(try number.to_int()) }
+}
+
+pub data Note is Json { unknown: UnknownNumber, value: Int }
+pub data Record is Json { notes: List<Note> = [], is_restored: Bool = false }
+
+// The stones are found by their slugs.
+pub data Progress is Json { stones: Map<Text, Record> = Map(), last_opened: Text = "" }
+
+pub fn Progress.keep(edit self, name: StoneName, work: Work) {
+  edit record = @stones.get_or_insert(name.slug(), Record {})
+  record.is_restored = work.is_restored()
+  record.notes = all_unknowns.filter_map(unknown => {
+    Note { unknown: unknown.number(), value: try work.written_at(unknown) }
+  })
+}
+
+// Saved notes are written again one by one, so any that the stone rules out are dropped.
+pub fn Progress.resume(self, name: StoneName) -> Work {
+  var work = Work(setter.set(name.grade, name.number))
+  record = @stones.get(name.slug()) else return work
+  for note in record.notes { _ = work.write(unknown_at(note.unknown), note.value) }
+  work
+}
+
+pub fn Progress.is_restored(self, name: StoneName) -> Bool {
+  @stones.get(name.slug()) is some(record) and record.is_restored
+}
+
+pub fn Progress.restored_count(self, grade: Grade) -> Int {
+  @stones.count((slug, record) => record.is_restored and StoneName.read(slug)?.grade == grade)
+}
+
+// The first stone from this one on that is still to be restored.
+pub fn Progress.unrestored_from(self, start: StoneName) -> StoneName {
+  var name = start
+  while @is_restored(name) and name.plus(1) is some(next) { name = next }
+  name
+}
+
+pub fn StoneName.plus(self, offset: Int) -> StoneName? {
+  StoneName { grade: @grade, number: try StoneNumber.of(@number + offset) }
+}
