@@ -16,7 +16,7 @@ fn ticks(tab: BrowserTab, line: Str) -> (Int, Int) {
 test "the notebook shows the selected digit's row and column, top place first" {
   tab = open_tab("/")
   expect figures(tab, "Heron row") == ["·", "·", "0–10", "14", "11", "5–8"]
-  expect figures(tab, "Totals column") == ["0–10", "1", "1–3", "5–8", "1", "5–8"]
+  expect figures(tab, "Totals column") == ["0–10", "1", "2, 4", "5–8", "1", "5–8"]
   tab.click(face("Turtle jade, ones"))
   expect tab.texts(css(".addition h2")) == ["Turtle row", "Jade column"]
   expect figures(tab, "Jade column") == ["·", "·", "0–8", "11", "7, 9", "0"]

@@ -75,24 +75,28 @@ fn invent_entries(grade: Grade, edit rng: Rng) -> [Entry; 9] {
   entries
 }
 
-// A few chips that would leave this digit in doubt, with the nearest to its target first, and
-// the smaller of two that are as near.
+// A few chips that would leave this digit in doubt, with the best first.
 fn telling_chips(face: Face, edit rng: Rng) -> List<List<Patch>> {
   target = doubt_targets[rng.below(doubt_targets.size)]
-  var chips = List<(Int, Int, List<Patch>)>()
+  var chips = List<((Int, Int), List<Patch>)>()
   for _ in 0..chips_to_sketch {
     lost = random_bite(edit rng) + random_bite(edit rng)
-    left = face.without(lost)
-    doubt = left.candidates().size
-    surviving = left.marks.count(mark => mark is not none)
-    if doubt > 1 and surviving >= fewest_patches {
-      chips.push(((doubt - target).abs(), -surviving, lost))
-    }
+    if rank(face.without(lost), target) is some(merit) { chips.push((merit, lost)) }
   }
 
-  chips.sort_by(chip => (chip.0, chip.1))
+  chips.sort_by(chip => chip.0)
   chips.truncate(chips_to_try)
-  chips.map(chip => chip.2)
+  chips.map(chip => chip.1)
+}
+
+// Lower is better: near the target, with some dot or bar left to see, and then with less stone
+// lost. It's none for a face that's no use in a puzzle.
+fn rank(left: Face, target: Int) -> (Int, Int)? {
+  doubt = left.candidates().size
+  surviving = left.marks.count(mark => mark is not none)
+  if doubt == 1 or surviving < fewest_patches { return none }
+  is_blank = left.marks.all(mark => mark is none or mark == :bare)
+  ((doubt - target).abs() + if is_blank { 5 } else { 0 }, -surviving)
 }
 
 // Stone flakes from its edges, so a bite is round, with its center on the face's rim.

@@ -72,3 +72,15 @@ test "the setter stops at the chip that would leave two answers" {
   expect not puzzle.chip(last, all_patches)
   expect not puzzle.stone.is_worn(last)
 }
+
+// These sums only record what the setter made. If they change, then so have people's stones.
+test "a stone stays the same, since links and saved games only name it" {
+  checksums = Grade.all.map(grade => {
+    puzzle = set(grade, 2)
+    puzzle.stone.worn_spots().sum(spot => {
+      spot.number() * puzzle.stone.candidates(spot).size + puzzle.original.digit(spot)
+    })
+  })
+
+  expect checksums == [775, 1189, 1822, 4384]
+}
