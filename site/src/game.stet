@@ -5,6 +5,7 @@ import extra/undo
 import ./carving { Digit }
 import ./deduction { Unknown }
 import ./grid { Line, Place, Spot }
+import ./hints { Hint }
 import ./progress { Progress, StoneName }
 import ./work { Work }
 
@@ -25,6 +26,11 @@ pub var selected: Spot? = first_to_restore(@work)
 // The digit that was last tried on the selected spot, if the stone ruled it out.
 pub var refused: Digit? = none
 
+// A hint first says where to look, and gives its answer away only if it's asked again.
+pub var hint: Hint? = none
+pub var is_hint_explained = false
+
+pub live is_restored = @work.is_restored()
 pub live grade = @name.grade
 pub live stone = @work.puzzle.stone
 pub live can_undo = @history.can_undo()
@@ -78,10 +84,29 @@ pub fn recarve(digit: Digit) {
 }
 
 pub fn erase() {
-  spot = @selected else return
+  if @selected is some(spot) { rub_out(:digit(spot)) }
+}
+
+fn rub_out(unknown: Unknown) {
   var changed = copy @work
-  changed.erase(:digit(spot))
+  changed.erase(unknown)
   commit(changed)
+}
+
+pub fn ask_for_hint() {
+  if @hint is none { @hint = hints.next_hint(@work) } else { @is_hint_explained = true }
+  if @hint is some(hint) and hint.spot_to_show(@stone) is some(spot) { select(spot) }
+}
+
+pub fn follow_hint() {
+  given = @hint else return
+  match given {
+    :mistake(unknown) => rub_out(unknown)
+    :step(step) => {
+      var changed = copy @work
+      if changed.write(step.unknown, step.value) { commit(changed) }
+    }
+  }
 }
 
 // Steps a carry's note through each value that it could have, and then back to blank.
@@ -114,4 +139,8 @@ fn after_change() {
   dismiss_messages()
 }
 
-fn dismiss_messages() { @refused = none }
+fn dismiss_messages() {
+  @refused = none
+  @hint = none
+  @is_hint_explained = false
+}

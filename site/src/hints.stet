@@ -1,8 +1,27 @@
 // Finds what a player could work out next, from the stone and from what they've written.
 import ./deduction { Deduction, Options, PlaceSum, Unknown }
+import ./grid { Spot }
+import ./stone { Stone }
 import ./work { Work }
 
 pub type Hint = mistake(Unknown) | step(Deduction)
+
+// The worn digit to select, so that the notebook opens at the sum that the hint is about.
+pub fn Hint.spot_to_show(self, stone: Stone) -> Spot? {
+  unknown = match self {
+    :mistake(wrong) => wrong
+    :step(step) => step.unknown
+  }
+
+  match unknown {
+    :digit(spot) => spot
+    :carry(line, place) => {
+      near = if self is :step(step) { step.sum.place } else { place }
+      in_line = stone.worn_spots().filter(spot => spot.lines().has(line))
+      in_line.min_by(spot => (spot.place - near).abs())
+    }
+  }
+}
 
 // Nothing sound can be built on a mistake, so one of those is pointed out first.
 pub fn next_hint(work: Work) -> Hint? {

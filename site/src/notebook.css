@@ -1,5 +1,4 @@
 .notebook { display: grid; grid-template-columns: repeat(auto-fit, minmax(min(18rem, 100%), 1fr)); gap: 0.6rem 1.2rem }
-.advice { grid-column: 1 / -1; margin: 0; color: #6a5c44; font-size: 0.82rem }
 
 .addition {
   display: grid;
@@ -20,6 +19,7 @@
 }
 
 .current { background: #e0c99160 }
+.hinted { background: #f0c268a0; box-shadow: 0 0 0 1.5px #b9822a }
 .whole { height: 2rem; margin-top: 0.15rem; border-top: 1px solid #b9a988; border-radius: 0; color: #6a5c44 }
 .whole .caption { grid-column: span 2 }
 .caption { justify-self: start; padding-left: 0.2rem; color: #6a5c44; font-size: 0.72rem }

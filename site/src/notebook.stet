@@ -1,5 +1,6 @@
 // The two sums that pass through the selected digit, in our own figures, with room for carries.
 import icons { Icon }
+import ./advice { Advice }
 import ./deduction { PlaceSum, Unknown }
 import ./game
 import ./grid { Index, Line, Spot, totals }
@@ -10,9 +11,7 @@ import ./work { Verdict }
 pub view Notebook(spot: Spot) {
   <div class="notebook paper light">
     for i, line in spot.lines() key i { <Addition line={line}/> }
-    <p class="advice">
-      "Add from the ones upward. Press a dashed circle to note how many twenties were carried into that place."
-    </p>
+    <Advice/>
   </div>
 }
 
@@ -39,7 +38,9 @@ view Addition(line: Line) {
 }
 
 view PlaceRow(sum: PlaceSum, indexes: List<Index>) {
-  <div class="figures" class.current={game.selected?.place == sum.place}>
+  live is_hinted = game.hint is some(:step(step)) and step.sum == sum
+
+  <div class="figures" class.current={game.selected?.place == sum.place} class.hinted={@is_hinted}>
     <span class="caption">"×{grid.place_values[sum.place]}"</span>
     if game.stone.largest_carry(sum.line, sum.place) > 0 {
       <Carry sum={sum}/>

@@ -46,6 +46,13 @@ pub fn unknown(unknown: Unknown) -> Text {
   }
 }
 
+pub fn goal(step: Deduction) -> Text {
+  match step.unknown {
+    :digit(spot) => "a digit of {names.numeral(spot.row, spot.column)}"
+    :carry(_, place) => "the carry into the {names.place(place)}"
+  }
+}
+
 // A step's sum as it's said at school, as in "1 carried + ? + (6 or 8) → write 3, carry 1".
 pub fn working(options: Options, step: Deduction, addends: Int) -> Text {
   var added = List<Text>()

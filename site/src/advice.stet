@@ -1,0 +1,48 @@
+// The foot of the notebook, where hints are asked for and given.
+import icons { Icon }
+import ./deduction { Deduction }
+import ./game
+import ./wording
+
+pub view Advice() {
+  live button_label = match game.hint {
+    none => "Hint"
+    some(:mistake(_)) => "Rub it out"
+    some(:step(_)) => if game.is_hint_explained { "Write it in" } else { "Show me" }
+  }
+
+  fn go_on() {
+    if game.is_hint_explained or game.hint is some(:mistake(_)) {
+      game.follow_hint()
+    } else {
+      game.ask_for_hint()
+    }
+  }
+
+  <footer class="advice" class.has-hint={game.hint is not none}>
+    <div role="status">
+      match game.hint {
+        none => <p>
+          "Add from the ones upward. Press a dashed circle to note what was carried into that place."
+        </p>
+        some(:mistake(unknown)) => <p>
+          "Something has gone astray. Look again at {wording.unknown(unknown)}."
+        </p>
+        some(:step(step)) => <Step step={step}/>
+      }
+    </div>
+    <button on.click={go_on()}><Icon name={icons.lightbulb}/>{@button_label}</button>
+  </footer>
+}
+
+view Step(step: Deduction) {
+  live options = game.work.options()
+  live addends = game.grade.indexes_along(step.sum.line).size - 1
+
+  if game.is_hint_explained {
+    <p class="working">{wording.working(@options, step, @addends)}</p>
+    <p>{wording.conclusion(@options, step)}</p>
+  } else {
+    <p>"Look at {wording.place_sum(step.sum)}. They settle {wording.goal(step)}."</p>
+  }
+}

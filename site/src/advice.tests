@@ -1,0 +1,39 @@
+import test_tabs { css, open_tab }
+import ./playing { carve, face, reading }
+
+with test_tabs
+
+test "a hint says where to look, then why, and only then writes the answer" {
+  tab = open_tab("/")
+  tab.click(face("Grand total, twenties"))
+  tab.click("Hint")
+  expect tab.texts(css(".advice p"))
+    == ["Look at the ones of the Heron row. They settle a digit of Heron total."]
+  expect tab.texts(css(".chisel h2")) == ["Heron total, ones"]
+  expect tab.texts(css(".hinted .figure")) == ["14", "11", "5–8"]
+  tab.click("Show me")
+  expect tab.texts(css(".advice p"))
+    == ["14 + 11 → write ?, carry (0 or 1)", "The stone allows 5–8, and only 5 works."]
+  expect reading(tab, "Heron total, ones") == "worn"
+  tab.click("Write it in")
+  expect reading(tab, "Heron total, ones") == "5" and tab.is_visible("Hint")
+}
+
+test "a hint points out a wrong digit, and offers to rub it out" {
+  tab = open_tab("/")
+  carve(tab, "Turtle jade, ones", 7)
+  tab.click(face("Heron total, ones"))
+  tab.click("Hint")
+  expect tab.has_text(css(".advice"), "Look again at the ones digit of Turtle jade.")
+  tab.click("Rub it out")
+  expect reading(tab, "Turtle jade, ones") == "worn"
+}
+
+test "a hint goes as soon as it could be out of date" {
+  tab = open_tab("/")
+  carve(tab, "Turtle jade, ones", 9)
+  tab.click("Hint")
+  tab.click("Show me")
+  tab.click(each("Carve 6", "Undo", "Next stone"))
+  expect tab.is_visible("Hint") and tab.count(css(".hinted")) == 0
+}
