@@ -5,6 +5,7 @@ import widgets/tooltips
 import ./chisel { Chisel }
 import ./game
 import ./glyph { Lighting }
+import ./inscription { Inscription }
 import ./monument { Monument }
 import ./notebook { Notebook }
 import ./picker { GradeTabs, StonePicker }
@@ -28,7 +29,9 @@ view Page() {
       </tabs.Panel>
       <div class="bench">
         <Toolbar/>
-        if game.selected is some(spot) and game.stone.face(spot) is some(face) {
+        if game.is_restored {
+          <Inscription/>
+        } else if game.selected is some(spot) and game.stone.face(spot) is some(face) {
           <Chisel spot={spot} face={face}/>
           <Notebook spot={spot}/>
         }

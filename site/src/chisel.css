@@ -17,6 +17,8 @@
 
 .candidate {
   display: grid;
+  grid-template-columns: 100%;
+  gap: 0;
   min-width: 0;
   padding: 0.25rem 0.2rem 0.1rem;
   border: 1px dashed #b9a98880;

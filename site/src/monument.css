@@ -83,7 +83,7 @@
 
 .numeral.row-total::before { content: "=" }
 
-.seal { position: absolute; z-index: 2; top: 100%; left: 50%; translate: -50% -35%; filter: drop-shadow(0 1px 1px #0008) }
+.seal { position: absolute; z-index: 2; top: 100%; left: 50%; translate: -50% -15%; filter: drop-shadow(0 1px 1px #0008) }
 .seal.across { top: 0.6rem; left: 100%; translate: -50% -50% }
 
 .face { position: relative; display: block; width: 100%; height: var(--face-height); padding: 4% 5% }
@@ -96,3 +96,28 @@
 
 .blank { display: grid; place-items: center; color: var(--ornament, #9c8860); transition: color 1.2s }
 .blank :global(svg) { width: auto; height: calc(var(--face-height) * 0.52); filter: drop-shadow(1px 1px 0 #fff6ddc0) }
+
+/* A restored stone gets its paint back, and catches the sun. */
+.restored { --old-paint: var(--cinnabar); --new-paint: var(--cinnabar); --plaster: #fff8e050; --ornament: var(--maya-blue) }
+.restored .numeral { background: #fff6dca0; box-shadow: inset 2px 2px 4px #4a351660, 0 0 0 2.5px var(--maya-blue) }
+.restored .numeral.total { background: #f3c25fb0 }
+.restored .town { color: #226b45 }
+
+.restored::after {
+  content: "";
+  position: absolute;
+  inset: 0;
+  border-radius: inherit;
+  background: linear-gradient(115deg, transparent 40%, #fffbe8c0 50%, transparent 60%) 0 / 300% no-repeat;
+  box-shadow: 0 0 7rem #f5c56a70;
+  pointer-events: none;
+}
+
+@media (prefers-reduced-motion: no-preference) {
+  .numeral { transition: background 1.2s, box-shadow 1.2s }
+  .restored::after { animation: sunlight 1.8s ease-in-out }
+}
+
+@keyframes sunlight {
+  from { background-position: 100%; box-shadow: none }
+}

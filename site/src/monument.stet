@@ -11,7 +11,7 @@ import ./setter { Grade }
 pub view Monument() {
   grade = game.grade
 
-  <section class="monument {grade.name}" aria-label="The stone">
+  <section class="monument {grade.name}" class.restored={game.is_restored} aria-label="The stone">
     <Crest/>
     <div class="tier headings">
       <span></span>
@@ -61,7 +61,7 @@ view Carving(spot: Spot, face: Face) {
   live digit = game.work.digit(spot)
   live reading = if @digit is some(value) { "{value}" } else { "worn" }
 
-  if face.is_worn() {
+  if face.is_worn() and not game.is_restored {
     <button
       class="plain face worn"
       id="spot-{spot.number()}"
@@ -73,7 +73,11 @@ view Carving(spot: Spot, face: Face) {
     </button>
   } else {
     <div class="face" role="img" aria-label="{names.spot(spot)}: {@reading}">
-      <Relief face={face} seed={spot.number()}/>
+      <Relief
+        face={face}
+        seed={spot.number()}
+        recarved={if face.is_worn() { @digit } else { none }}
+      />
     </div>
   }
 }

@@ -23,7 +23,7 @@
 .whole { height: 2rem; margin-top: 0.15rem; border-top: 1px solid #b9a988; border-radius: 0; color: #6a5c44 }
 .whole .caption { grid-column: span 2 }
 .caption { justify-self: start; padding-left: 0.2rem; color: #6a5c44; font-size: 0.72rem }
-.sign, .uncarved { color: #8b7b5d }
+.sign, .uncarved { color: #7b6b4d; font-size: 0.75rem }
 
 .figure { display: grid; place-items: center; width: 100%; max-width: 3.2rem; height: 2.1rem; font-size: 1.1rem; font-weight: 600; text-align: center }
 button.figure { padding: 0; border: 1px solid #b9a988; border-radius: 0.35rem; background: #fffaf0; color: #0b6a7a }

@@ -29,7 +29,7 @@ view Addition(line: Line) {
     <div class="figures whole">
       <span class="caption">"in all"</span>
       for along in @indexes {
-        <Sign along={along}/>
+        <Sign along={along} last="="/>
         <span>{game.work.numeral(line, along).map(value => value.with_commas()) else "?"}</span>
       }
       <Tick verdict={game.work.line_verdict(line)} subject="The {names.line(line)}"/>
@@ -48,7 +48,7 @@ view PlaceRow(sum: PlaceSum, indexes: List<Index>) {
       <span></span>
     }
     for along in indexes {
-      <Sign along={along}/>
+      <Sign along={along} last="→"/>
       <Figure spot={sum.line.spot(along, sum.place)}/>
     }
     if game.stone.reaches(sum.line, totals, sum.place) {
@@ -57,10 +57,11 @@ view PlaceRow(sum: PlaceSum, indexes: List<Index>) {
   </div>
 }
 
-view Sign(along: Index) {
+// A place by itself is no equation, since some of it may be carried, so it gets an arrow.
+view Sign(along: Index, last: Str) {
   if along > 0 {
     <span class="sign">
-      if along == totals { "=" } else { "+" }
+      if along == totals { {last} } else { "+" }
     </span>
   }
 }

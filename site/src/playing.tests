@@ -18,3 +18,12 @@ pub fn carve(tab: BrowserTab, name: Str, digit: Int) {
   tab.click(face(name))
   tab.click("Carve {digit}")
 }
+
+pub fn carve_all_but_the_last(tab: BrowserTab) {
+  carve(tab, "Heron total, ones", 5)
+  carve(tab, "Heron total, twenties", 1)
+  carve(tab, "Turtle jade, ones", 9)
+  carve(tab, "Jade total, twenties", 1)
+  carve(tab, "Grand total, ones", 6)
+  tab.click(face("Grand total, twenties"))
+}

@@ -1,0 +1,49 @@
+import test_tabs { css, open_tab }
+import ./playing { carve_all_but_the_last }
+
+with test_tabs
+
+const heading = "The stone speaks again"
+
+test "a full stone isn't restored until its sums are exact, and then it's read out" {
+  tab = open_tab("/")
+  carve_all_but_the_last(tab)
+  tab.click("Carve 4")
+  expect tab.is_visible("6 of 6 recarved") and not tab.is_visible(heading)
+  expect tab.count(css(".seal .wrong")) == 2 and tab.count(css(".seal .exact")) == 4
+  tab.click("Carve 2")
+  expect tab.is_visible(heading) and tab.count(css(".monument button")) == 0
+  expect tab.texts(css("blockquote p")) == [
+    "The town of the Heron sent 14 loads of cacao and 11 of jade, 25 in all.",
+    "The town of the Turtle sent 12 loads of cacao and 9 of jade, 21 in all.",
+    "So 46 loads were laid before this stone, and not one went uncounted.",
+  ]
+}
+
+test "a restored stone is counted once, and leads on to the next" {
+  tab = open_tab("/")
+  carve_all_but_the_last(tab)
+  tab.click("Carve 2")
+  tab.click("Undo")
+  expect tab.texts(css("[role=tab] small"))[0] == "gentle"
+  tab.click("Redo")
+  expect tab.texts(css("[role=tab] small")) == ["gentle · 1 done", "fair", "hard", "fiendish"]
+  tab.click("On to Lintel 1")
+  tab.click(css("[role=tab]", showing: "Step"))
+  expect tab.is_visible("Step 2")
+  tab.click("Previous stone")
+  expect tab.is_visible(heading) and tab.is_visible("On to Step 2")
+}
+
+test "the largest stone can be finished by hints alone" {
+  set_time_limit(120s)
+  tab = open_tab("/?stone=stela-1")
+  while not tab.is_visible(heading) {
+    tab.click("Hint")
+    expect tab.count(css(".hinted")) == 1
+    tab.click("Show me")
+    tab.click("Write it in")
+  }
+
+  expect tab.count(css(".seal .exact")) == 8
+}
