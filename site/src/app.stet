@@ -6,6 +6,7 @@ import ./chisel { Chisel }
 import ./game
 import ./glyph { Lighting }
 import ./inscription { Inscription }
+import ./keyboard
 import ./monument { Monument }
 import ./notebook { Notebook }
 import ./picker { GradeTabs, StonePicker }
@@ -14,7 +15,7 @@ import ./tool { Tool }
 const config = site.Config { base: "./" }
 
 view Page() {
-  <div class="page dark">
+  <div class="page dark" on.keydown={keyboard.press(event)}>
     <Lighting/>
     <header>
       <hgroup>
@@ -37,6 +38,7 @@ view Page() {
         }
       </div>
     </main>
+    <keyboard.Help/>
     <tooltips.Tooltips/>
   </div>
 }
@@ -59,5 +61,6 @@ view Toolbar() {
       on.click={game.step_forward()}
     />
     <Tool label="Start over" icon={icons.rotate_ccw} on.click={game.start_over()}/>
+    <Tool label="Keys" icon={icons.keyboard} class="wide-only" on.click={keyboard.show_help()}/>
   </div>
 }

@@ -11,20 +11,26 @@ import ./wording
 pub view Chisel(spot: Spot, face: Face) {
   live recarved = game.work.digit(spot)
 
+  // A 1 that's refused is no mistake yet, if it could be the start of a number that fits.
+  live is_half_typed = game.has_typed_one and face.candidates().any(digit => digit >= 10)
+  live refused: Digit? = if @is_half_typed { none } else { game.refused }
+
   <section class="chisel paper light" aria-label="Chisel">
     <div class="close-up">
       <Relief
         face={face}
         seed={spot.number()}
-        recarved={if game.refused is none { @recarved } else { none }}
+        recarved={if @refused is none { @recarved } else { none }}
       />
-      if game.refused is some(digit) { <Clashes face={face} digit={digit}/> }
+      if @refused is some(digit) { <Clashes face={face} digit={digit}/> }
     </div>
     <div class="caption">
       <h2>{names.spot(spot)}</h2>
-      <p role="status" class.refusal={game.refused is not none}>
-        if game.refused is some(digit) {
+      <p role="status" class.refusal={@refused is not none}>
+        if @refused is some(digit) {
           {wording.objection(face, digit) else ""}
+        } else if @is_half_typed {
+          "Type a second figure for 10 to 19."
         } else {
           "What survives allows {wording.choices(face.candidates().map(digit => Int(digit)))}."
         }

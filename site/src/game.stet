@@ -21,7 +21,13 @@ pub var name: StoneName = @addressed
 pub var work = @progress.resume(@name)
 var history = undo.History<Work>.new(max_steps: 200)
 
-pub var selected: Spot? = first_to_restore(@work)
+var cursor: Spot? = first_to_restore(@work)
+
+// Nothing is selected on a restored stone, so a stray key can't spoil it.
+pub live selected: Spot? = if @is_restored { none } else { @cursor }
+
+// The figure 1 has just been typed, so another may follow it to make a number from 10 to 19.
+pub var has_typed_one = false
 
 // The digit that was last tried on the selected spot, if the stone ruled it out.
 pub var refused: Digit? = none
@@ -54,7 +60,7 @@ fn open(wanted: StoneName) {
   @name = wanted
   @work = @progress.resume(wanted)
   @history.clear()
-  @selected = first_to_restore(@work)
+  @cursor = first_to_restore(@work)
   dismiss_messages()
 }
 
@@ -73,14 +79,22 @@ fn first_to_restore(work: Work) -> Spot? {
 }
 
 pub fn select(spot: Spot) {
-  @selected = spot
+  @cursor = spot
   @refused = none
+  @has_typed_one = false
 }
 
 pub fn recarve(digit: Digit) {
   spot = @selected else return
   var changed = copy @work
+  @has_typed_one = false
   if changed.write(:digit(spot), digit) { commit(changed) } else { @refused = digit }
+}
+
+pub fn type_figure(figure: Int) {
+  digit = if @has_typed_one { 10 + figure } else { figure }
+  recarve(digit)
+  @has_typed_one = digit == 1
 }
 
 pub fn erase() {
@@ -111,6 +125,7 @@ pub fn follow_hint() {
 
 // Steps a carry's note through each value that it could have, and then back to blank.
 pub fn cycle_carry(line: Line, place: Place) {
+  if @stone.largest_carry(line, place) == 0 { return }
   carry = Unknown.carry(line, place)
   var changed = copy @work
   next = @work.written_at(carry).map(noted => noted + 1) else 0
@@ -141,6 +156,7 @@ fn after_change() {
 
 fn dismiss_messages() {
   @refused = none
+  @has_typed_one = false
   @hint = none
   @is_hint_explained = false
 }

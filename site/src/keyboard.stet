@@ -1,0 +1,71 @@
+// Playing by the keys.
+import widgets/dialog
+import widgets/shortcuts { Command }
+import ./cursor { Direction }
+import ./game
+import ./grid { Line, Place, Spot }
+
+type Action = move(Direction) | erase | carry_across | carry_down | hint | undo | redo | help
+
+const commands: List<Command<Action>> = [
+  Command { id: :move(:left), label: "Move left", keys: "left" },
+  Command { id: :move(:right), label: "Move right", keys: "right" },
+  Command { id: :move(:up), label: "Move up", keys: "up" },
+  Command { id: :move(:down), label: "Move down", keys: "down" },
+  Command { id: :erase, label: "Erase the digit", keys: "backspace" },
+  Command { id: :carry_across, label: "Note the row's carry out of this place", keys: "r" },
+  Command { id: :carry_down, label: "Note the column's carry out of this place", keys: "c" },
+  Command { id: :hint, label: "Ask for a hint, and then for its working", keys: "h" },
+  Command { id: :undo, label: "Undo", keys: "mod+z" },
+  Command { id: :redo, label: "Redo", keys: "mod+shift+z" },
+  Command { id: :help, label: "Show these keys", keys: "?" },
+]
+
+const figure_keys: List<Command<Int>> =
+  List.filled_by(10, figure => { Command { id: figure, label: "{figure}", keys: "{figure}" } })
+
+var listener = shortcuts.Listener()
+var figure_listener = shortcuts.Listener()
+var is_help_open = false
+
+pub fn show_help() { @is_help_open = true }
+
+pub fn press(event: KeyEvent) {
+  if @figure_listener.press(event, figure_keys) is some(figure) { game.type_figure(figure) }
+  if @listener.press(event, commands) is some(action) { run(action) }
+}
+
+fn run(action: Action) {
+  match action {
+    :move(direction) => move(direction)
+    :erase => game.erase()
+    :carry_across => if game.selected is some(spot) { cycle_carry_above(spot, :row(spot.row)) }
+    :carry_down => if game.selected is some(spot) { cycle_carry_above(spot, :column(spot.column)) }
+    :hint => game.ask_for_hint()
+    :undo => game.step_back()
+    :redo => game.step_forward()
+    :help => show_help()
+  }
+}
+
+fn move(direction: Direction) {
+  from = game.selected else return
+  to = cursor.neighbor(game.stone.worn_spots(), from, direction) else return
+  game.select(to)
+  Window.focus("spot-{to.number()}")
+}
+
+fn cycle_carry_above(spot: Spot, line: Line) {
+  if Place.of(spot.place + 1) is some(above) { game.cycle_carry(line, above) }
+}
+
+pub view Help() {
+  if @is_help_open {
+    <dialog.Dialog class="paper light stack" aria-label="Keys" on.close={@is_help_open = false}>
+      <h2>"Keys"</h2>
+      <p>"Type a number from 0 to 19 to carve it on the selected digit."</p>
+      <shortcuts.Sheet commands={commands}/>
+      <button on.click={@is_help_open = false}>"Close"</button>
+    </dialog.Dialog>
+  }
+}

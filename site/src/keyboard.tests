@@ -1,0 +1,77 @@
+import test_tabs { BrowserTab, css, open_tab }
+import ./playing { carve_all_but_the_last, face, reading }
+
+with test_tabs
+
+fn press_each(tab: BrowserTab, keys: Str) {
+  for key in keys.split(' ') { tab.press(key) }
+}
+
+test "the arrows move among the worn digits, and stop at the edge" {
+  tab = open_tab("/")
+  for (key, reached) in [
+    ("up", "Heron total, twenties"),
+    ("up", "Heron total, twenties"),
+    ("down", "Heron total, ones"),
+    ("down", "Grand total, twenties"),
+    ("left", "Jade total, twenties"),
+    ("up", "Turtle jade, ones"),
+  ] {
+    tab.press(key)
+    expect tab.texts(css(".chisel h2")) == [reached] and tab.is_focused(face(reached))
+  }
+}
+
+test "a number is typed in one figure or two, and can be erased or undone" {
+  tab = open_tab("/")
+  press_each(tab, "up 1")
+  expect reading(tab, "Heron total, twenties") == "1"
+  tab.press("0")
+  expect reading(tab, "Heron total, twenties") == "10"
+  tab.press("3")
+  expect reading(tab, "Heron total, twenties") == "3"
+  tab.press("backspace")
+  expect reading(tab, "Heron total, twenties") == "worn"
+  tab.press("control+z")
+  expect reading(tab, "Heron total, twenties") == "3"
+}
+
+test "a half-typed number doesn't follow the selection" {
+  tab = open_tab("/")
+  press_each(tab, "up 1 down 5")
+  expect reading(tab, "Heron total, twenties") == "1" and reading(tab, "Heron total, ones") == "5"
+}
+
+test "a typed number that the stone rules out is refused" {
+  tab = open_tab("/")
+  press_each(tab, "1 5")
+  expect tab.has_text(css(".refusal"), "15 needs") and reading(tab, "Heron total, ones") == "worn"
+}
+
+test "r and c note the carries out of the selected place" {
+  tab = open_tab("/")
+  press_each(tab, "r r c")
+  expect tab.is_visible("Carry into the twenties of the Heron row: 1")
+  expect tab.is_visible("Carry into the twenties of the Totals column: 0")
+}
+
+test "keys leave a restored stone alone" {
+  tab = open_tab("/")
+  carve_all_but_the_last(tab)
+  press_each(tab, "2 4 backspace r h")
+  expect tab.is_visible("The stone speaks again")
+}
+
+test "the arrows in the row of grades change the grade, and not the selection" {
+  tab = open_tab("/")
+  tab.press_in(css("[role=tab][aria-selected=true]"), "right")
+  expect tab.is_visible("Lintel 1") and tab.is_focused(css("[role=tab][aria-selected=true]"))
+}
+
+test "keys don't reach the stone while their list is open" {
+  tab = open_tab("/")
+  press_each(tab, "? 5")
+  expect tab.is_visible("Erase the digit")
+  tab.press("escape")
+  expect reading(tab, "Heron total, ones") == "worn"
+}
