@@ -11,3 +11,4 @@ main { display: grid; grid-template-columns: 1fr minmax(26rem, 41rem); gap: 2.5r
 
 .toolbar { display: flex; gap: 0.2rem; align-items: center }
 .count { margin: 0 auto 0 0; color: #b9cdc4 }
+.invitation { background: var(--gold); color: #33281a; font-weight: 600 }

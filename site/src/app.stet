@@ -1,4 +1,4 @@
-import icons
+import icons { Icon }
 import site
 import widgets/tabs
 import widgets/tooltips
@@ -7,6 +7,7 @@ import ./game
 import ./glyph { Lighting }
 import ./inscription { Inscription }
 import ./keyboard
+import ./lesson { Lesson }
 import ./monument { Monument }
 import ./notebook { Notebook }
 import ./picker { GradeTabs, StonePicker }
@@ -48,6 +49,7 @@ view Toolbar() {
 
   <div class="toolbar">
     <p class="count">"{@worn - game.work.missing_spots().size} of {@worn} recarved"</p>
+    <LessonButton/>
     <Tool
       label="Undo"
       icon={icons.undo_2}
@@ -63,4 +65,19 @@ view Toolbar() {
     <Tool label="Start over" icon={icons.rotate_ccw} on.click={game.start_over()}/>
     <Tool label="Keys" icon={icons.keyboard} class="wide-only" on.click={keyboard.show_help()}/>
   </div>
+}
+
+view LessonButton() {
+  var is_open = false
+  var has_been_opened = false
+  live is_newcomer = game.progress.stones.is_empty() and not @has_been_opened
+
+  <button
+    class={if @is_newcomer { "invitation" } else { "ghost" }}
+    on.click={(@is_open, @has_been_opened) = (true, true)}
+  >
+    <Icon name={icons.book_open}/>
+    if @is_newcomer { "New here? Take the lesson" } else { "Lesson" }
+  </button>
+  if @is_open { <Lesson on.close={@is_open = false}/> }
 }

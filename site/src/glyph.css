@@ -11,7 +11,8 @@
 
 .clashes { position: relative }
 .tracing { color: #fffdf5; fill: #fffdf540; stroke: #fffdf5; stroke-width: 1.2 }
-.clash { stroke: #f0210c; stroke-width: 2.4; stroke-linecap: round; filter: drop-shadow(0 0 1px white) }
+.halo { stroke: white; stroke-width: 4.4; stroke-linecap: round }
+.clash { stroke: #e01e0a; stroke-width: 2.2; stroke-linecap: round }
 
 @media (prefers-reduced-motion: no-preference) {
   .recarved { animation: chisel 0.45s steps(7) }

@@ -34,7 +34,9 @@ pub view Clashes(face: Face, digit: Digit) {
     <g class="tracing"><Marks face={Face.carved(digit)}/></g>
     for patch in all_patches if face.clashes_at(patch, digit) {
       middle = outlines.center(patch)
-      <path class="clash" d="M{middle.x - 3.5} {middle.y - 3.5}l7 7m0 -7l-7 7"/>
+      cross = "M{middle.x - 3.5} {middle.y - 3.5}l7 7m0 -7l-7 7"
+      <path class="halo" d={cross}/>
+      <path class="clash" d={cross}/>
     }
   </svg>
 }

@@ -1,0 +1,33 @@
+p { margin: 0 }
+.question { font-weight: 700 }
+[role="status"] { color: var(--cinnabar) }
+[role="status"].right { color: #226b45; font-weight: 600 }
+
+button { min-width: 3.4rem; border: 1px solid #a58f62; background: #fffaf0 }
+button[aria-pressed="true"] { background: var(--maya-blue); color: white }
+
+figure {
+  display: flex;
+  gap: clamp(0.3rem, 2vw, 0.8rem);
+  align-items: end;
+  justify-content: center;
+  height: 11rem;
+  margin: 0;
+  font: 700 1.5rem / min(4.8rem, 15vw) var(--font-heading);
+}
+
+.value { min-width: 3.5rem }
+
+.tablet {
+  display: grid;
+  width: min(7.2rem, 22vw);
+  padding: 0.3rem;
+  border-radius: 0.7rem;
+  background: var(--limestone);
+  box-shadow: inset 2px 2px 4px #4a351680, 0 0 0 1px #6b573350;
+}
+
+.tablet:only-child { width: 13rem }
+.tablet:not(.layered) > :global(svg + svg) { border-top: 1px solid #6b573350 }
+.layered > :global(svg) { grid-area: 1 / 1 }
+.place-values { display: grid; font-size: 0.85rem }
