@@ -7,6 +7,7 @@
   --maya-blue: #0f7f92;
   --cinnabar: #b5341c;
   --gold: #f0c268;
+  --jungle: url(./jungle.svg);
   --limestone: url(./limestone.svg), linear-gradient(150deg, #e6d8b6, #d3c29a 55%, #bba97f);
 }
 
@@ -20,3 +21,8 @@
 }
 
 .paper h2 { margin: 0; font-size: 1.2rem; letter-spacing: 0 }
+
+/* On a narrow screen the chisel covers the bottom of the window, so the focus is kept above it. */
+@media (width < 66rem) {
+  :root { scroll-padding-bottom: 13rem }
+}

@@ -11,6 +11,7 @@
 
 .close-up > :global(svg) { grid-area: 1 / 1 }
 .caption p { margin: 0.2rem 0 0 }
+.prompt { color: #6a5c44; font-size: 0.82rem }
 .refusal { color: var(--cinnabar); font-weight: 600 }
 
 .candidates { grid-column: 1 / -1; display: grid; grid-template-columns: repeat(10, 1fr); gap: 0.3rem }
@@ -33,3 +34,14 @@
 .allowed span { color: inherit; font-weight: 700 }
 .allowed:hover { border-color: var(--maya-blue); color: var(--maya-blue) }
 .candidate[aria-pressed="true"] { border-color: #0a5764; background: var(--maya-blue); color: white; box-shadow: 0 2px 0 #0a5764 }
+
+/* On a narrow screen the chisel stays at the bottom, within reach of any digit. */
+@media (width < 66rem) {
+  .chisel { position: sticky; bottom: 0; z-index: 3; order: 1; gap: 0.4rem 0.6rem; padding: 0.5rem; box-shadow: 0 -0.3rem 1rem #0009 }
+  .close-up { width: 4.8rem; padding: 0.15rem }
+  .caption h2 { font-size: 0.95rem }
+  .caption p { margin: 0; font-size: 0.8rem; line-height: 1.2 }
+  .prompt { display: none }
+  .candidates { gap: 0.25rem 0.15rem }
+  .candidate { min-height: 2.75rem; padding-inline: 0.05rem }
+}

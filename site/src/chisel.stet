@@ -35,6 +35,7 @@ pub view Chisel(spot: Spot, face: Face) {
           "What survives allows {wording.choices(face.candidates().map(digit => Int(digit)))}."
         }
       </p>
+      <p class="prompt">"Let the sums decide, and press the digit to carve."</p>
     </div>
     <Tool label="Erase" icon={icons.eraser} disabled={@recarved is none} on.click={game.erase()}/>
     <div class="candidates">

@@ -1,6 +1,9 @@
 .monument {
   /* A face is as large as the window's height and width both allow. */
-  --face-height: clamp(2.1rem, min((100dvh - 19rem) / var(--faces-high), (100vw - 9.5rem) / var(--faces-wide) / 1.54), 4.6rem);
+  --room-across: clamp(23rem, 100vw - 58rem, 25rem);
+  --fit-down: max(2.5rem, (100dvh - 19rem) / var(--faces-high));
+  --fit-across: calc(var(--room-across) / var(--faces-wide) / 1.54);
+  --face-height: min(var(--fit-down), var(--fit-across), 4.6rem);
   --face-width: calc(var(--face-height) * 1.54);
   --gap: clamp(0.5rem, 1.4vw, 1.1rem);
   --cut: #5b4a31;
@@ -21,6 +24,13 @@
   box-shadow:
     inset 3px 3px 3px #fff6dd90, inset -6px -4px 9px #3a280f80,
     9px 3px 0 #6c5c40, 10px 4px 0 #40351f, 0 1.5rem 4rem #000a, 0 0 9rem #f5c56a22;
+}
+
+@media (width < 66rem) {
+  .monument {
+    --room-across: calc(min(100vw, 41rem) - 7rem - var(--faces-wide) * var(--gap) - 3vw);
+    --fit-down: max(2.5rem, (100svh - 30rem) / var(--faces-high));
+  }
 }
 
 .step { --faces-high: 6; --faces-wide: 3 }

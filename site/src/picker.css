@@ -1,5 +1,5 @@
 .grades { border: 0; box-shadow: none; gap: 0.3rem }
-.grades :global([role="tab"]) { display: grid; gap: 0; justify-items: center; height: auto; padding: 0.3rem 0.9rem }
+.grades :global([role="tab"]) { display: grid; gap: 0; justify-items: center; height: auto; padding: 0.3rem clamp(0.3rem, 2.5vw, 0.9rem); align-content: start; flex: 0 1 auto; white-space: normal }
 .grades :global([aria-selected="true"]) { border-color: var(--gold); color: var(--gold) }
 strong { font: 700 1.1rem var(--font-heading) }
 small { color: #b9cdc4 }
