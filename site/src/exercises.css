@@ -11,7 +11,7 @@ figure {
   gap: clamp(0.3rem, 2vw, 0.8rem);
   align-items: end;
   justify-content: center;
-  height: 11rem;
+  min-height: min(11rem, 34vw);
   margin: 0;
   font: 700 1.5rem / min(4.8rem, 15vw) var(--font-heading);
 }

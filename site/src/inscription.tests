@@ -47,3 +47,13 @@ test "the largest stone can be finished by hints alone" {
 
   expect tab.count(css(".seal .exact")) == 8
 }
+
+test "a stone with three columns and three places is read out in full" {
+  tab = open_tab("/?stone=altar-1")
+  while not tab.is_visible(heading) { tab.click(css(".advice button")) }
+  expect tab.texts(css("blockquote p")) == [
+    "The town of the Heron sent 179 loads of cacao, 191 of jade and 294 of plumes, 664 in all.",
+    "The town of the Turtle sent 367 loads of cacao, 32 of jade and 209 of plumes, 608 in all.",
+    "So 1,272 loads were laid before this stone, and not one went uncounted.",
+  ]
+}

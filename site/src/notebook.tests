@@ -9,6 +9,10 @@ fn figures(tab: BrowserTab, line: Str) -> List<Text> {
   tab.texts(css("[aria-label='{line}'] .figure"))
 }
 
+fn numerals(tab: BrowserTab, line: Str) -> List<Text> {
+  tab.texts(css("[aria-label='{line}'] .whole > :not(.caption, .sign, .tick)"))
+}
+
 fn ticks(tab: BrowserTab, line: Str) -> (Int, Int) {
   (tab.count(css("[aria-label='{line}'] .exact")), tab.count(css("[aria-label='{line}'] .wrong")))
 }
@@ -26,11 +30,10 @@ test "the notebook shows the selected digit's row and column, top place first" {
 
 test "whole numerals are worked out once their digits are in" {
   tab = open_tab("/")
-  whole = css("[aria-label='Heron row'] .whole > :not(.caption, .sign, .tick)")
   carve(tab, "Heron total, ones", 7)
-  expect tab.texts(whole) == ["14", "11", "?"]
+  expect numerals(tab, "Heron row") == ["14", "11", "?"]
   carve(tab, "Heron total, twenties", 3)
-  expect tab.texts(whole) == ["14", "11", "67"]
+  expect numerals(tab, "Heron row") == ["14", "11", "67"]
 }
 
 test "a carry steps through the values that it could have, and is checked against the digits" {
@@ -53,4 +56,20 @@ test "the stone marks each finished line as exact or wrong" {
   expect tab.attribute(seal, "aria-label") == "The Turtle row doesn't add up"
   tab.click("Carve 9")
   expect tab.attribute(seal, "aria-label") == "The Turtle row adds up"
+}
+
+test "three numerals can carry two, and a tall total is read in four-hundreds" {
+  // The ones of the Heron row come to 19 + 11 + 14 = 44, and the row to 179 + 191 + 294 = 664.
+  tab = open_tab("/?stone=altar-1")
+  carve(tab, "Heron jade, ones", 11)
+  carve(tab, "Heron total, ones", 4)
+  for _ in 0..3 { tab.click(css(heron_carry)) }
+  expect tab.texts(css(heron_carry)) == ["+2"] and ticks(tab, "Heron row") == (1, 0)
+
+  carve(tab, "Heron jade, twenties", 9)
+  carve(tab, "Heron plumes, twenties", 14)
+  carve(tab, "Heron total, twenties", 13)
+  carve(tab, "Heron total, four-hundreds", 1)
+  expect numerals(tab, "Heron row") == ["179", "191", "294", "664"]
+  expect tab.count(css(".monument [aria-label='The Heron row adds up']")) == 1
 }
