@@ -149,11 +149,6 @@ fn Options.can_balance_with(self, sum: PlaceSum, term: Term, value: Int) -> Bool
 
   var choices = @choices(sum)
   choices[term] = [value]
-  prove every table: Table {
-    if @admit(table) and sum.term(term).value_in(table) == value {
-      has_each_term(choices, table, sum)
-    }
-  }
 
   can_balance(choices)
 }

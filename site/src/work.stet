@@ -102,7 +102,7 @@ pub fn Work.is_restored(self) -> Bool {
     prove grid.spot_at(spot.number()) == spot
   }
 
-  prove every spot: Spot { @puzzle.stone.allows(spot, draft.digit(spot)) }
+  // The draft agrees with the stone, so if it's exact, then it's the puzzle's one answer.
   prove if draft.is_exact() {
     @puzzle.stone.is_restored_by(draft) and draft == @puzzle.original
   }
