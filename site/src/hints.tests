@@ -29,3 +29,12 @@ test "following the hints restores any stone, and then they stop" {
 
   expect next_hint(work) is none
 }
+
+test "a hint about a carry shows a worn digit in the place that settles it" {
+  stone = setter.set(:altar, 1).stone
+  place = each(grid.all_places)
+  sum = PlaceSum { line: :row(0), place }
+  shown = Hint.step(Deduction { sum, unknown: :carry(:row(0), max(place, 1)), value: 1 })
+    .spot_to_show(stone)
+  expect shown is some(spot) and spot.row == 0 and spot.place == place and stone.is_worn(spot)
+}

@@ -23,3 +23,10 @@ test "worn digits have scars, and don't say what they were" {
   expect tab.count(css(".monument .scar")) == 6 and tab.count(css(".monument button")) == 6
   expect reading(tab, "Grand total, twenties") == "worn"
 }
+
+test "the rows, columns and places are labeled" {
+  tab = open_tab("/?stone=stela-1")
+  expect tab.texts(css(".town")) == ["Heron", "Turtle", "Rabbit", "Totals"]
+  expect tab.texts(css(".headings .label")) == ["Cacao", "Jade", "Plumes", "Totals"]
+  expect tab.texts(css(".totals .place-values span")) == ["×400", "×20", "×1"]
+}
