@@ -26,7 +26,7 @@ These are proved for every stone and every move.
 
 - **Every digit lies between 0 and 19,** whether the setter carved it or the player did.
 - **Every sum is exact** in the table that's carved, along the rows and down the columns.
-- **A digit can be recarved just when its carving agrees with all the surviving stone.** A face is
+- **A candidate is allowed just when its carving agrees with all the surviving stone.** A face is
   a grid of seven patches by four. Each is either lost, or shows a dot, a bar, a shell or bare
   stone, and bare stone counts as much as the others. Each carving reads as its own digit.
 - **The setter stops in time.** A chip is made only if the solver can still find every digit, and
@@ -46,7 +46,7 @@ The claims assume that the solver returns, which isn't proved.
 - That the drawings match the faces, and all that the page shows and says, including the lesson.
 - The keys, Undo, saving, two tabs at once, and the layout at four sizes of screen.
 
-The smaller stones are also checked against a search of every possible table.
+Twenty of the smaller stones are also checked against a search of every possible table.
 
 ## Choices that the brief left open
 
