@@ -1,4 +1,4 @@
-.glyph { display: block; width: 100%; height: auto; fill: currentColor; overflow: visible }
+.glyph { display: block; margin: 0; width: 100%; height: auto; fill: currentColor; overflow: visible }
 .definitions { position: absolute; width: 0; height: 0 }
 
 .surviving { color: var(--old-paint, #7d3a26); fill: currentColor; transition: color 1.2s }
