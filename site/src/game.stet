@@ -26,8 +26,12 @@ var cursor: Spot? = first_to_restore(@work)
 // Nothing is selected on a restored stone, so a stray key can't spoil it.
 pub live selected: Spot? = if @is_restored { none } else { @cursor }
 
-// The figure 1 has just been typed, so another may follow it to make a number from 10 to 19.
-pub var has_typed_one = false
+data Snapshot { work: Work, history: undo.History<Work> }
+
+// A typed 1 is carved at once, but another figure may follow it to make a number from 10 to 19.
+// Until that's known, this is how things stood before it.
+var before_one: Snapshot? = none
+pub live has_typed_one = @before_one is not none
 
 // The digit that was last tried on the selected spot, if the stone ruled it out.
 pub var refused: Digit? = none
@@ -81,20 +85,35 @@ fn first_to_restore(work: Work) -> Spot? {
 pub fn select(spot: Spot) {
   @cursor = spot
   @refused = none
-  @has_typed_one = false
+  @before_one = none
 }
 
 pub fn recarve(digit: Digit) {
   spot = @selected else return
   var changed = copy @work
-  @has_typed_one = false
+  @before_one = none
   if changed.write(:digit(spot), digit) { commit(changed) } else { @refused = digit }
 }
 
 pub fn type_figure(figure: Int) {
-  digit = if @has_typed_one { 10 + figure } else { figure }
-  recarve(digit)
-  @has_typed_one = digit == 1
+  if @selected is none { return }
+  if @before_one.take() is some(before) {
+    go_back_to(before)
+    recarve(10 + figure)
+  } else if figure == 1 {
+    before = Snapshot { work: @work, history: @history }
+    recarve(1)
+    @before_one = before
+  } else {
+    recarve(figure)
+  }
+}
+
+fn go_back_to(before: Snapshot) {
+  if before.work == @work { return }
+  @work = before.work
+  @history = before.history
+  after_change()
 }
 
 pub fn erase() {
@@ -156,7 +175,7 @@ fn after_change() {
 
 fn dismiss_messages() {
   @refused = none
-  @has_typed_one = false
+  @before_one = none
   @hint = none
   @is_hint_explained = false
 }

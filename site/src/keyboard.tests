@@ -1,5 +1,5 @@
 import test_tabs { BrowserTab, css, open_tab }
-import ./playing { carve_all_but_the_last, face, reading }
+import ./playing { carve, carve_all_but_the_last, face, reading }
 
 with test_tabs
 
@@ -46,6 +46,40 @@ test "a typed number that the stone rules out is refused" {
   tab = open_tab("/")
   press_each(tab, "1 5")
   expect tab.has_text(css(".refusal"), "15 needs") and reading(tab, "Heron total, ones") == "worn"
+}
+
+test "a refused number leaves the stone as it was, even where its first figure fits" {
+  tab = open_tab("/")
+  carve(tab, "Heron total, twenties", 5)
+  press_each(tab, "1 5")
+  expect tab.has_text(css(".refusal"), "15 needs") and reading(tab, "Heron total, twenties") == "5"
+  tab.reload()
+  expect reading(tab, "Heron total, twenties") == "5"
+}
+
+test "a refused number leaves Undo and Redo as they were" {
+  tab = open_tab("/")
+  press_each(tab, "up 5 7 control+z 1 5 control+shift+z")
+  expect reading(tab, "Heron total, twenties") == "7"
+  press_each(tab, "1 5 control+z control+z")
+  expect reading(tab, "Heron total, twenties") == "worn" and tab.is_disabled("Undo")
+}
+
+test "a number of two figures is undone in one step" {
+  tab = open_tab("/")
+  press_each(tab, "up 5 1 0 control+z")
+  expect reading(tab, "Heron total, twenties") == "5"
+}
+
+test "a 1 that restores the stone isn't taken back by another figure" {
+  tab = open_tab("/")
+  carve_all_but_the_last(tab)
+  tab.click(face("Heron total, twenties"))
+  tab.press("backspace")
+  carve(tab, "Grand total, twenties", 2)
+  tab.click(face("Heron total, twenties"))
+  press_each(tab, "1 0")
+  expect tab.is_visible("The stone speaks again")
 }
 
 test "r and c note the carries out of the selected place" {
