@@ -88,7 +88,11 @@ pub fn Face.allows(self, digit: Digit) -> Bool {
   true
 }
 
-pub fn Face.candidates(self) -> List<Digit> { all_digits.filter(digit => @allows(digit)) }
+pub fn Face.candidates(self) -> List<Digit> {
+  claim every digit: Digit { result.has(digit) == @allows(digit) }
+
+  all_digits.filter(digit => @allows(digit))
+}
 
 // No two digits are carved alike.
 pub proof fn whole_face_allows_one_digit(carved: Digit, candidate: Digit) {

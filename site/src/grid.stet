@@ -55,6 +55,8 @@ pub data Table { digits: [Digit; spot_count] }
 pub fn Table.digit(self, spot: Spot) -> Digit { @digits[spot.number()] }
 
 pub fn Table.numeral(self, line: Line, along: Index) -> Int {
+  claim every place: Place { digit_of(result, place) == @digit(line.spot(along, place)) }
+
   @digit(line.spot(along, 0)) + 20 * @digit(line.spot(along, 1)) + 400 * @digit(line.spot(along, 2))
 }
 

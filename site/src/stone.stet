@@ -68,6 +68,16 @@ pub fn Stone.chipped(self, spot: Spot, lost: [Patch]) -> Stone {
     }
   }
 
+  // Only those patches of that face are lost.
+  claim every other: Spot {
+    result.face(other)
+      == if other == spot and @face(spot) is some(face) {
+        some(face.without(lost))
+      } else {
+        @face(other)
+      }
+  }
+
   var faces = @faces
   if @faces[spot.number()] is some(face) { faces[spot.number()] = face.without(lost) }
   Stone { faces }

@@ -1,7 +1,7 @@
 // A restoration in progress: the digits that the player has recarved, and the carries noted.
-import ./carving { Digit }
+import ./carving { Digit, Patch, mark_at }
 import ./deduction { Options, PlaceSum, Unknown, all_unknowns, unknown_count }
-import ./grid { Index, Line, Spot, Table, all_spots, spot_count }
+import ./grid { Index, Line, Place, Spot, Table, all_spots, spot_count }
 import ./puzzle { Puzzle }
 import ./stone { Stone }
 
@@ -12,19 +12,44 @@ pub type Work { pub readonly puzzle: Puzzle, written: [Int?; unknown_count] }
   }
 
 pub fn can_write(stone: Stone, unknown: Unknown, value: Int) -> Bool {
+  // A digit can be carved just where some of a face is lost, and it agrees with all that's left.
+  claim if unknown is :digit(spot) {
+    result
+      == (stone.face(spot) is some(face)
+        and face.marks.has(none)
+        and 0 <= value <= 19
+        and every patch: Patch {
+          face.marks[patch] is none or face.marks[patch] == mark_at(value, patch)
+        })
+  }
+
+  // A carry that the sum could really have is never refused.
+  claim every table: Table {
+    if unknown is :carry(line, place)
+        and stone.is_restored_by(table)
+        and value == table.carry(line, place) {
+      result
+    }
+  }
+
   match unknown {
     :digit(spot) => stone.is_worn(spot) and 0 <= value <= 19 and stone.allows(spot, value)
     :carry(line, place) => 0 <= value <= stone.largest_carry(line, place)
   }
 }
 
-pub fn Work.new(puzzle: Puzzle) -> Work { Work { puzzle, written: [none; unknown_count] } }
+pub fn Work.new(puzzle: Puzzle) -> Work {
+  claim result.puzzle == puzzle and every unknown: Unknown { result.written_at(unknown) is none }
+
+  Work { puzzle, written: [none; unknown_count] }
+}
 
 pub fn Work.written_at(self, unknown: Unknown) -> Int? { @written[unknown.number()] }
 
 // Returns false, and changes nothing, if the stone rules the value out.
 pub fn Work.write(edit self, unknown: Unknown, value: Int) -> Bool {
   claim result == can_write(@puzzle.stone, unknown, value)
+  claim @puzzle == old @puzzle
   claim every other: Unknown {
     @written_at(other)
       == if result and other == unknown { some(value) } else { old @written_at(other) }
@@ -35,10 +60,23 @@ pub fn Work.write(edit self, unknown: Unknown, value: Int) -> Bool {
   true
 }
 
-pub fn Work.erase(edit self, unknown: Unknown) { @written[unknown.number()] = none }
+pub fn Work.erase(edit self, unknown: Unknown) {
+  claim @puzzle == old @puzzle
+  claim every other: Unknown {
+    @written_at(other) == if other == unknown { none } else { old @written_at(other) }
+  }
+
+  @written[unknown.number()] = none
+}
 
 // The digit that stands at a spot now, or none if it's worn and hasn't been recarved.
 pub fn Work.digit(self, spot: Spot) -> Digit? {
+  claim if @puzzle.stone.is_worn(spot) {
+    result == @written_at(:digit(spot))
+  } else {
+    result == @puzzle.original.digit(spot)
+  }
+
   claim if result is some(digit) { @puzzle.stone.allows(spot, digit) }
   claim if @is_right_so_far() and result is some(digit) { digit == @puzzle.original.digit(spot) }
 
@@ -80,6 +118,11 @@ pub spec fn Work.is_right_so_far(self) -> Bool {
 
 // A line is judged by its digits alone, once it has them all.
 pub fn Work.line_verdict(self, line: Line) -> Verdict {
+  claim (result == :open) == any along: Index {
+    any place: Place { @digit(line.spot(along, place)) is none }
+  }
+
+  claim if result != :open { (result == :exact) == @draft().adds_up(line) }
   claim if @is_right_so_far() { result != :wrong }
 
   first = @numeral(line, 0) else return :open
@@ -108,6 +151,20 @@ pub fn Work.is_restored(self) -> Bool {
   }
 
   draft.is_exact()
+}
+
+// A player is never left with a tick on every line and a stone that isn't restored, or the reverse.
+pub proof fn ticks_win_the_game(work: Work) {
+  claim work.is_restored() == every line: Line { work.line_verdict(line) == :exact }
+
+  if every line: Line { work.line_verdict(line) == :exact } {
+    prove every spot: Spot { work.digit(spot) is not none } by {
+      prove work.line_verdict(:row(spot.row)) == :exact
+        and Line.row(spot.row).spot(spot.column, spot.place) == spot
+    }
+
+    prove work.puzzle.stone.is_restored_by(work.draft())
+  }
 }
 
 // What the stone allows, narrowed to whatever has been written.

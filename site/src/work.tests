@@ -1,4 +1,5 @@
 import ./samples { ones, small_puzzle }
+import ./setter
 
 fn recarved(digits: [Int]) -> Work {
   var work = Work(small_puzzle())
@@ -40,4 +41,17 @@ test "the stone is restored when rows and columns are all exact" {
   expect recarved([6, 17, 8, 5]).is_restored()
   expect not recarved([6, 17, 8]).is_restored()
   expect not recarved([6, 17, 5, 8]).is_restored()
+}
+
+test "a line that's out only in its twenties or its four-hundreds is wrong" {
+  // The Heron row is 179 + 191 + 294 = 664, which is written 1, 13, 4.
+  (place, digit) = each((1, 12), (2, 3))
+  var work = Work(setter.set(:altar, 1))
+  for spot in work.missing_spots() {
+    _ = work.write(:digit(spot), work.puzzle.original.digit(spot))
+  }
+
+  expect work.line_verdict(:row(0)) == :exact
+  expect work.write(:digit(Spot { row: 0, column: grid.totals, place }), digit)
+  expect work.line_verdict(:row(0)) == :wrong
 }
