@@ -17,6 +17,8 @@ pub type Puzzle {
   claim every other: Table {
     if @stone.is_restored_by(other) { other == @original }
   }
+  // The solver and the hints only look for digits that are in doubt, so every worn one has to be.
+  claim every spot: Spot { @stone.is_worn(spot) == @stone.is_in_doubt(spot) }
   // Once the stone has been chipped, every digit can still be found without a guess.
   claim @stone == Stone.carved(@original) or is_deducible(@stone, @most_open)
 
@@ -25,14 +27,16 @@ pub fn Puzzle.new(entries: [Entry; 9], most_open: Int) -> Puzzle {
   Puzzle { stone: Stone.carved(original), original, most_open }
 }
 
-// Knocks these patches off a digit, unless that would leave some digit impossible to deduce.
+// Knocks these patches off a digit, unless that would leave it in no doubt, or leave some digit
+// impossible to deduce.
 pub fn Puzzle.chip(edit self, spot: Spot, lost: [Patch]) -> Bool {
-  claim result == is_deducible((old @stone).chipped(spot, lost), @most_open)
-  claim @stone == if result { (old @stone).chipped(spot, lost) } else { old @stone }
-  claim @original == old @original
+  spec worn = (old @stone).chipped(spot, lost)
+  claim result == (worn.is_in_doubt(spot) and is_deducible(worn, @most_open))
+  claim @stone == if result { worn } else { old @stone }
+  claim @original == old @original and @most_open == old @most_open
 
   chipped = @stone.chipped(spot, lost)
-  if not is_deducible(chipped, @most_open) { return false }
+  if not chipped.is_in_doubt(spot) or not is_deducible(chipped, @most_open) { return false }
   @stone = chipped
   true
 }

@@ -39,6 +39,8 @@ const chips_to_sketch = 80
 const chips_to_try = 4
 
 pub fn set(grade: Grade, number: StoneNumber) -> Puzzle {
+  claim result.most_open == grade.most_open
+
   var rng = random.stream(number, Int(grade))
   var puzzle = Puzzle(invent_entries(grade, edit rng), grade.most_open)
   var spots = all_spots.filter(spot => puzzle.stone.is_carved(spot))

@@ -73,6 +73,12 @@ test "the setter stops at the chip that would leave two answers" {
   expect not puzzle.stone.is_worn(last)
 }
 
+test "a chip that leaves its digit in no doubt isn't made, since no hint would fill it in" {
+  var puzzle = Puzzle([6, 17, 0, 8, 5, 0, 0, 0, 0], 4)
+  expect not puzzle.chip(Spot { row: 0, column: 0, place: 0 }, [0])
+  expect puzzle.stone.worn_spots().is_empty()
+}
+
 // These sums only record what the setter made. If they change, then so have people's stones.
 test "a stone stays the same, since links and saved games only name it" {
   checksums = Grade.all.map(grade => {

@@ -10,6 +10,8 @@ pub fn Stone.carved(table: Table) -> Stone {
     every digit: Digit { result.allows(spot, digit) == (digit == table.digit(spot)) }
   }
 
+  claim every spot: Spot { not result.is_worn(spot) }
+
   var faces: [Face?; spot_count] = [none; spot_count]
   for number in 0..spot_count {
     invariant every done in 0..number { shows_only(faces[done], table.digits[done]) }
@@ -29,7 +31,7 @@ fn fresh_face(table: Table, spot: Spot) -> Face? {
 
 spec fn shows_only(face: Face?, carved: Digit) -> Bool {
   if face is some(whole) {
-    every digit: Digit { whole.allows(digit) == (digit == carved) }
+    not whole.is_worn() and every digit: Digit { whole.allows(digit) == (digit == carved) }
   } else {
     carved == 0
   }
@@ -51,6 +53,9 @@ pub fn Stone.allows(self, spot: Spot, digit: Digit) -> Bool {
 
 pub fn Stone.candidates(self, spot: Spot) -> List<Digit> {
   claim every digit: Digit { result.has(digit) == @allows(spot, digit) }
+  claim every later in 0..result.size {
+    every earlier in 0..later { result[earlier] < result[later] }
+  }
 
   var allowed = List<Digit>()
   for digit in 0..20 {
@@ -58,6 +63,20 @@ pub fn Stone.candidates(self, spot: Spot) -> List<Digit> {
   }
 
   allowed
+}
+
+// Whether what survives of a digit could be read in more than one way.
+pub fn Stone.is_in_doubt(self, spot: Spot) -> Bool {
+  claim result == any one: Digit {
+    any other: Digit { one != other and @allows(spot, one) and @allows(spot, other) }
+  }
+
+  allowed = @candidates(spot)
+  prove if allowed.size > 1 {
+    allowed[0] != allowed[1] and @allows(spot, allowed[0]) and @allows(spot, allowed[1])
+  }
+
+  allowed.size > 1
 }
 
 pub fn Stone.chipped(self, spot: Spot, lost: [Patch]) -> Stone {
