@@ -1,5 +1,6 @@
 // Reasoning about a stone as a person does: one place of one sum at a time, and with no guesses.
 // The setter uses it to decide when to stop chipping, and hints use it to find the next step.
+import ./carving { Digit }
 import ./grid { Line, Place, Spot, Table, spot_count }
 import ./stone { Stone }
 
@@ -62,16 +63,45 @@ pub proof fn balances(table: Table, sum: PlaceSum) {
     == sum.term(4).value_in(table) + 20 * sum.term(5).value_in(table)
 }
 
-spec fn has_each_term(choices: [List<Int>; 6], table: Table, sum: PlaceSum) -> Bool {
+spec fn has_each_term(choices: [List<Digit>; 6], table: Table, sum: PlaceSum) -> Bool {
   every term in 0..6 { choices[term].has(sum.term(term).value_in(table)) }
 }
 
+// One way to fill in a place, with a value for each of its terms.
+pub type Filling = [Digit; 6]
+
+// What's carried in and the three digits come to the total's digit and the twenties carried out.
+pub spec fn is_balanced(filling: Filling) -> Bool {
+  filling[0] + filling[1] + filling[2] + filling[3] == filling[4] + 20 * filling[5]
+}
+
+spec fn is_picked_from(choices: [List<Digit>; 6], filling: Filling) -> Bool {
+  every term in 0..6 { choices[term].has(filling[term]) }
+}
+
 // Whether one value can be picked for each term so that the place adds up.
-fn can_balance(choices: [List<Int>; 6]) -> Bool {
+fn can_balance(choices: [List<Digit>; 6]) -> Bool {
+  claim result == any filling: Filling { is_picked_from(choices, filling) and is_balanced(filling) }
   claim every table: Table {
     every sum: PlaceSum {
       if table.adds_up(sum.line) and has_each_term(choices, table, sum) { result }
     }
+  }
+
+  prove every carried in choices[0] {
+    every a in choices[1] {
+      every b in choices[2] {
+        every c in choices[3] {
+          if choices[5].has((carried + a + b + c) / 20)
+              and choices[4].has((carried + a + b + c) % 20) {
+            any filling: Filling { is_picked_from(choices, filling) and is_balanced(filling) }
+          }
+        }
+      }
+    }
+  } by {
+    filling: Filling = [carried, a, b, c, (carried + a + b + c) % 20, (carried + a + b + c) / 20]
+    prove is_picked_from(choices, filling) and is_balanced(filling)
   }
 
   choices[0].any(carried => choices[1].any(a => choices[2].any(b => choices[3].any(c => {
@@ -80,12 +110,26 @@ fn can_balance(choices: [List<Int>; 6]) -> Bool {
   }))))
 }
 
-// The values that each unknown could still have.
-pub type Options { values: [List<Int>; unknown_count] }
+// The values that each unknown could still have. A carry is small enough to be a Digit too.
+pub type Options { values: [List<Digit>; unknown_count] }
+  claim every list in @values { is_ascending(list) }
 
-pub fn Options.of(self, unknown: Unknown) -> read List<Int> { @values[unknown.number()] }
+spec fn is_ascending(list: [Digit]) -> Bool {
+  every later in 0..list.size {
+    every earlier in 0..later { list[earlier] < list[later] }
+  }
+}
 
-pub fn Options.is_open(self, unknown: Unknown) -> Bool { @values[unknown.number()].size > 1 }
+pub fn Options.of(self, unknown: Unknown) -> read List<Digit> { @values[unknown.number()] }
+
+pub fn Options.is_open(self, unknown: Unknown) -> Bool {
+  claim result == any one in @of(unknown) {
+    any other in @of(unknown) { one != other }
+  }
+
+  prove if @of(unknown).size > 1 { @of(unknown)[0] != @of(unknown)[1] }
+  @values[unknown.number()].size > 1
+}
 
 // Whether the table is still possible, and adds up.
 pub spec fn Options.admit(self, table: Table) -> Bool {
@@ -93,7 +137,22 @@ pub spec fn Options.admit(self, table: Table) -> Bool {
     and every unknown: Unknown { @values[unknown.number()].has(unknown.value_in(table)) }
 }
 
-pub fn first_options(stone: Stone, unknown: Unknown) -> List<Int> {
+// Whether the filling adds up, and gives each term a value that it could still have.
+pub spec fn Options.allow(self, sum: PlaceSum, filling: Filling) -> Bool {
+  is_balanced(filling) and every term in 0..6 { @of(sum.term(term)).has(filling[term]) }
+}
+
+// What the stone says of an unknown, before any sum has been worked.
+pub spec fn could_be(stone: Stone, unknown: Unknown, value: Digit) -> Bool {
+  match unknown {
+    :digit(spot) => stone.allows(spot, value)
+    :carry(line, place) => value <= stone.largest_carry(line, place)
+  }
+}
+
+pub fn first_options(stone: Stone, unknown: Unknown) -> List<Digit> {
+  claim every value: Digit { result.has(value) == could_be(stone, unknown, value) }
+  claim is_ascending(result)
   claim every table: Table {
     if stone.is_restored_by(table) { result.has(unknown.value_in(table)) }
   }
@@ -106,16 +165,26 @@ pub fn first_options(stone: Stone, unknown: Unknown) -> List<Int> {
 
 // What the stone allows before any sum has been worked.
 pub fn Options.new(stone: Stone) -> Options {
+  claim every unknown: Unknown {
+    every value: Digit {
+      result.of(unknown).has(value) == could_be(stone, unknown, value)
+    }
+  }
+
   claim every table: Table {
     if stone.is_restored_by(table) { result.admit(table) }
   }
 
-  var values: [List<Int>; unknown_count] = [[]; unknown_count]
+  var values: [List<Digit>; unknown_count] = [[]; unknown_count]
   for number in 0..unknown_count { values[number] = first_options(stone, unknown_at(number)) }
   Options { values }
 }
 
-pub fn Options.settle(edit self, unknown: Unknown, value: Int) {
+pub fn Options.settle(edit self, unknown: Unknown, value: Digit) {
+  claim every other: Unknown {
+    @of(other) == if other == unknown { [value] } else { (old self).of(other) }
+  }
+
   claim every table: Table {
     if (old self).admit(table) and unknown.value_in(table) == value { @admit(table) }
   }
@@ -123,7 +192,8 @@ pub fn Options.settle(edit self, unknown: Unknown, value: Int) {
   @values[unknown.number()] = [value]
 }
 
-fn Options.choices(self, sum: PlaceSum) -> [List<Int>; 6] {
+fn Options.choices(self, sum: PlaceSum) -> [List<Digit>; 6] {
+  claim every term in 0..6 { result[term] == @of(sum.term(term)) }
   claim every table: Table {
     if @admit(table) { has_each_term(result, table, sum) }
   }
@@ -135,6 +205,7 @@ fn Options.choices(self, sum: PlaceSum) -> [List<Int>; 6] {
 }
 
 pub fn Options.can_balance(self, sum: PlaceSum) -> Bool {
+  claim result == any filling: Filling { @allow(sum, filling) }
   claim every table: Table {
     if @admit(table) { result }
   }
@@ -142,7 +213,11 @@ pub fn Options.can_balance(self, sum: PlaceSum) -> Bool {
   can_balance(@choices(sum))
 }
 
-fn Options.can_balance_with(self, sum: PlaceSum, term: Term, value: Int) -> Bool {
+fn Options.can_balance_with(self, sum: PlaceSum, term: Term, value: Digit) -> Bool {
+  claim if @of(sum.term(term)).has(value) {
+    result == any filling: Filling { @allow(sum, filling) and filling[term] == value }
+  }
+
   claim every table: Table {
     if @admit(table) and sum.term(term).value_in(table) == value { result }
   }
@@ -154,7 +229,7 @@ fn Options.can_balance_with(self, sum: PlaceSum, term: Term, value: Int) -> Bool
 }
 
 // The values of one term that let its place add up.
-fn Options.workable(self, sum: PlaceSum, term: Term) -> List<Int> {
+fn Options.workable(self, sum: PlaceSum, term: Term) -> List<Digit> {
   claim every table: Table {
     if @admit(table) { result.has(sum.term(term).value_in(table)) }
   }
@@ -163,11 +238,17 @@ fn Options.workable(self, sum: PlaceSum, term: Term) -> List<Int> {
 }
 
 pub fn Options.open_digits(self, sum: PlaceSum) -> Int {
+  claim result
+    == Int(@is_open(sum.term(1)))
+      + Int(@is_open(sum.term(2)))
+      + Int(@is_open(sum.term(3)))
+      + Int(@is_open(sum.term(4)))
+
   grid.all_indexes.count(along => @is_open(:digit(sum.line.spot(along, sum.place))))
 }
 
 // A place whose sum leaves just one value for one of its unknowns.
-pub data Deduction { sum: PlaceSum, unknown: Unknown, value: Int }
+pub data Deduction { sum: PlaceSum, unknown: Unknown, value: Digit }
 
 // Every step that can be taken now, in the places that have at most `most_open` digits in doubt.
 pub fn Options.deductions(self, most_open: Int) -> List<Deduction> {

@@ -1,9 +1,11 @@
 // A restoration in progress: the digits that the player has recarved, and the carries noted.
 import ./carving { Digit, Patch, mark_at }
-import ./deduction { Options, PlaceSum, Unknown, all_unknowns, unknown_count }
+import ./deduction { Options, PlaceSum, Filling, Unknown, could_be, unknown_count }
 import ./grid { Index, Line, Place, Spot, Table, all_spots, spot_count }
 import ./puzzle { Puzzle }
 import ./stone { Stone }
+
+part proofs/work
 
 pub type Work { pub readonly puzzle: Puzzle, written: [Int?; unknown_count] }
   // Whatever has been recarved is a digit, and agrees with all the surviving stone.
@@ -167,23 +169,100 @@ pub proof fn ticks_win_the_game(work: Work) {
   }
 }
 
+// What has been written for an unknown, or else anything that the stone allows.
+pub spec fn Work.leaves(self, unknown: Unknown, value: Digit) -> Bool {
+  if @written_at(unknown) is some(written) {
+    value == written
+  } else {
+    could_be(@puzzle.stone, unknown, value)
+  }
+}
+
 // What the stone allows, narrowed to whatever has been written.
 pub fn Work.options(self) -> Options {
+  claim every unknown: Unknown {
+    every value: Digit { result.of(unknown).has(value) == @leaves(unknown, value) }
+  }
+
+  claim every spot: Spot { result.is_open(:digit(spot)) == (@digit(spot) is none) }
+  claim every line: Line {
+    every place: Place {
+      result.is_open(:carry(line, place)) == @lacks_note(line, place)
+    }
+  }
+
   claim if @is_right_so_far() { result.admit(@puzzle.original) }
 
   var options = Options(@puzzle.stone)
-  for unknown in all_unknowns {
+  for number in 0..unknown_count {
+    invariant every other: Unknown {
+      every value: Digit {
+        options.of(other).has(value)
+          == if other.number() < number {
+            @leaves(other, value)
+          } else {
+            could_be(@puzzle.stone, other, value)
+          }
+      }
+    }
+
+    unknown = deduction.unknown_at(number)
+    prove every other: Unknown { (other.number() == number) == (other == unknown) }
     if @written_at(unknown) is some(value) { options.settle(unknown, value) }
+  }
+
+  prove every spot: Spot { options.is_open(:digit(spot)) == (@digit(spot) is none) } by {
+    open_digit_is_missing(self, options, spot)
+  }
+
+  prove every line: Line {
+    every place: Place {
+      options.is_open(:carry(line, place)) == @lacks_note(line, place)
+    }
+  } by {
+    open_carry_lacks_note(self, options, line, place)
   }
 
   options
 }
 
+// Whether the carry into a place is still to be noted. It needs no note where there can't be one,
+// as above the top place.
+pub spec fn Work.lacks_note(self, line: Line, place: Int) -> Bool {
+  0 <= place <= 2
+    and @puzzle.stone.largest_carry(line, place) > 0
+    and @written_at(:carry(line, place)) is none
+}
+
+spec fn Work.may_carry(self, line: Line, place: Int, value: Digit) -> Bool {
+  if 0 <= place <= 2 { @leaves(:carry(line, place), value) } else { value == 0 }
+}
+
+// Whether a place's digits add up, with the carries that are noted, or could be.
+spec fn Work.can_add_up(self, line: Line, place: Place) -> Bool {
+  draft = @draft()
+  added = draft.digit(line.spot(0, place))
+    + draft.digit(line.spot(1, place))
+    + draft.digit(line.spot(2, place))
+  any carried in 0..=2 {
+    any carried_out in 0..=2 {
+      @may_carry(line, place, carried)
+        and @may_carry(line, place + 1, carried_out)
+        and carried + added == draft.digit(line.spot(grid.totals, place)) + 20 * carried_out
+    }
+  }
+}
+
 // A place is judged once it has all its digits, and is exact only when its carries are noted too.
 pub fn Work.place_verdict(self, sum: PlaceSum) -> Verdict {
+  spec has_digits = every along: Index { @digit(sum.line.spot(along, sum.place)) is not none }
+  spec has_notes = not @lacks_note(sum.line, sum.place) and not @lacks_note(sum.line, sum.place + 1)
+  claim (result == :exact) == (has_digits and has_notes and @can_add_up(sum.line, sum.place))
+  claim (result == :wrong) == (has_digits and not @can_add_up(sum.line, sum.place))
   claim if @is_right_so_far() { result != :wrong }
 
   options = @options()
+  proof place_adds_up(self, options, sum)
   if options.open_digits(sum) > 0 { return :open }
   if not options.can_balance(sum) { return :wrong }
   if options.is_open(sum.term(0)) or options.is_open(sum.term(5)) { :open } else { :exact }

@@ -37,6 +37,14 @@ test "a place is exact once its carry is noted, and wrong if the note is" {
   expect not work.write(:carry(:row(0), 1), 2)
 }
 
+test "a place isn't ticked until the carry into it is noted" {
+  var work = recarved([6, 17])
+  sum = PlaceSum { line: :row(0), place: 1 }
+  expect work.place_verdict(sum) == :open
+  expect work.write(:carry(:row(0), 1), 0) and work.place_verdict(sum) == :wrong
+  expect work.write(:carry(:row(0), 1), 1) and work.place_verdict(sum) == :exact
+}
+
 test "the stone is restored when rows and columns are all exact" {
   expect recarved([6, 17, 8, 5]).is_restored()
   expect not recarved([6, 17, 8]).is_restored()

@@ -1,0 +1,108 @@
+part of work
+
+// Lemmas that say what a Work's options mean, in terms of the player's digits and notes.
+
+spec fn Work.has_options(self, options: Options) -> Bool {
+  every unknown: Unknown {
+    every value: Digit { options.of(unknown).has(value) == @leaves(unknown, value) }
+  }
+}
+
+proof fn open_digit_is_missing(work: Work, options: Options, spot: Spot) {
+  require work.has_options(options)
+  claim options.is_open(:digit(spot)) == (work.digit(spot) is none)
+  claim if work.digit(spot) is some(digit) {
+    every value: Digit { options.of(:digit(spot)).has(value) == (value == digit) }
+  }
+
+  prove work.puzzle.stone.is_worn(spot) == work.puzzle.stone.is_in_doubt(spot)
+  prove work.puzzle.stone.allows(spot, work.puzzle.original.digit(spot))
+  prove every value: Digit {
+    options.of(:digit(spot)).has(value) == work.leaves(:digit(spot), value)
+  }
+
+  prove every value: Digit {
+    could_be(work.puzzle.stone, :digit(spot), value) == work.puzzle.stone.allows(spot, value)
+  }
+
+  prove if work.written_at(:digit(spot)) is not none { work.puzzle.stone.is_worn(spot) }
+}
+
+proof fn open_carry_lacks_note(work: Work, options: Options, line: Line, place: Place) {
+  require work.has_options(options)
+  claim options.is_open(:carry(line, place)) == work.lacks_note(line, place)
+
+  prove if work.lacks_note(line, place) {
+    options.of(:carry(line, place)).has(0) and options.of(:carry(line, place)).has(1)
+  }
+}
+
+proof fn place_adds_up(work: Work, options: Options, sum: PlaceSum) {
+  require work.has_options(options)
+  claim if every along: Index { work.digit(sum.line.spot(along, sum.place)) is not none } {
+    options.can_balance(sum) == work.can_add_up(sum.line, sum.place)
+  }
+
+  if not every along: Index { work.digit(sum.line.spot(along, sum.place)) is not none } { return }
+  (line, place, draft) = (sum.line, sum.place, work.draft())
+  (a, b, c, total) =
+    (line.spot(0, place), line.spot(1, place), line.spot(2, place), line.spot(3, place))
+  open_digit_is_missing(work, options, a)
+  open_digit_is_missing(work, options, b)
+  open_digit_is_missing(work, options, c)
+  open_digit_is_missing(work, options, total)
+  prove every value: Digit {
+    options.of(sum.term(0)).has(value) == work.may_carry(line, place, value)
+  }
+
+  prove every value: Digit {
+    options.of(sum.term(5)).has(value) == work.may_carry(line, place + 1, value)
+  }
+
+  prove every value: Digit {
+    options.of(sum.term(1)).has(value) == (value == draft.digit(a))
+  }
+
+  prove every value: Digit {
+    options.of(sum.term(2)).has(value) == (value == draft.digit(b))
+  }
+
+  prove every value: Digit {
+    options.of(sum.term(3)).has(value) == (value == draft.digit(c))
+  }
+
+  prove every value: Digit {
+    options.of(sum.term(4)).has(value) == (value == draft.digit(total))
+  }
+
+  prove every filling: Filling {
+    if options.allow(sum, filling) { work.can_add_up(line, place) }
+  } by {
+    prove work.may_carry(line, place, filling[0]) and work.may_carry(line, place + 1, filling[5])
+    prove filling[0] <= 2 and filling[5] <= 2
+    prove filling[1] == draft.digit(a)
+      and filling[2] == draft.digit(b)
+      and filling[3] == draft.digit(c)
+      and filling[4] == draft.digit(total)
+  }
+
+  prove every carried in 0..=2 {
+    every out in 0..=2 {
+      if work.may_carry(line, place, carried)
+          and work.may_carry(line, place + 1, out)
+          and carried + draft.digit(a) + draft.digit(b) + draft.digit(c)
+            == draft.digit(total) + 20 * out {
+        options.can_balance(sum)
+      }
+    }
+  } by {
+    prove options.allow(sum, [
+      carried,
+      draft.digit(a),
+      draft.digit(b),
+      draft.digit(c),
+      draft.digit(total),
+      out,
+    ])
+  }
+}
