@@ -230,6 +230,11 @@ fn Options.can_balance_with(self, sum: PlaceSum, term: Term, value: Digit) -> Bo
 
 // The values of one term that let its place add up.
 fn Options.workable(self, sum: PlaceSum, term: Term) -> List<Digit> {
+  claim is_ascending(result)
+  claim every value: Digit {
+    result.has(value) == any filling: Filling { @allow(sum, filling) and filling[term] == value }
+  }
+
   claim every table: Table {
     if @admit(table) { result.has(sum.term(term).value_in(table)) }
   }
@@ -250,8 +255,37 @@ pub fn Options.open_digits(self, sum: PlaceSum) -> Int {
 // A place whose sum leaves just one value for one of its unknowns.
 pub data Deduction { sum: PlaceSum, unknown: Unknown, value: Digit }
 
+// Whether this place, taken by itself, can add up with that value for the term and with no other.
+pub spec fn Options.force(self, sum: PlaceSum, term: Term, value: Digit) -> Bool {
+  (any filling: Filling { @allow(sum, filling) }) and every filling: Filling {
+    if @allow(sum, filling) { filling[term] == value }
+  }
+}
+
+// A step that needs no guess: one place of one sum forces a value for something that was in doubt.
+pub spec fn Options.offer(self, step: Deduction, most_open: Int) -> Bool {
+  @is_open(step.unknown) and @open_digits(step.sum) <= most_open and any term in 0..6 {
+    step.sum.term(term) == step.unknown and @force(step.sum, term, step.value)
+  }
+}
+
+fn Options.forced_value(self, sum: PlaceSum, term: Term) -> Digit? {
+  claim every value: Digit { (result == value) == @force(sum, term, value) }
+  claim every table: Table {
+    if @admit(table) and result is some(value) { sum.term(term).value_in(table) == value }
+  }
+
+  values = @workable(sum, term)
+  prove if values.size > 1 {
+    values[0] != values[1] and values.has(values[0]) and values.has(values[1])
+  }
+
+  if values is [value] { value } else { none }
+}
+
 // Every step that can be taken now, in the places that have at most `most_open` digits in doubt.
 pub fn Options.deductions(self, most_open: Int) -> List<Deduction> {
+  claim every step: Deduction { result.has(step) == @offer(step, most_open) }
   claim every table: Table {
     if @admit(table) {
       every step in result { step.unknown.value_in(table) == step.value }
@@ -259,13 +293,43 @@ pub fn Options.deductions(self, most_open: Int) -> List<Deduction> {
   }
 
   var found = List<Deduction>()
-  for sum in all_sums {
-    if @open_digits(sum) > most_open { continue }
-    for term in 0..6 {
-      unknown = sum.term(term)
-      if @is_open(unknown) and @workable(sum, term) is [value] {
-        found.push(Deduction { sum, unknown, value })
-      }
+  for done, sum in all_sums {
+    invariant every step: Deduction {
+      found.has(step) == (all_sums[..done].has(step.sum) and @offer(step, most_open))
+    }
+
+    found.append(@deductions_in(sum, most_open))
+  }
+
+  prove every sum: PlaceSum { all_sums.has(sum) }
+
+  found
+}
+
+fn Options.deductions_in(self, sum: PlaceSum, most_open: Int) -> List<Deduction> {
+  claim every step: Deduction {
+    result.has(step) == (step.sum == sum and @offer(step, most_open))
+  }
+
+  claim every table: Table {
+    if @admit(table) {
+      every step in result { step.unknown.value_in(table) == step.value }
+    }
+  }
+
+  var found = List<Deduction>()
+  if @open_digits(sum) > most_open { return found }
+  for term in 0..6 {
+    invariant every step: Deduction {
+      found.has(step)
+        == (step.sum == sum and @is_open(step.unknown) and any done in 0..term {
+          sum.term(done) == step.unknown and @force(sum, done, step.value)
+        })
+    }
+
+    unknown = sum.term(term)
+    if @is_open(unknown) and @forced_value(sum, term) is some(value) {
+      found.push(Deduction { sum, unknown, value })
     }
   }
 
