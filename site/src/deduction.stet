@@ -4,6 +4,8 @@ import ./carving { Digit }
 import ./grid { Line, Place, Spot, Table, spot_count }
 import ./stone { Stone }
 
+part proofs/deduction
+
 // Something to work out: a digit, or what a line carries into one of its places.
 pub type Unknown = digit(Spot) | carry(Line, Place)
 
@@ -131,6 +133,8 @@ pub fn Options.is_open(self, unknown: Unknown) -> Bool {
   @values[unknown.number()].size > 1
 }
 
+pub spec fn Options.open_count(self) -> Int { @values.count(list => list.size > 1) }
+
 // Whether the table is still possible, and adds up.
 pub spec fn Options.admit(self, table: Table) -> Bool {
   table.is_exact()
@@ -181,6 +185,7 @@ pub fn Options.new(stone: Stone) -> Options {
 }
 
 pub fn Options.settle(edit self, unknown: Unknown, value: Digit) {
+  claim @open_count() == (old self).open_count() - Int((old self).is_open(unknown))
   claim every other: Unknown {
     @of(other) == if other == unknown { [value] } else { (old self).of(other) }
   }
@@ -336,7 +341,29 @@ fn Options.deductions_in(self, sum: PlaceSum, most_open: Int) -> List<Deduction>
   found
 }
 
+fn Options.take_steps(edit self, steps: [Deduction]) {
+  proved require every step in steps { @is_open(step.unknown) }
+  claim every unknown: Unknown {
+    @of(unknown) == (old self).of(unknown)
+      or any step in steps { step.unknown == unknown and @of(unknown) == [step.value] }
+  }
+
+  claim if not steps.is_empty() { @open_count() < (old self).open_count() }
+
+  for done, step in steps {
+    invariant every unknown: Unknown {
+      @of(unknown) == (old self).of(unknown)
+        or any taken in steps { taken.unknown == unknown and @of(unknown) == [taken.value] }
+    }
+
+    invariant if done == 0 { self == old self } else { @open_count() < (old self).open_count() }
+
+    @settle(step.unknown, step.value)
+  }
+}
+
 fn Options.has_every_digit(self) -> Bool {
+  claim result == every spot: Spot { @of(:digit(spot)).size == 1 }
   claim every one: Table {
     every other: Table {
       if result and @admit(one) and @admit(other) { one == other }
@@ -347,8 +374,46 @@ fn Options.has_every_digit(self) -> Bool {
   @values[..spot_count].all(values => values.size == 1)
 }
 
+// Whether an unknown is a digit, or a carry into or out of a place that has a digit in doubt.
+pub spec fn Options.bears_on_a_digit(self, unknown: Unknown) -> Bool {
+  :carry(line, place) = unknown else return true
+  any near: Place {
+    place - 1 <= near <= place and @open_digits(PlaceSum { line, place: near }) > 0
+  }
+}
+
+// Whether a restorer could have come to these options without a mistake, in whatever order.
+pub spec fn Options.are_on_the_way(self, stone: Stone, table: Table) -> Bool {
+  @admit(table) and every unknown: Unknown {
+    every value in @of(unknown) { could_be(stone, unknown, value) }
+  }
+}
+
+// Whether a digit is in doubt, and no forced step would help.
+pub spec fn Options.are_stuck(self, most_open: Int) -> Bool {
+  (any spot: Spot { @is_open(:digit(spot)) })
+    and not any step: Deduction { @offer(step, most_open) and @bears_on_a_digit(step.unknown) }
+}
+
+// Whatever a restorer has rightly found so far, there's a forced step to take next. This says
+// nothing of how the solver works, and a stone with one answer that has to be guessed doesn't meet
+// it.
+pub spec fn needs_no_guess(stone: Stone, most_open: Int) -> Bool {
+  every options: Options {
+    every table: Table {
+      if options.are_on_the_way(stone, table) { not options.are_stuck(most_open) }
+    }
+  }
+}
+
 // Whether such steps, taken one after another, recover every digit.
 pub fn is_deducible(stone: Stone, most_open: Int) -> Bool {
+  claim terminates
+  claim never panics
+  claim if any table: Table { stone.is_restored_by(table) } {
+    result == needs_no_guess(stone, most_open)
+  }
+
   claim if result {
     every one: Table {
       every other: Table {
@@ -359,14 +424,21 @@ pub fn is_deducible(stone: Stone, most_open: Int) -> Bool {
 
   var options = Options(stone)
   loop {
+    decreases options.open_count()
     invariant every table: Table {
-      if stone.is_restored_by(table) { options.admit(table) }
+      if stone.is_restored_by(table) { options.are_on_the_way(stone, table) }
     }
+
+    // The solver gets no further than any restorer who is stuck.
+    invariant options.are_behind_the_stuck(stone, most_open)
 
     steps = options.deductions(most_open)
     if steps.is_empty() { break }
-    for step in steps { options.settle(step.unknown, step.value) }
+    spec before = options
+    options.take_steps(steps)
+    proof stays_behind_the_stuck(stone, most_open, before, options)
   }
 
+  proof settles_the_question(stone, most_open, options)
   options.has_every_digit()
 }

@@ -1,7 +1,7 @@
 // A worn stone together with its answer. The claims here are the puzzle's promise to its player,
 // and since `chip` is the only way to wear one down, no setter can break them.
 import ./carving { Patch }
-import ./deduction { is_deducible }
+import ./deduction { is_deducible, needs_no_guess }
 import ./grid { Entry, Spot, Table }
 import ./stone { Stone }
 
@@ -19,8 +19,8 @@ pub type Puzzle {
   }
   // The solver and the hints only look for digits that are in doubt, so every worn one has to be.
   claim every spot: Spot { @stone.is_worn(spot) == @stone.is_in_doubt(spot) }
-  // Once the stone has been chipped, every digit can still be found without a guess.
-  claim @stone == Stone.carved(@original) or is_deducible(@stone, @most_open)
+  // However the stone has been chipped, every digit can still be found without a guess.
+  claim needs_no_guess(@stone, @most_open)
 
 pub fn Puzzle.new(entries: [Entry; 9], most_open: Int) -> Puzzle {
   original = Table.totaling(entries)
@@ -31,7 +31,7 @@ pub fn Puzzle.new(entries: [Entry; 9], most_open: Int) -> Puzzle {
 // impossible to deduce.
 pub fn Puzzle.chip(edit self, spot: Spot, lost: [Patch]) -> Bool {
   spec worn = (old @stone).chipped(spot, lost)
-  claim result == (worn.is_in_doubt(spot) and is_deducible(worn, @most_open))
+  claim result == (worn.is_in_doubt(spot) and needs_no_guess(worn, @most_open))
   claim @stone == if result { worn } else { old @stone }
   claim @original == old @original and @most_open == old @most_open
 

@@ -1,6 +1,7 @@
 import ./carving { Digit }
 import ./deduction { is_deducible }
 import ./grid { Spot, Table }
+import ./samples { ones }
 import ./stone { Stone }
 
 fn entry_choices(stone: Stone, row: Index, column: Index) -> List<Digit> {
@@ -25,8 +26,7 @@ fn possible_rows(stone: Stone, row: Index) -> List<[Entry; 3]> {
   for a in entry_choices(stone, row, 0) {
     for b in entry_choices(stone, row, 1) {
       for c in entry_choices(stone, row, 2) {
-        ones = Spot { row, column: grid.totals, place: 0 }
-        if stone.allows(ones, (a + b + c) % 20) { rows.push([a, b, c]) }
+        if stone.allows(ones(row, grid.totals), (a + b + c) % 20) { rows.push([a, b, c]) }
       }
     }
   }
@@ -73,9 +73,20 @@ test "the setter stops at the chip that would leave two answers" {
   expect not puzzle.stone.is_worn(last)
 }
 
+test "the setter stops at the chip that would leave one answer, but only for a guesser" {
+  // The 6 could be an 8. That would make the 5 a 7, which it can't be, but no one sum says so.
+  var puzzle = Puzzle([6, 17, 0, 8, 5, 0, 0, 0, 0], 4)
+  expect puzzle.chip(ones(0, 1), all_patches) and puzzle.chip(ones(1, 0), all_patches)
+  expect puzzle.chip(ones(0, 0), all_patches.filter(patch => patch != 10))
+
+  lost = all_patches.filter(patch => patch != 9)
+  expect count_answers(puzzle.stone.chipped(ones(1, 1), lost)) == 1
+  expect not puzzle.chip(ones(1, 1), lost)
+}
+
 test "a chip that leaves its digit in no doubt isn't made, since no hint would fill it in" {
   var puzzle = Puzzle([6, 17, 0, 8, 5, 0, 0, 0, 0], 4)
-  expect not puzzle.chip(Spot { row: 0, column: 0, place: 0 }, [0])
+  expect not puzzle.chip(ones(0, 0), [0])
   expect puzzle.stone.worn_spots().is_empty()
 }
 

@@ -1,0 +1,215 @@
+part of deduction
+
+// Why the order of the steps doesn't matter. Suppose that some restorer is stuck. The solver starts
+// with all of that restorer's doubts, and can't lose one of them that bears on a digit, since the
+// step that did so would be forced for the restorer too. So then the solver can't finish either.
+
+spec fn Options.cover(self, other: Options) -> Bool {
+  every unknown: Unknown {
+    if other.bears_on_a_digit(unknown) {
+      every value in other.of(unknown) { @of(unknown).has(value) }
+    }
+  }
+}
+
+spec fn Options.are_behind_the_stuck(self, stone: Stone, most_open: Int) -> Bool {
+  every stuck: Options {
+    every table: Table {
+      if stuck.are_on_the_way(stone, table) and stuck.are_stuck(most_open) { @cover(stuck) }
+    }
+  }
+}
+
+spec fn true_filling(table: Table, sum: PlaceSum) -> Filling {
+  [
+    sum.term(0).value_in(table), sum.term(1).value_in(table), sum.term(2).value_in(table),
+    sum.term(3).value_in(table), sum.term(4).value_in(table), sum.term(5).value_in(table),
+  ]
+}
+
+proof fn allows_the_truth(options: Options, table: Table, sum: PlaceSum) {
+  require options.admit(table)
+  claim options.allow(sum, true_filling(table, sum))
+  claim every term in 0..6 {
+    true_filling(table, sum)[term] == sum.term(term).value_in(table)
+  }
+
+  balances(table, sum)
+}
+
+proof fn restores(options: Options, stone: Stone, table: Table) {
+  require options.are_on_the_way(stone, table)
+  claim stone.is_restored_by(table)
+
+  prove every spot: Spot { stone.allows(spot, table.digit(spot)) } by {
+    prove options.of(:digit(spot)).has(table.digit(spot))
+  }
+}
+
+// Once a place has all its digits, they force both its carries.
+proof fn digits_force_carries(
+  options: Options,
+  stone: Stone,
+  table: Table,
+  sum: PlaceSum,
+  filling: Filling,
+) {
+  require options.are_on_the_way(stone, table),
+    options.open_digits(sum) == 0,
+    options.allow(sum, filling)
+  claim every term in 0..6 { filling[term] == sum.term(term).value_in(table) }
+
+  allows_the_truth(options, table, sum)
+  truth = true_filling(table, sum)
+  prove filling[1] == truth[1]
+    and filling[2] == truth[2]
+    and filling[3] == truth[3]
+    and filling[4] == truth[4]
+  prove could_be(stone, sum.term(0), filling[0])
+  prove filling[0] <= 2 and truth[0] <= 2
+  prove filling[0] == truth[0] and filling[5] == truth[5]
+}
+
+// While a place has a digit in doubt, each of its terms bears on that digit.
+proof fn cover_allows(
+  solver: Options,
+  other: Options,
+  stone: Stone,
+  table: Table,
+  sum: PlaceSum,
+  filling: Filling,
+) {
+  require solver.admit(table), solver.cover(other), other.are_on_the_way(stone, table)
+  require other.open_digits(sum) > 0, other.allow(sum, filling)
+  claim solver.allow(sum, filling)
+
+  prove PlaceSum { line: sum.line, place: sum.place } == sum
+  prove every term in 0..5 { other.bears_on_a_digit(sum.term(term)) }
+
+  if sum.place < 2 {
+    prove other.bears_on_a_digit(sum.term(5))
+  } else {
+    prove could_be(stone, sum.term(5), filling[5])
+    prove filling[5] == sum.term(5).value_in(table)
+  }
+}
+
+// A step that's forced for the solver is forced for anyone who knows as much.
+proof fn is_offered_too(
+  solver: Options,
+  other: Options,
+  stone: Stone,
+  table: Table,
+  step: Deduction,
+  most_open: Int,
+) {
+  require solver.admit(table), solver.cover(other), other.are_on_the_way(stone, table)
+  require solver.offer(step, most_open)
+  claim step.value == step.unknown.value_in(table)
+  claim if other.is_open(step.unknown) { other.offer(step, most_open) }
+
+  sum = step.sum
+  allows_the_truth(solver, table, sum)
+  allows_the_truth(other, table, sum)
+  prove every term in 1..5 {
+    if other.is_open(sum.term(term)) { solver.is_open(sum.term(term)) }
+  } by {
+    prove other.bears_on_a_digit(sum.term(term))
+  }
+
+  prove other.open_digits(sum) <= solver.open_digits(sum)
+  prove every filling: Filling {
+    if other.allow(sum, filling) { solver.allow(sum, filling) }
+  } by {
+    if other.open_digits(sum) > 0 {
+      cover_allows(solver, other, stone, table, sum, filling)
+    } else {
+      digits_force_carries(other, stone, table, sum, filling)
+    }
+  }
+
+  prove every term in 0..6 {
+    if solver.force(sum, term, step.value) { other.force(sum, term, step.value) }
+  }
+}
+
+proof fn stays_behind_the_stuck(stone: Stone, most_open: Int, before: Options, after: Options) {
+  require before.are_behind_the_stuck(stone, most_open)
+  require every table: Table {
+    if stone.is_restored_by(table) { before.are_on_the_way(stone, table) }
+  }
+
+  require every unknown: Unknown {
+    after.of(unknown) == before.of(unknown) or any step: Deduction {
+      before.offer(step, most_open)
+        and step.unknown == unknown
+        and after.of(unknown) == [step.value]
+    }
+  }
+
+  claim after.are_behind_the_stuck(stone, most_open)
+  claim every table: Table {
+    if stone.is_restored_by(table) { after.are_on_the_way(stone, table) }
+  }
+
+  prove every table: Table {
+    if stone.is_restored_by(table) { after.are_on_the_way(stone, table) }
+  } by {
+    prove every step: Deduction {
+      if before.offer(step, most_open) { step.value == step.unknown.value_in(table) }
+    } by {
+      is_offered_too(before, before, stone, table, step, most_open)
+    }
+  }
+
+  prove every stuck: Options {
+    every table: Table {
+      if stuck.are_on_the_way(stone, table) and stuck.are_stuck(most_open) { after.cover(stuck) }
+    }
+  } by {
+    restores(stuck, stone, table)
+    prove every step: Deduction {
+      if before.offer(step, most_open) and stuck.bears_on_a_digit(step.unknown) {
+        every value in stuck.of(step.unknown) { value == step.value }
+      }
+    } by {
+      is_offered_too(before, stuck, stone, table, step, most_open)
+      prove not stuck.is_open(step.unknown) and stuck.of(step.unknown).has(step.value)
+    }
+  }
+}
+
+// When the solver has no step left, it has either finished, or is itself a restorer who is stuck.
+proof fn settles_the_question(stone: Stone, most_open: Int, last: Options) {
+  require last.are_behind_the_stuck(stone, most_open)
+  require every table: Table {
+    if stone.is_restored_by(table) { last.are_on_the_way(stone, table) }
+  }
+
+  require every step: Deduction { not last.offer(step, most_open) }
+  claim if any table: Table { stone.is_restored_by(table) } {
+    last.has_every_digit() == needs_no_guess(stone, most_open)
+  }
+
+  if last.has_every_digit() {
+    prove every stuck: Options {
+      every table: Table {
+        if stuck.are_on_the_way(stone, table) { not stuck.are_stuck(most_open) }
+      }
+    } by {
+      prove if last.cover(stuck) {
+        every spot: Spot { not stuck.is_open(:digit(spot)) }
+      } by {
+        prove every spot: Spot {
+          stuck.bears_on_a_digit(:digit(spot)) and not last.is_open(:digit(spot))
+        }
+      }
+    }
+  } else {
+    prove every table: Table {
+      if stone.is_restored_by(table) { last.are_stuck(most_open) }
+    } by {
+      prove every spot: Spot { last.of(:digit(spot)).has(table.digit(spot)) }
+    }
+  }
+}
