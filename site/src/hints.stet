@@ -2,7 +2,7 @@
 import ./deduction { Deduction, Options, PlaceSum, Unknown }
 import ./grid { Spot }
 import ./stone { Stone }
-import ./work { Work }
+import ./work { Work, can_write }
 
 pub type Hint = mistake(Unknown) | step(Deduction)
 
@@ -32,9 +32,25 @@ pub fn next_hint(work: Work) -> Hint? {
 
   claim if result is some(:step(step)) { step.value == step.unknown.value_in(work.puzzle.original) }
 
+  // There's a hint until the stone is restored, and a mistake is never passed over.
+  claim (result is none) == (work.is_restored() and work.is_right_so_far())
+  claim (result is some(:mistake(_))) == not work.is_right_so_far()
+
+  // A step is forced by the place that it names, and fills in a blank.
+  claim if result is some(:step(step)) {
+    work.options().offer(step, 4)
+      and work.written_at(step.unknown) is none
+      and can_write(work.puzzle.stone, step.unknown, step.value)
+  }
+
   if first_mistake(work) is some(unknown) { return :mistake(unknown) }
   options = work.options()
   useful = options.deductions(4).filter(step => is_useful(options, step.unknown))
+  proof has_a_step(work)
+  prove every step: Deduction {
+    useful.has(step) == (options.offer(step, 4) and options.bears_on_a_digit(step.unknown))
+  }
+
   :step(try useful.min_by(step => effort(options, step)))
 }
 
@@ -57,9 +73,11 @@ fn first_mistake(work: Work) -> Unknown? {
 
 // A carry only helps if there's still a digit to find on one side of it.
 fn is_useful(options: Options, unknown: Unknown) -> Bool {
+  claim result == options.bears_on_a_digit(unknown)
+
   :carry(line, place) = unknown else return true
   options.open_digits(PlaceSum { line, place }) > 0
-    or options.open_digits(PlaceSum { line, place: place - 1 }) > 0
+    or (place > 0 and options.open_digits(PlaceSum { line, place: place - 1 }) > 0)
 }
 
 // A step is easier the less is in doubt, and a digit is worth more than a carry that's as easy.
@@ -67,4 +85,20 @@ fn effort(options: Options, step: Deduction) -> Int {
   open_digits = options.open_digits(step.sum)
   if step.unknown is :carry(_, _) { return 2 * open_digits + 3 }
   2 * open_digits + if options.is_open(step.sum.term(0)) { 2 } else { 0 }
+}
+
+// Good work is on the way to the original, so the puzzle's promise of a forced step applies to it.
+proof fn has_a_step(work: Work) {
+  require work.is_right_so_far()
+  claim work.is_restored() == not any step: Deduction {
+    work.options().offer(step, 4) and work.options().bears_on_a_digit(step.unknown)
+  }
+
+  (options, puzzle) = (work.options(), work.puzzle)
+  prove options.are_on_the_way(puzzle.stone, puzzle.original)
+  prove not options.are_stuck(puzzle.most_open)
+  prove work.is_restored() == every spot: Spot { not options.is_open(:digit(spot)) }
+  prove every step: Deduction {
+    if options.offer(step, puzzle.most_open) { options.offer(step, 4) }
+  }
 }

@@ -1,5 +1,6 @@
+import ./deduction { UnknownNumber }
 import ./samples { ones, small_puzzle }
-import ./setter { Grade }
+import ./setter { Grade, StoneNumber }
 
 fn step_for(work: Work) -> Deduction {
   some(:step(step)) = next_hint(work) else panic("there should be a step to take")
@@ -19,15 +20,53 @@ test "a wrong digit or a wrong carry is pointed out before any step" {
   expect next_hint(work) == :mistake(unknown)
 }
 
-test "following the hints restores any stone, and then they stop" {
-  var work = Work(setter.set(each(Grade.all), each(1..=4)))
+// The notebook shows the two lines through the selected digit, so that has to be on the hint's
+// line.
+fn finish_by_hints(edit work: Work) {
   while not work.is_restored() {
     step = step_for(work)
+    shown = Hint.step(step).spot_to_show(work.puzzle.stone)
+    expect shown is some(spot)
+      and work.puzzle.stone.is_worn(spot)
+      and spot.lines().has(step.sum.line)
     expect work.written_at(step.unknown) is none
     expect work.write(step.unknown, step.value)
   }
 
   expect next_hint(work) is none
+}
+
+test "following the hints restores any stone, and then they stop" {
+  // Lintel 31 and Altar 31 need a carry out of a place whose neighbor above has all its digits.
+  var work = Work(setter.set(each(Grade.all), each(1, 2, 3, 4, 31)))
+  finish_by_hints(edit work)
+}
+
+// A player writes the right value there, or else the next one that the stone allows.
+data Move { unknown: UnknownNumber, is_right: Bool }
+
+test "hints finish work that was begun in any order, mistakes and all" (
+  grade: Grade,
+  number: StoneNumber,
+  moves: List<Move>,
+) {
+  set_time_limit(120s)
+  var work = Work(setter.set(grade, number))
+  for move in moves {
+    unknown = deduction.unknown_at(move.unknown)
+    right = unknown.value_in(work.puzzle.original)
+    for offset in Int(not move.is_right)..20 {
+      if work.write(unknown, (right + offset) % 20) { break }
+    }
+  }
+
+  while next_hint(work) is some(:mistake(unknown)) {
+    expect work.written_at(unknown) is some(value)
+      and value != unknown.value_in(work.puzzle.original)
+    work.erase(unknown)
+  }
+
+  finish_by_hints(edit work)
 }
 
 test "a hint about a carry shows a worn digit in the place that settles it" {
