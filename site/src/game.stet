@@ -77,6 +77,10 @@ fn catch_up() {
   dismiss_messages()
 }
 
+// A tab that was frozen has missed what the others saved. So every move begins with this, or it
+// would be made on old marks, and saved over the new ones.
+fn hear_other_tabs() { @saved.read_again() }
+
 // A sum is worked from the ones upward, so that's where to begin.
 fn first_to_restore(work: Work) -> Spot? {
   work.missing_spots().min_by(spot => spot.place) else work.puzzle.stone.worn_spots().first()
@@ -89,6 +93,7 @@ pub fn select(spot: Spot) {
 }
 
 pub fn recarve(digit: Digit) {
+  hear_other_tabs()
   spot = @selected else return
   var changed = copy @work
   @before_one = none
@@ -96,6 +101,7 @@ pub fn recarve(digit: Digit) {
 }
 
 pub fn type_figure(figure: Int) {
+  hear_other_tabs()
   if @selected is none { return }
   if @before_one.take() is some(before) {
     go_back_to(before)
@@ -117,6 +123,7 @@ fn go_back_to(before: Snapshot) {
 }
 
 pub fn erase() {
+  hear_other_tabs()
   if @selected is some(spot) { rub_out(:digit(spot)) }
 }
 
@@ -132,6 +139,7 @@ pub fn ask_for_hint() {
 }
 
 pub fn follow_hint() {
+  hear_other_tabs()
   given = @hint else return
   match given {
     :mistake(unknown) => rub_out(unknown)
@@ -144,6 +152,7 @@ pub fn follow_hint() {
 
 // Steps a carry's note through each value that it could have, and then back to blank.
 pub fn cycle_carry(line: Line, place: Place) {
+  hear_other_tabs()
   if @stone.largest_carry(line, place) == 0 { return }
   carry = Unknown.carry(line, place)
   var changed = copy @work
@@ -152,7 +161,10 @@ pub fn cycle_carry(line: Line, place: Place) {
   commit(changed)
 }
 
-pub fn start_over() { commit(Work(@work.puzzle)) }
+pub fn start_over() {
+  hear_other_tabs()
+  commit(Work(@work.puzzle))
+}
 
 fn commit(take changed: Work) {
   if changed != @work { @history.record(replace(edit @work, changed)) }
@@ -160,10 +172,12 @@ fn commit(take changed: Work) {
 }
 
 pub fn step_back() {
+  hear_other_tabs()
   if @history.undo(edit @work) { after_change() }
 }
 
 pub fn step_forward() {
+  hear_other_tabs()
   if @history.redo(edit @work) { after_change() }
 }
 

@@ -1,4 +1,4 @@
-import test_tabs { css, open_tab, wait }
+import test_tabs { BrowserTab, css, open_tab, wait }
 import ./playing { carve, face, reading }
 
 with test_tabs
@@ -52,6 +52,47 @@ test "two tabs share a stone, and Undo in one can't erase the other's work" {
   wait(1s)
   expect one.is_visible("2 of 6 recarved") and other.is_visible("2 of 6 recarved")
   expect one.is_disabled("Undo")
+}
+
+// A tab that's frozen, or in the back/forward cache, isn't told what the others save.
+fn save_unheard(tab: BrowserTab, slug: Str, notes: Str) {
+  stones = `{"stones":{"SLUG":{"notes":NOTES}}}`.replace("SLUG", slug).replace("NOTES", notes)
+  tab.store(:local, "worn-number-stone", stones, is_heard: false)
+}
+
+test "a tab that missed another's work doesn't save over it" {
+  tab = open_tab("/")
+
+  // These leave something to erase, undo and redo, and a hint to write in.
+  for key in ["5", "6", "control+z", "h", "h"] { tab.press(key) }
+  tab.click(face("Heron total, ones"))
+  save_unheard(tab, "step-1", `[{"unknown":15,"value":9}]`)
+  if each(true, false) {
+    tab.click(each("Carve 6", "Erase", "Undo", "Redo", "Write it in"))
+  } else {
+    tab.press(each("7", "r", "backspace"))
+  }
+
+  tab.reload()
+  expect reading(tab, "Turtle jade, ones") == "9"
+}
+
+test "half a typed number isn't taken back over another tab's work" {
+  tab = open_tab("/")
+  for key in ["up", "1"] { tab.press(key) }
+  save_unheard(tab, "step-1", `[{"unknown":15,"value":9}]`)
+  tab.press("0")
+  tab.reload()
+  expect reading(tab, "Turtle jade, ones") == "9"
+}
+
+test "a move stays on the stone, though the tab had missed a save" {
+  tab = open_tab("/")
+  save_unheard(tab, each("step-1", "step-2"), `[{"unknown":15,"value":9}]`)
+  carve(tab, "Heron total, ones", 5)
+  expect reading(tab, "Heron total, ones") == "5"
+  tab.reload()
+  expect reading(tab, "Heron total, ones") == "5"
 }
 
 test "a tab on another stone leaves this one's Undo alone" {
