@@ -1,4 +1,6 @@
+import random { Rng }
 import test_tabs { BrowserTab, css, open_tab, wait }
+import ./carving { Digit }
 import ./playing { carve, face, reading }
 
 with test_tabs
@@ -54,10 +56,13 @@ test "two tabs share a stone, and Undo in one can't erase the other's work" {
   expect one.is_disabled("Undo")
 }
 
+fn saved_game(slug: Str, notes: Str) -> Text {
+  `{"stones":{"SLUG":{"notes":NOTES}}}`.replace("SLUG", slug).replace("NOTES", notes)
+}
+
 // A tab that's frozen, or in the back/forward cache, isn't told what the others save.
 fn save_unheard(tab: BrowserTab, slug: Str, notes: Str) {
-  stones = `{"stones":{"SLUG":{"notes":NOTES}}}`.replace("SLUG", slug).replace("NOTES", notes)
-  tab.store(:local, "worn-number-stone", stones, is_heard: false)
+  tab.store(:local, "worn-number-stone", saved_game(slug, notes), is_heard: false)
 }
 
 test "a tab that missed another's work doesn't save over it" {
@@ -101,6 +106,94 @@ test "a tab on another stone leaves this one's Undo alone" {
   other.click("Next stone")
   wait(1s)
   expect one.is_visible("Step 1") and not one.is_disabled("Undo")
+}
+
+// A plain model of the first stone's twenties of the Heron total, which may be 0 to 10.
+data Model { digit: Int? = none, undone: List<Int?> = [], earlier: List<Int?> = [] }
+
+fn Model.put(edit self, digit: Int?) {
+  if digit == @digit or (digit else 0) > 10 { return }
+  @earlier.push(@digit)
+  @undone = []
+  @digit = digit
+}
+
+type Deed = type_number(Digit) | press(Digit) | erase | start_over | undo | redo | reload
+
+fn random_deed(edit rng: Rng) -> Deed {
+  digit = rng.below(20)
+  deeds: [Deed; 10] = [
+    :type_number(digit),
+    :type_number(digit),
+    :type_number(10),
+    :press(digit),
+    :erase,
+    :start_over,
+    :undo,
+    :undo,
+    :redo,
+    :reload,
+  ]
+  deeds[rng.below(deeds.size)]
+}
+
+test "keys, presses, Undo and reloads agree with a plain model" {
+  set_time_limit(120s)
+  label = "Heron total, twenties"
+  tab = open_tab("/")
+  var model = Model {}, rng = random.new(each(1..=5))
+  for _ in 0..40 {
+    tab.click(face(label))
+    match random_deed(edit rng) {
+      :type_number(digit) => {
+        for figure in "{digit}".chars { tab.press("{figure}") }
+        model.put(digit)
+      }
+      :press(digit) => {
+        tab.click(if digit <= 10 { "Carve {digit}" } else { "Why not {digit}?" })
+        model.put(digit)
+      }
+      :erase => {
+        tab.press("backspace")
+        model.put(none)
+      }
+      :start_over => {
+        tab.click("Start over")
+        model.put(none)
+      }
+      :undo => {
+        tab.press("control+z")
+        if model.earlier.pop() is some(digit) {
+          model.undone.push(replace(edit model.digit, digit))
+        }
+      }
+      :redo => {
+        tab.press("control+shift+z")
+        if model.undone.pop() is some(digit) {
+          model.earlier.push(replace(edit model.digit, digit))
+        }
+      }
+      :reload => {
+        tab.reload()
+        model = Model { digit: model.digit }
+      }
+    }
+
+    expect reading(tab, label) == (model.digit.map(digit => "{digit}") else "worn")
+    expect tab.is_disabled("Undo") == model.earlier.is_empty()
+    expect tab.is_disabled("Redo") == model.undone.is_empty()
+  }
+}
+
+test "a game that was saved by the first release still opens" {
+  tab = open_tab("/")
+  notes = `[{"unknown":9,"value":6},{"unknown":49,"value":0},{"unknown":70,"value":1}]`
+  tab.store(:local, "worn-number-stone", saved_game("step-1", notes))
+  tab.reload()
+  expect reading(tab, "Heron total, ones") == "6" and tab.is_visible("1 of 6 recarved")
+  tab.click(face("Heron total, ones"))
+  expect tab.is_visible("Carry into the twenties of the Heron row: 0")
+  expect tab.is_visible("Carry into the twenties of the Totals column: 1")
 }
 
 test "the game goes on when nothing can be saved, or what was saved can't be read" {

@@ -1,3 +1,4 @@
+import ./carving { Digit }
 import ./samples { ones }
 
 const first_step = StoneName { grade: :step, number: 1 }
@@ -19,6 +20,22 @@ test "saved notes that the stone rules out are dropped" {
   progress.stones["step-1"] = Record { notes }
   work = progress.resume(first_step)
   expect work.digit(ones(1, 1)) is none and work.digit(ones(0, 3)) == 5
+}
+
+test "work that's kept comes back the same, and leaves other stones alone" (
+  writes: List<(UnknownNumber, Digit)>,
+) {
+  second_step = StoneName { grade: :step, number: 2 }
+  var progress = Progress {}
+  var work = progress.resume(first_step)
+  for (number, value) in writes {
+    if not work.write(unknown_at(number), value) { work.erase(unknown_at(number)) }
+    progress.keep(first_step, work)
+  }
+
+  loaded = json.decode<Progress>(json.encode(progress))
+  expect loaded.resume(first_step) == work
+  expect loaded.resume(second_step) == Work(setter.set(:step, 2))
 }
 
 test "restored stones are counted by grade, and passed over" {
