@@ -3,7 +3,7 @@
 import ./carving { Patch }
 import ./deduction { is_deducible, needs_no_guess }
 import ./grid { Entry, Spot, Table }
-import ./stone { Stone }
+import ./stone { Stone, is_significant }
 
 pub type Puzzle {
   pub readonly stone: Stone,
@@ -17,12 +17,16 @@ pub type Puzzle {
   claim every other: Table {
     if @stone.is_restored_by(other) { other == @original }
   }
+  // Every digit but a leading zero has a face, however worn.
+  claim every spot: Spot { @stone.is_carved(spot) == is_significant(@original, spot) }
   // The solver and the hints only look for digits that are in doubt, so every worn one has to be.
   claim every spot: Spot { @stone.is_worn(spot) == @stone.is_in_doubt(spot) }
   // However the stone has been chipped, every digit can still be found without a guess.
   claim needs_no_guess(@stone, @most_open)
 
 pub fn Puzzle.new(entries: [Entry; 9], most_open: Int) -> Puzzle {
+  claim result.original == Table.totaling(entries) and result.most_open == most_open
+
   original = Table.totaling(entries)
   Puzzle { stone: Stone.carved(original), original, most_open }
 }

@@ -1,8 +1,9 @@
 // Invents a table, carves it, and chips it. The same grade and number always give the same stone.
 import random { Rng }
 import ./carving { Face, Patch, all_patches, patches_per_tier, tiers }
-import ./grid { Entry, Index, Line, Place, all_spots }
+import ./grid { Entry, Index, Line, Place, Spot, Table, all_spots }
 import ./puzzle { Puzzle }
+import ./stone { is_significant }
 
 // `places` is the height of a total. `worn` is how many digits the setter tries to wear, and
 // `most_open` is how many of them a player may have to weigh in one place of one sum.
@@ -19,6 +20,12 @@ pub fn Grade.places_from_top(self) -> List<Place> { grid.all_places[..@places].r
 
 pub fn Grade.indexes_along(self, line: Line) -> List<Index> {
   if line is :row(_) { @column_indexes() } else { @row_indexes() }
+}
+
+pub spec fn Grade.has_room_for(self, spot: Spot) -> Bool {
+  (spot.row < @rows or spot.row == grid.totals)
+    and (spot.column < @columns or spot.column == grid.totals)
+    and spot.place < @places
 }
 
 fn with_totals(count: Int) -> List<Index> {
@@ -39,10 +46,24 @@ const chips_to_sketch = 80
 const chips_to_try = 4
 
 pub fn set(grade: Grade, number: StoneNumber) -> Puzzle {
+  claim terminates
+  claim never panics
   claim result.most_open == grade.most_open
 
+  // The page draws only the grade's rows, columns and places, so nothing may be carved elsewhere.
+  claim every spot: Spot {
+    if result.stone.is_carved(spot) { grade.has_room_for(spot) }
+  }
+
   var rng = random.stream(number, Int(grade))
-  var puzzle = Puzzle(invent_entries(grade, edit rng), grade.most_open)
+  entries = invent_entries(grade, edit rng)
+  var puzzle = Puzzle(entries, grade.most_open)
+  prove every spot: Spot {
+    if is_significant(puzzle.original, spot) { grade.has_room_for(spot) }
+  } by {
+    totals_fit(grade, entries, spot)
+  }
+
   var spots = all_spots.filter(spot => puzzle.stone.is_carved(spot))
   rng.shuffle(edit spots)
 
@@ -62,7 +83,51 @@ pub fn set(grade: Grade, number: StoneNumber) -> Puzzle {
   puzzle
 }
 
+spec fn are_in_grade(grade: Grade, entries: [Entry; 9]) -> Bool {
+  every at, entry in entries {
+    entry == 0
+      or (at / 3 < grade.rows and at % 3 < grade.columns and (grade.places == 3 or entry < 20))
+  }
+}
+
+proof fn totals_fit(grade: Grade, entries: [Entry; 9], spot: Spot) {
+  require are_in_grade(grade, entries), is_significant(Table.totaling(entries), spot)
+  claim grade.has_room_for(spot)
+
+  table = Table.totaling(entries)
+  prove table.adds_up(:row(0))
+    and table.adds_up(:row(1))
+    and table.adds_up(:row(2))
+    and table.adds_up(:column(spot.column))
+  numeral = table.numeral(:row(spot.row), spot.column)
+  prove numeral >= grid.place_values[spot.place]
+  prove every row in 0..3 {
+    if row >= grade.rows { table.numeral(:row(row), spot.column) == 0 }
+  } by {
+    cases row
+  }
+
+  prove every row in 0..3 {
+    if grade.columns <= spot.column < 3 { table.numeral(:row(row), spot.column) == 0 }
+  } by {
+    cases row
+  }
+
+  prove every row in 0..3 {
+    if grade.places == 2 { table.numeral(:row(row), spot.column) < 60 }
+  } by {
+    cases row
+  }
+
+  prove table.numeral(:row(3), spot.column)
+    == table.numeral(:row(0), spot.column)
+      + table.numeral(:row(1), spot.column)
+      + table.numeral(:row(2), spot.column)
+}
+
 fn invent_entries(grade: Grade, edit rng: Rng) -> [Entry; 9] {
+  claim are_in_grade(grade, result)
+
   var entries: [Entry; 9] = [0; 9]
   for row in 0..grade.rows {
     for column in 0..grade.columns {

@@ -12,9 +12,15 @@ pub fn Stone.carved(table: Table) -> Stone {
 
   claim every spot: Spot { not result.is_worn(spot) }
 
+  // Leading zeros are left off, and nothing else is.
+  claim every spot: Spot { result.is_carved(spot) == is_significant(table, spot) }
+
   var faces: [Face?; spot_count] = [none; spot_count]
   for number in 0..spot_count {
     invariant every done in 0..number { shows_only(faces[done], table.digits[done]) }
+    invariant every done in 0..number {
+      (faces[done] is not none) == is_significant(table, grid.spot_at(done))
+    }
 
     faces[number] = fresh_face(table, grid.spot_at(number))
   }
@@ -24,9 +30,16 @@ pub fn Stone.carved(table: Table) -> Stone {
 
 fn fresh_face(table: Table, spot: Spot) -> Face? {
   claim shows_only(result, table.digit(spot))
+  claim (result is not none) == is_significant(table, spot)
 
   if table.numeral(:row(spot.row), spot.column) < grid.place_values[spot.place] { return none }
   Face.carved(table.digit(spot))
+}
+
+pub spec fn is_significant(table: Table, spot: Spot) -> Bool {
+  any place: Place {
+    place >= spot.place and table.digit(Spot { ..spot, place }) > 0
+  }
 }
 
 spec fn shows_only(face: Face?, carved: Digit) -> Bool {
