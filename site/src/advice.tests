@@ -19,6 +19,17 @@ test "a hint says where to look, then why, and only then writes the answer" {
   expect reading(tab, "Heron total, ones") == "5" and tab.is_visible("Hint")
 }
 
+test "a hint about a row of three shows all three digits" {
+  // The Turtle row is 367 + 32 + 209, whose ones come to 7 + 12 + 9 = 28.
+  tab = open_tab("/?stone=altar-1")
+  while not tab.has_text(css(".advice"), "Look at the ones of the Turtle row.") {
+    tab.click(css(".advice button"))
+  }
+
+  tab.click("Show me")
+  expect tab.texts(css(".working")) == ["7 + ? + 9 → write 8, carry (0–2)"]
+}
+
 test "a hint points out a wrong digit, and offers to rub it out" {
   tab = open_tab("/")
   carve(tab, "Turtle jade, ones", 7)
@@ -27,6 +38,19 @@ test "a hint points out a wrong digit, and offers to rub it out" {
   expect tab.has_text(css(".advice"), "Look again at the ones digit of Turtle jade.")
   tab.click("Rub it out")
   expect reading(tab, "Turtle jade, ones") == "worn"
+}
+
+test "a hint points out a wrong carry, opens the notebook at it, and rubs out only that" {
+  tab = open_tab("/")
+  carve(tab, "Heron total, ones", 5)
+  tab.click("Carry into the twenties of the Heron row: not noted")
+  tab.click(face("Turtle jade, ones"))
+  tab.click("Hint")
+  expect tab.has_text(css(".advice"), "Look again at the carry into the twenties of the Heron row.")
+  expect tab.is_visible("Carry into the twenties of the Heron row: 0")
+  tab.click("Rub it out")
+  expect tab.is_visible("Carry into the twenties of the Heron row: not noted")
+  expect reading(tab, "Heron total, ones") == "5"
 }
 
 test "a hint goes as soon as it could be out of date" {

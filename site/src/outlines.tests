@@ -16,6 +16,23 @@ test "a chip breaks a bar in two, and takes a dot" {
   expect scar(face, 1).split('M').list().size - 1 == 2
 }
 
+test "a worn face is drawn with just the marks that survive" (digit: Digit, lost: List<Patch>) {
+  face = Face.carved(digit).without(lost)
+  for patch in all_patches {
+    middle = center(patch)
+    is_under_bar = bars(face).any(bar => {
+      bar.x < middle.x < bar.x + bar.width and bar.y < middle.y < bar.y + bar_height
+    })
+
+    expect is_under_bar == (face.marks[patch] == :bar)
+    expect dots(face).has(middle) == (face.marks[patch] == :dot)
+  }
+
+  expect has_shell(face)
+    == (digit == 0 and [1, 2, 3, 4, 5, 8, 9, 10, 11, 12].any(patch => not lost.has(patch)))
+  expect scar(face, 1).bytes.count(byte => byte == 'M') == Set.of(lost).size
+}
+
 test "a scar's edge stays close to the patches that are lost" (lost: List<Patch>, seed: u16) {
   face = Face.carved(19).without(lost)
   for across in 1..patches_per_tier {

@@ -101,3 +101,26 @@ test "a stone stays the same, since links and saved games only name it" {
 
   expect checksums == [775, 1189, 1822, 4384]
 }
+
+// Takes in every digit of the table, and every patch that's lost.
+fn fingerprint(puzzle: Puzzle) -> Int {
+  var print = 0
+  for spot in all_spots {
+    print = (print * 31 + puzzle.original.digit(spot)) % 999_983
+    face = puzzle.stone.face(spot) else continue
+    for mark in face.marks { print = (print * 31 + Int(mark is none)) % 999_983 }
+  }
+
+  print
+}
+
+test "a stone keeps every patch that it was first released with" {
+  (grade, prints) = each(
+    (Grade.step, [412068, 496023, 696079, 374754, 499690]),
+    (Grade.lintel, [517166, 717574, 827770, 74521, 353208]),
+    (Grade.altar, [866491, 600796, 228767, 54557, 481899]),
+    (Grade.stela, [208119, 22233, 14870, 969890, 677652]),
+  )
+
+  expect [1, 2, 31, 500, 7999].map(number => fingerprint(set(grade, number))) == prints
+}

@@ -6,11 +6,25 @@ expect choices([6, 7]) == "6 or 7"
 expect choices([5, 6, 7]) == "5–7"
 expect choices([0, 1, 2, 3, 6, 8, 9]) == "0–3, 6, 8 or 9"
 
+test "a list of choices reads back as the same numbers" (is_chosen: [Bool; 20]) {
+  values = List.filled_by(20, value => value).filter(value => is_chosen[value])
+  var read_back = List<Int>()
+  for part in choices(values).replace(" or ", ", ").split_text(", ") {
+    (first, last) = part.cut_text("–")
+    from = first.to_int() else continue
+    to = (last else first).to_int() else continue
+    for value in from..=to { read_back.push(value) }
+  }
+
+  expect read_back == values
+}
+
 test "an objection names the marks that clash" {
   centered_dot = Face.carved(6).without(all_patches.filter(patch => patch != 10))
   expect objection(centered_dot, 8) is none
   expect objection(centered_dot, 7) == "7 needs bare stone where a dot survives."
   expect objection(centered_dot, 12) == "12 needs a bar where a dot survives."
+  expect objection(centered_dot, 0) == "0 needs a shell where a dot survives."
 }
 
 test "a step is shown as a sum, with what each term could be" {
