@@ -58,7 +58,12 @@ pub fn Stone.is_worn(self, spot: Spot) -> Bool {
   @faces[spot.number()] is some(face) and face.is_worn()
 }
 
-pub fn Stone.worn_spots(self) -> List<Spot> { all_spots.filter(spot => @is_worn(spot)) }
+pub fn Stone.worn_spots(self) -> List<Spot> {
+  claim every spot: Spot { result.has(spot) == @is_worn(spot) }
+
+  prove every spot: Spot { all_spots[spot.number()] == spot }
+  all_spots.filter(spot => @is_worn(spot))
+}
 
 pub fn Stone.allows(self, spot: Spot, digit: Digit) -> Bool {
   if @faces[spot.number()] is some(face) { face.allows(digit) } else { digit == 0 }

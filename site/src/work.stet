@@ -87,7 +87,12 @@ pub fn Work.digit(self, spot: Spot) -> Digit? {
   Digit.of(try @written[spot.number()])
 }
 
-pub fn Work.missing_spots(self) -> List<Spot> { all_spots.filter(spot => @digit(spot) is none) }
+pub fn Work.missing_spots(self) -> List<Spot> {
+  claim every spot: Spot { result.has(spot) == (@digit(spot) is none) }
+
+  prove every spot: Spot { all_spots[spot.number()] == spot }
+  all_spots.filter(spot => @digit(spot) is none)
+}
 
 // The table as it stands, with zeros for the missing digits.
 fn Work.draft(self) -> Table {
