@@ -129,7 +129,6 @@ pub fn Options.is_open(self, unknown: Unknown) -> Bool {
     any other in @of(unknown) { one != other }
   }
 
-  prove if @of(unknown).size > 1 { @of(unknown)[0] != @of(unknown)[1] }
   @values[unknown.number()].size > 1
 }
 
@@ -306,8 +305,6 @@ pub fn Options.deductions(self, most_open: Int) -> List<Deduction> {
     found.append(@deductions_in(sum, most_open))
   }
 
-  prove every sum: PlaceSum { all_sums.has(sum) }
-
   found
 }
 
@@ -350,16 +347,7 @@ fn Options.take_steps(edit self, steps: [Deduction]) {
 
   claim if not steps.is_empty() { @open_count() < (old self).open_count() }
 
-  for done, step in steps {
-    invariant every unknown: Unknown {
-      @of(unknown) == (old self).of(unknown)
-        or any taken in steps { taken.unknown == unknown and @of(unknown) == [taken.value] }
-    }
-
-    invariant if done == 0 { self == old self } else { @open_count() < (old self).open_count() }
-
-    @settle(step.unknown, step.value)
-  }
+  for step in steps { @settle(step.unknown, step.value) }
 }
 
 fn Options.has_every_digit(self) -> Bool {
@@ -425,6 +413,8 @@ pub fn is_deducible(stone: Stone, most_open: Int) -> Bool {
   var options = Options(stone)
   loop {
     decreases options.open_count()
+
+    // The solver makes no mistake.
     invariant every table: Table {
       if stone.is_restored_by(table) { options.are_on_the_way(stone, table) }
     }

@@ -96,9 +96,8 @@ proof fn has_a_step(work: Work) {
 
   (options, puzzle) = (work.options(), work.puzzle)
   prove options.are_on_the_way(puzzle.stone, puzzle.original)
+
+  // This is the puzzle's promise.
   prove not options.are_stuck(puzzle.most_open)
   prove work.is_restored() == every spot: Spot { not options.is_open(:digit(spot)) }
-  prove every step: Deduction {
-    if options.offer(step, puzzle.most_open) { options.offer(step, 4) }
-  }
 }

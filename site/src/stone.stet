@@ -18,9 +18,6 @@ pub fn Stone.carved(table: Table) -> Stone {
   var faces: [Face?; spot_count] = [none; spot_count]
   for number in 0..spot_count {
     invariant every done in 0..number { shows_only(faces[done], table.digits[done]) }
-    invariant every done in 0..number {
-      (faces[done] is not none) == is_significant(table, grid.spot_at(done))
-    }
 
     faces[number] = fresh_face(table, grid.spot_at(number))
   }

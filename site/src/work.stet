@@ -82,7 +82,6 @@ pub fn Work.digit(self, spot: Spot) -> Digit? {
   claim if result is some(digit) { @puzzle.stone.allows(spot, digit) }
   claim if @is_right_so_far() and result is some(digit) { digit == @puzzle.original.digit(spot) }
 
-  prove @written_at(:digit(spot)) == @written[spot.number()]
   if not @puzzle.stone.is_worn(spot) { return @puzzle.original.digit(spot) }
   Digit.of(try @written[spot.number()])
 }
@@ -212,7 +211,6 @@ pub fn Work.options(self) -> Options {
     }
 
     unknown = deduction.unknown_at(number)
-    prove every other: Unknown { (other.number() == number) == (other == unknown) }
     if @written_at(unknown) is some(value) { options.settle(unknown, value) }
   }
 

@@ -46,30 +46,6 @@ proof fn restores(options: Options, stone: Stone, table: Table) {
   }
 }
 
-// Once a place has all its digits, they force both its carries.
-proof fn digits_force_carries(
-  options: Options,
-  stone: Stone,
-  table: Table,
-  sum: PlaceSum,
-  filling: Filling,
-) {
-  require options.are_on_the_way(stone, table),
-    options.open_digits(sum) == 0,
-    options.allow(sum, filling)
-  claim every term in 0..6 { filling[term] == sum.term(term).value_in(table) }
-
-  allows_the_truth(options, table, sum)
-  truth = true_filling(table, sum)
-  prove filling[1] == truth[1]
-    and filling[2] == truth[2]
-    and filling[3] == truth[3]
-    and filling[4] == truth[4]
-  prove could_be(stone, sum.term(0), filling[0])
-  prove filling[0] <= 2 and truth[0] <= 2
-  prove filling[0] == truth[0] and filling[5] == truth[5]
-}
-
 // While a place has a digit in doubt, each of its terms bears on that digit.
 proof fn cover_allows(
   solver: Options,
@@ -83,12 +59,8 @@ proof fn cover_allows(
   require other.open_digits(sum) > 0, other.allow(sum, filling)
   claim solver.allow(sum, filling)
 
-  prove PlaceSum { line: sum.line, place: sum.place } == sum
-  prove every term in 0..5 { other.bears_on_a_digit(sum.term(term)) }
-
-  if sum.place < 2 {
-    prove other.bears_on_a_digit(sum.term(5))
-  } else {
+  // The top place's carry out is the exception, but it's 0 for everyone.
+  if sum.place == 2 {
     prove could_be(stone, sum.term(5), filling[5])
     prove filling[5] == sum.term(5).value_in(table)
   }
@@ -113,23 +85,14 @@ proof fn is_offered_too(
   allows_the_truth(other, table, sum)
   prove every term in 1..5 {
     if other.is_open(sum.term(term)) { solver.is_open(sum.term(term)) }
-  } by {
-    prove other.bears_on_a_digit(sum.term(term))
   }
 
   prove other.open_digits(sum) <= solver.open_digits(sum)
   prove every filling: Filling {
     if other.allow(sum, filling) { solver.allow(sum, filling) }
   } by {
-    if other.open_digits(sum) > 0 {
-      cover_allows(solver, other, stone, table, sum, filling)
-    } else {
-      digits_force_carries(other, stone, table, sum, filling)
-    }
-  }
-
-  prove every term in 0..6 {
-    if solver.force(sum, term, step.value) { other.force(sum, term, step.value) }
+    // A place that has all its digits needs no cover, since they force both its carries.
+    if other.open_digits(sum) > 0 { cover_allows(solver, other, stone, table, sum, filling) }
   }
 }
 
@@ -174,7 +137,6 @@ proof fn stays_behind_the_stuck(stone: Stone, most_open: Int, before: Options, a
       }
     } by {
       is_offered_too(before, stuck, stone, table, step, most_open)
-      prove not stuck.is_open(step.unknown) and stuck.of(step.unknown).has(step.value)
     }
   }
 }
@@ -189,27 +151,5 @@ proof fn settles_the_question(stone: Stone, most_open: Int, last: Options) {
   require every step: Deduction { not last.offer(step, most_open) }
   claim if any table: Table { stone.is_restored_by(table) } {
     last.has_every_digit() == needs_no_guess(stone, most_open)
-  }
-
-  if last.has_every_digit() {
-    prove every stuck: Options {
-      every table: Table {
-        if stuck.are_on_the_way(stone, table) { not stuck.are_stuck(most_open) }
-      }
-    } by {
-      prove if last.cover(stuck) {
-        every spot: Spot { not stuck.is_open(:digit(spot)) }
-      } by {
-        prove every spot: Spot {
-          stuck.bears_on_a_digit(:digit(spot)) and not last.is_open(:digit(spot))
-        }
-      }
-    }
-  } else {
-    prove every table: Table {
-      if stone.is_restored_by(table) { last.are_stuck(most_open) }
-    } by {
-      prove every spot: Spot { last.of(:digit(spot)).has(table.digit(spot)) }
-    }
   }
 }

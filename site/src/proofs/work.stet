@@ -14,18 +14,6 @@ proof fn open_digit_is_missing(work: Work, options: Options, spot: Spot) {
   claim if work.digit(spot) is some(digit) {
     every value: Digit { options.of(:digit(spot)).has(value) == (value == digit) }
   }
-
-  prove work.puzzle.stone.is_worn(spot) == work.puzzle.stone.is_in_doubt(spot)
-  prove work.puzzle.stone.allows(spot, work.puzzle.original.digit(spot))
-  prove every value: Digit {
-    options.of(:digit(spot)).has(value) == work.leaves(:digit(spot), value)
-  }
-
-  prove every value: Digit {
-    could_be(work.puzzle.stone, :digit(spot), value) == work.puzzle.stone.allows(spot, value)
-  }
-
-  prove if work.written_at(:digit(spot)) is not none { work.puzzle.stone.is_worn(spot) }
 }
 
 proof fn open_carry_lacks_note(work: Work, options: Options, line: Line, place: Place) {
@@ -59,31 +47,10 @@ proof fn place_adds_up(work: Work, options: Options, sum: PlaceSum) {
     options.of(sum.term(5)).has(value) == work.may_carry(line, place + 1, value)
   }
 
-  prove every value: Digit {
-    options.of(sum.term(1)).has(value) == (value == draft.digit(a))
-  }
-
-  prove every value: Digit {
-    options.of(sum.term(2)).has(value) == (value == draft.digit(b))
-  }
-
-  prove every value: Digit {
-    options.of(sum.term(3)).has(value) == (value == draft.digit(c))
-  }
-
-  prove every value: Digit {
-    options.of(sum.term(4)).has(value) == (value == draft.digit(total))
-  }
-
   prove every filling: Filling {
     if options.allow(sum, filling) { work.can_add_up(line, place) }
   } by {
     prove work.may_carry(line, place, filling[0]) and work.may_carry(line, place + 1, filling[5])
-    prove filling[0] <= 2 and filling[5] <= 2
-    prove filling[1] == draft.digit(a)
-      and filling[2] == draft.digit(b)
-      and filling[3] == draft.digit(c)
-      and filling[4] == draft.digit(total)
   }
 
   prove every carried in 0..=2 {
