@@ -33,6 +33,8 @@ pub fn next_hint(work: Work) -> Hint? {
   claim if result is some(:step(step)) { step.value == step.unknown.value_in(work.puzzle.original) }
 
   // There's a hint until the stone is restored, and a mistake is never passed over.
+  claim terminates
+  claim never panics
   claim (result is none) == (work.is_restored() and work.is_right_so_far())
   claim (result is some(:mistake(_))) == not work.is_right_so_far()
 
