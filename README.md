@@ -22,29 +22,49 @@ It's written in Stet, whose pages are experimental. This one has only been tried
 
 ## The rules, and what's proved
 
-These are proved for every stone and every move.
+These are proved for every stone, and for any marks that a player could make on it. Nothing is
+assumed.
 
 - **Every digit lies between 0 and 19,** whether the setter carved it or the player did.
 - **Every sum is exact** in the table that's carved, along the rows and down the columns.
 - **A candidate is allowed just when its carving agrees with all the surviving stone.** A face is
   a grid of seven patches by four. Each is either lost, or shows a dot, a bar, a shell or bare
   stone, and bare stone counts as much as the others. Each carving reads as its own digit.
-- **The setter stops in time.** A chip is made only if the solver can still find every digit, and
-  it takes only steps that are forced, on one place of one sum at a time. That's checked on every
-  chip. It's proved that the check is enough: a stone has exactly one answer.
-- **The game is won just when every digit is the original.**
+- **The setter stops in time.** A stone has exactly one answer, and never needs a guess. Whatever
+  has been rightly found so far, in whatever order, some one place of one sum forces another digit
+  or carry, and has no more doubtful digits than the grade allows. The setter checks each chip with
+  a solver, which is proved to accept just the stones of which that's true.
+- **Every stone can be set.** The setter always finishes, carves nothing outside the grade's rows,
+  columns and places, and leaves every worn digit in doubt.
+- **A line is ticked just when its digits are all in and add up,** and crossed just when they're
+  all in and don't.
+- **A place is ticked just when its digits are in, its carries in and out are noted, and they add
+  up.** A carry needs no note where there can't be one. A place is crossed just when its digits are
+  in and can't add up with the carries that are noted, or could be.
 - **Good work is never marked wrong.** While all the digits and carries are right, no line or place
-  is judged wrong. A hint never blames something that's right, or gives a value that's wrong.
+  is crossed.
+- **The game is won just when every digit is the original,** which is just when every line is ticked.
+- **There's always a hint, until the stone is restored.** If anything written is wrong, the hint
+  points to something that is. Otherwise it gives the right value for a blank, and names a place
+  that forces it.
 
-The claims assume that the solver returns, which isn't proved.
+## Where the proofs stop, and what's only tested
 
-## What's only tested
+The proofs are about the rules' functions. No claim covers game, keyboard, progress or the views, so
+that the page calls those functions rightly, and shows their answers, is only tested. So are these:
 
-- That the setter wears a good share of each stone, and that a stone's name always gives the same one.
-- That there's always a hint to give, so that hints alone finish a stone.
-- That a wrong sum or carry does get marked.
-- That the drawings match the faces, and all that the page shows and says, including the lesson.
-- The keys, Undo, saving, two tabs at once, and the layout at four sizes of screen.
+- That a refused number leaves the stone as it was, and Undo and Redo too. Carving is proved to
+  change nothing when it's refused, but taking back the 1 of a typed 15 is only tested.
+- That following the hints finishes a stone, from a fresh start or from work begun in any order. So
+  are a hint's words, the digit that it selects, and that the easiest step comes first.
+- That the setter wears a good share of each stone, and that a stone's name always gives the same
+  one. Twenty stones are pinned patch by patch.
+- That no needless carry is offered. It's proved that the true one always can be noted.
+- That the dots, bars and shell lie where a carver would put them, and that the drawings match the
+  faces.
+- All that the page shows and says, including the lesson, and its layout at four sizes of screen.
+- The keys, Undo and saving, which are compared with a plain model on one digit, and two tabs at
+  once, including one that missed the other's save.
 
 Twenty of the smaller stones are also checked against a search of every possible table.
 
@@ -55,6 +75,8 @@ Twenty of the smaller stones are also checked against a search of every possible
 - A grade sets the table's size, how many digits are worn, and how many doubtful digits one step
   may have to weigh: one on a Step, two on a Lintel or an Altar, and three on a Stela.
 - A line is marked right or wrong only once all its digits are in, and so is a place.
+- A typed 1 is carved at once, and is taken back if another figure follows, so 10 to 19 are each one
+  move. But if that 1 restores the stone, it stays.
 - Changing the setter changes the stones behind people's links and saved games.
 
 ## The code
@@ -64,8 +86,9 @@ It's all in site/src/.
 | Files | What they have |
 |-|-|
 | carving, grid, stone | A digit's marks, the table's sums, and the worn monument |
-| deduction, puzzle, setter | The solver, the promise of one answer, and the chipping |
+| deduction, puzzle, setter | The solver, the promise of one answer and no guess, and the chipping |
 | work, hints, progress | The player's digits and carries, the next step, and what's saved |
+| proofs/ | The longer lemmas for deduction and work |
 | outlines, names, wording, cursor | Shapes, words and arrow moves, as plain functions |
 | game, keyboard | The page's state, and what changes it |
 | app, monument, glyph, chisel, notebook, advice, inscription, picker, tool, lesson, exercises | The views |
