@@ -22,18 +22,19 @@ It's written in Stet, whose pages are experimental. This one has only been tried
 
 ## The rules, and what's proved
 
-These are proved for every stone, and for any marks that a player could make on it. Nothing is
-assumed.
+These are proved for every stone, and for any marks that a player could make on it. The setter, the
+solver and the hints are also proved to finish without a panic. The other claims are about calls
+that return.
 
 - **Every digit lies between 0 and 19,** whether the setter carved it or the player did.
 - **Every sum is exact** in the table that's carved, along the rows and down the columns.
 - **A candidate is allowed just when its carving agrees with all the surviving stone.** A face is
   a grid of seven patches by four. Each is either lost, or shows a dot, a bar, a shell or bare
   stone, and bare stone counts as much as the others. Each carving reads as its own digit.
-- **The setter stops in time.** A stone has exactly one answer, and never needs a guess. Whatever
-  has been rightly found so far, in whatever order, some one place of one sum forces another digit
-  or carry, and has no more doubtful digits than the grade allows. The setter checks each chip with
-  a solver, which is proved to accept just the stones of which that's true.
+- **The setter stops in time.** A stone has exactly one answer, and never needs a guess. While a
+  digit is in doubt, whatever has been rightly found so far, some one place of one sum forces
+  another digit or carry, and has no more doubtful digits than the grade allows. The setter checks
+  each chip with a solver, which is proved to accept just the stones of which that's true.
 - **Every stone can be set.** The setter always finishes, carves nothing outside the grade's rows,
   columns and places, and leaves every worn digit in doubt.
 - **A line is ticked just when its digits are all in and add up,** and crossed just when they're
