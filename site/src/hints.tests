@@ -77,3 +77,8 @@ test "a hint about a carry shows a worn digit in the place that settles it" {
     .spot_to_show(stone)
   expect shown is some(spot) and spot.row == 0 and spot.place == place and stone.is_worn(spot)
 }
+
+test "an Altar's hint weighs two doubtful digits at most, even where three would settle one" {
+  work = Work(setter.set(:altar, 1525))
+  expect work.options().open_digits(step_for(work).sum) <= 2
+}
