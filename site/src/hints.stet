@@ -38,9 +38,10 @@ pub fn next_hint(work: Work) -> Hint? {
   claim (result is none) == (work.is_restored() and work.is_right_so_far())
   claim (result is some(:mistake(_))) == not work.is_right_so_far()
 
-  // A step is forced by the place that it names, and fills in a blank.
+  // A step is forced by the place that it names, is no harder than the puzzle's limit, and fills in
+  // a blank.
   claim if result is some(:step(step)) {
-    work.options().offer(step, 4)
+    work.options().offer(step, work.puzzle.most_open)
       and work.written_at(step.unknown) is none
       and can_write(work.puzzle.stone, step.unknown, step.value)
   }
