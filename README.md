@@ -47,7 +47,7 @@ that return.
 - **The game is won just when every digit is the original,** which is just when every line is ticked.
 - **There's always a hint, until the stone is restored.** If anything written is wrong, the hint
   points to something that is. Otherwise it gives the right value for a blank, and names a place
-  that forces it.
+  that forces it, which has no more doubtful digits than the grade allows.
 
 ## Where the proofs stop, and what's only tested
 

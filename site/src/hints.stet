@@ -47,11 +47,11 @@ pub fn next_hint(work: Work) -> Hint? {
   }
 
   if first_mistake(work) is some(unknown) { return :mistake(unknown) }
-  options = work.options()
-  useful = options.deductions(4).filter(step => is_useful(options, step.unknown))
+  (options, most_open) = (work.options(), work.puzzle.most_open)
+  useful = options.deductions(most_open).filter(step => is_useful(options, step.unknown))
   proof has_a_step(work)
   prove every step: Deduction {
-    useful.has(step) == (options.offer(step, 4) and options.bears_on_a_digit(step.unknown))
+    useful.has(step) == (options.offer(step, most_open) and options.bears_on_a_digit(step.unknown))
   }
 
   :step(try useful.min_by(step => effort(options, step)))
@@ -94,7 +94,8 @@ fn effort(options: Options, step: Deduction) -> Int {
 proof fn has_a_step(work: Work) {
   require work.is_right_so_far()
   claim work.is_restored() == not any step: Deduction {
-    work.options().offer(step, 4) and work.options().bears_on_a_digit(step.unknown)
+    work.options().offer(step, work.puzzle.most_open)
+      and work.options().bears_on_a_digit(step.unknown)
   }
 
   (options, puzzle) = (work.options(), work.puzzle)
