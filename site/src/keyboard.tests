@@ -1,4 +1,4 @@
-import test_tabs { BrowserTab, css, open_tab }
+import test_tabs { BrowserTab, css, open_tab, wait }
 import ./playing { carve, carve_all_but_the_last, face, reading }
 
 with test_tabs
@@ -40,6 +40,17 @@ test "a half-typed number doesn't follow the selection" {
   tab = open_tab("/")
   press_each(tab, "up 1 down 5")
   expect reading(tab, "Heron total, twenties") == "1" and reading(tab, "Heron total, ones") == "5"
+}
+
+test "a 1 that has been left to stand can be corrected by typing another digit" {
+  tab = open_tab("/")
+  tab.click(face("Jade total, twenties"))
+  tab.press("1")
+  wait(10m)
+  tab.press("2")
+  expect reading(tab, "Jade total, twenties") == "2"
+  tab.click("Undo")
+  expect reading(tab, "Jade total, twenties") == "1"
 }
 
 test "a typed number that the stone rules out is refused" {
