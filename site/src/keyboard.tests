@@ -1,4 +1,5 @@
 import test_tabs { BrowserTab, css, open_tab, wait }
+import ./carving { Digit }
 import ./playing { carve, carve_all_but_the_last, face, reading }
 
 with test_tabs
@@ -51,6 +52,40 @@ test "a 1 that has been left to stand can be corrected by typing another digit" 
   expect reading(tab, "Jade total, twenties") == "2"
   tab.click("Undo")
   expect reading(tab, "Jade total, twenties") == "1"
+}
+
+// A number, and how it's typed. A key that's held down repeats.
+data Typing { number: Digit, is_slow: Bool, is_held: Bool }
+
+fn type_number(tab: BrowserTab, typing: Typing) {
+  for figure in "{typing.number}".chars {
+    if typing.is_slow { wait(1500ms) }
+    tab.key_down("{figure}")
+    if typing.is_held { tab.key_repeat("{figure}") }
+    tab.key_up("{figure}")
+  }
+}
+
+test "each number means what was typed, whatever was typed a while before it" (
+  typings: [Typing; 6],
+) {
+  set_time_limit(120s)
+  (label, fits) = each(("Heron total, twenties", (0, 10)), ("Heron total, ones", (5, 8)))
+  tab = open_tab("/")
+  tab.click(face(label))
+  var carved = "worn"
+  for typing in typings {
+    type_number(tab, typing)
+    wait(3s)
+    if fits.0 <= typing.number <= fits.1 {
+      carved = "{typing.number}"
+      expect tab.count(css(".refusal")) == 0
+    } else {
+      expect tab.texts(css(".refusal")) is [reason] and reason.starts_with("{typing.number} needs")
+    }
+
+    expect reading(tab, label) == carved
+  }
 }
 
 test "a typed number that the stone rules out is refused" {
