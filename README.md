@@ -76,8 +76,8 @@ Twenty of the smaller stones are also checked against a search of every possible
 - A grade sets the table's size, how many digits are worn, and how many doubtful digits one step
   may have to weigh: one on a Step, two on a Lintel or an Altar, and three on a Stela.
 - A line is marked right or wrong only once all its digits are in, and so is a place.
-- A typed 1 is carved at once, and is taken back if another figure follows, so 10 to 19 are each one
-  move. But if that 1 restores the stone, it stays.
+- A typed 1 is carved at once, and is taken back if another figure follows within two seconds, so 10
+  to 19 are each one move. But if that 1 restores the stone, it stays. A held figure counts once.
 - Changing the setter changes the stones behind people's links and saved games.
 
 ## The code

@@ -33,6 +33,16 @@ data Snapshot { work: Work, history: undo.History<Work> }
 var before_one: Snapshot? = none
 pub live has_typed_one = @before_one is not none
 
+const wait_for_second_figure = 2s
+
+// After that wait the 1 stands, and the next figure begins a new number.
+task let_one_stand {
+  run while @has_typed_one
+
+  await sleep(wait_for_second_figure)
+  @before_one = none
+}
+
 // The digit that was last tried on the selected spot, if the stone ruled it out.
 pub var refused: Digit? = none
 

@@ -31,7 +31,11 @@ var is_help_open = false
 pub fn show_help() { @is_help_open = true }
 
 pub fn press(event: KeyEvent) {
-  if @figure_listener.press(event, figure_keys) is some(figure) { game.type_figure(figure) }
+  // A key that's held down repeats, and a held 1 mustn't become 11.
+  if @figure_listener.press(event, figure_keys) is some(figure) and not event.repeat {
+    game.type_figure(figure)
+  }
+
   if @listener.press(event, commands) is some(action) { run(action) }
 }
 

@@ -54,6 +54,15 @@ test "a 1 that has been left to stand can be corrected by typing another digit" 
   expect reading(tab, "Jade total, twenties") == "1"
 }
 
+test "the page asks for a second figure for just as long as it would take one" {
+  tab = open_tab("/")
+  press_each(tab, "up 1")
+  wait(1900ms)
+  expect tab.is_visible("Type a second figure for 10 to 19.")
+  wait(200ms)
+  expect tab.is_visible("What survives allows 0–10.")
+}
+
 // A number, and how it's typed. A key that's held down repeats.
 data Typing { number: Digit, is_slow: Bool, is_held: Bool }
 
