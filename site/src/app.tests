@@ -23,3 +23,10 @@ test "pressing things at random never breaks the page" with test_tabs {
   tab = open_tab(each("/", "/?stone=altar-3"))
   tab.run_random_steps(50)
 }
+
+test "a newcomer's toolbar fits the narrowest phone" with test_tabs {
+  tab = open_tab("/")
+  tab.resize(320, 568)
+  button = tab.bounding_box("Start over")
+  expect button.x + button.width <= 320.0
+}
