@@ -1,4 +1,5 @@
 import test_tabs { css, open_tab }
+import ./playing { carve_all_but_the_last }
 
 test "the page has its name" with test_tabs {
   expect open_tab("/").texts(css("h1")) == ["The Worn Number Stone"]
@@ -7,7 +8,7 @@ test "the page has its name" with test_tabs {
 test "every grade fits a phone, a tablet and a laptop, with the chisel in view" with test_tabs {
   set_time_limit(120s)
   tab = open_tab("/")
-  for (width, height) in [(360, 740), (820, 1100), (1080, 720), (1366, 768)] {
+  for (width, height) in [(320, 568), (360, 740), (820, 1100), (1080, 720), (1366, 768)] {
     tab.resize(width, height)
     for grade in ["step", "lintel", "altar", "stela"] {
       tab.visit("/?stone={grade}-1")
@@ -29,4 +30,23 @@ test "a newcomer's toolbar fits the narrowest phone" with test_tabs {
   tab.resize(320, 568)
   button = tab.bounding_box("Start over")
   expect button.x + button.width <= 320.0
+}
+
+test "no page of the lesson, and no ending, is wider than its screen" with test_tabs {
+  set_time_limit(120s)
+  tab = open_tab("/")
+  tab.resize(each(320, 340, 360, 480, 820), 740)
+  tab.click("New here? Take the lesson")
+  for page in 1..=5 {
+    expect not tab.overflows_horizontally(css("dialog"))
+
+    // An answer adds to the picture, or to the reply.
+    tab.click(css("dialog .row > :first-child"))
+    expect not tab.overflows_horizontally(css("dialog"))
+    tab.click(if page < 5 { "Next" } else { "Start carving" })
+  }
+
+  carve_all_but_the_last(tab)
+  tab.click("Carve 2")
+  expect tab.is_visible("On to Step 2") and not tab.overflows_horizontally(css("html"))
 }
