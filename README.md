@@ -63,7 +63,7 @@ that the page calls those functions rightly, and shows their answers, is only te
 - That no needless carry is offered. It's proved that the true one always can be noted.
 - That the dots, bars and shell lie where a carver would put them, and that the drawings match the
   faces.
-- All that the page shows and says, including the lesson, and its layout at four sizes of screen.
+- All that the page shows and says, including the lesson, and its layout at five sizes of screen.
 - The keys, Undo and saving, which are compared with a plain model on one digit, and two tabs at
   once, including one that missed the other's save.
 

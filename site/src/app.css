@@ -32,7 +32,7 @@ main { display: grid; grid-template-columns: 1fr minmax(26rem, 41rem); gap: 2rem
   main { display: flex; flex-direction: column; gap: 0.7rem; align-items: stretch; max-width: 41rem; padding: 0.4rem 0 }
   .bench { display: contents }
   .toolbar { order: -1; gap: 0 }
-  .invitation { padding-inline: 0.5rem; font-size: 0.8rem }
+  .invitation { flex-shrink: 1; padding: 0.1rem 0.5rem; font-size: 0.8rem; line-height: 1.1; white-space: normal }
   .invitation :global(svg) { display: none }
   .count { padding-inline: 0.3rem; font-size: 0.8rem; line-height: 1.1 }
 }

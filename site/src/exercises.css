@@ -20,7 +20,7 @@ figure {
 
 .tablet {
   display: grid;
-  width: min(7.2rem, 22vw);
+  width: min(7.2rem, 20vw);
   padding: 0.3rem;
   border-radius: 0.7rem;
   background: var(--limestone);

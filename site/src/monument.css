@@ -60,7 +60,7 @@
 .tier.totals { padding-top: 0.55rem; border-top: 4px double #7d6a48 }
 
 .label {
-  font: 700 0.68rem / 1.1 var(--font-heading);
+  font: 700 min(0.68rem, 3vw) / 1.1 var(--font-heading);
   letter-spacing: 0.06em;
   text-align: center;
   text-transform: uppercase;
