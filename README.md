@@ -40,8 +40,10 @@ that return.
 - **A line is ticked just when its digits are all in and add up,** and crossed just when they're
   all in and don't.
 - **A place is ticked just when its digits are in, its carries in and out are noted, and they add
-  up.** A carry needs no note where there can't be one. A place is crossed just when its digits are
-  in and can't add up with the carries that are noted, or could be.
+  up.** A place is crossed just when its digits are in and can't add up with the carries that are
+  noted, or could be.
+- **The true carry can always be noted.** One is asked for in each place that the line's total
+  reaches, apart from the ones, and nowhere else. It can be 2 only in a sum of three numerals.
 - **Good work is never marked wrong.** While all the digits and carries are right, no line or place
   is crossed.
 - **The game is won just when every digit is the original,** which is just when every line is ticked.
@@ -60,7 +62,6 @@ that the page calls those functions rightly, and shows their answers, is only te
   are a hint's words, the digit that it selects, and that the easiest step comes first.
 - That the setter wears a good share of each stone, and that a stone's name always gives the same
   one. Twenty stones are pinned patch by patch.
-- That no needless carry is offered. It's proved that the true one always can be noted.
 - That the dots, bars and shell lie where a carver would put them, and that the drawings match the
   faces.
 - All that the page shows and says, including the lesson, and its layout at five sizes of screen.

@@ -136,6 +136,15 @@ pub fn Stone.largest_carry(self, line: Line, place: Place) -> Int {
     if @is_restored_by(table) { table.carry(line, place) <= result }
   }
 
+  // Nobody is asked for a carry into the ones or above the total, or offered 2 for two numerals.
+  claim (result > 0)
+    == (place > 0
+      and any higher: Place { higher >= place and @is_carved(line.spot(totals, higher)) })
+
+  claim if result == 2 {
+    any third: Place { @is_carved(line.spot(2, third)) }
+  }
+
   if place == 0 or not @reaches(line, totals, place) { return 0 }
   if @reaches(line, 2, 0) { 2 } else { 1 }
 }
