@@ -28,7 +28,7 @@ pub view Chisel(spot: Spot, face: Face) {
       <h2>{names.spot(spot)}</h2>
       <p role="status" class.refusal={@refused is not none}>
         if @refused is some(digit) {
-          {wording.objection(face, digit) else ""}
+          {wording.objection(face, digit) else panic("a refused digit should clash with its face")}
         } else if @is_half_typed {
           "Type a second figure for 10 to 19."
         } else {

@@ -155,7 +155,8 @@ pub fn follow_hint() {
     :mistake(unknown) => rub_out(unknown)
     :step(step) => {
       var changed = copy @work
-      if changed.write(step.unknown, step.value) { commit(changed) }
+      if not changed.write(step.unknown, step.value) { panic("a hint should agree with its stone") }
+      commit(changed)
     }
   }
 }

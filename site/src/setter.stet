@@ -69,7 +69,9 @@ pub fn set(grade: Grade, number: StoneNumber) -> Puzzle {
 
   var worn = 0
   for spot in spots {
-    face = puzzle.stone.face(spot) else continue
+    invariant every other in spots { puzzle.stone.is_carved(other) }
+
+    face = puzzle.stone.face(spot) else panic("a chip should leave every face in place")
     for lost in telling_chips(face, edit rng) {
       if puzzle.chip(spot, lost) {
         worn += 1
