@@ -1,5 +1,4 @@
 import test_tabs { BrowserTab, css, open_tab, wait }
-import ./carving { Digit }
 import ./playing { carve, carve_all_but_the_last, face, reading }
 
 with test_tabs
@@ -63,37 +62,39 @@ test "the page asks for a second figure for just as long as it would take one" {
   expect tab.is_visible("What survives allows 0–10.")
 }
 
-// A number, and how it's typed. A key that's held down repeats.
-data Typing { number: Digit, is_slow: Bool, is_held: Bool }
-
-fn type_number(tab: BrowserTab, typing: Typing) {
-  for figure in "{typing.number}".chars {
-    if typing.is_slow { wait(1500ms) }
+// Types a number, and then stops to think. A key that's held down repeats.
+fn type_number(tab: BrowserTab, number: Int, between_keys: Duration, is_held: Bool) {
+  for figure in "{number}".chars {
+    wait(between_keys)
     tab.key_down("{figure}")
-    if typing.is_held { tab.key_repeat("{figure}") }
+    if is_held { tab.key_repeat("{figure}") }
     tab.key_up("{figure}")
   }
+
+  wait(3s)
 }
 
-test "each number means what was typed, whatever was typed a while before it" (
-  typings: [Typing; 6],
-) {
+test "each number means what was typed, whatever was typed a while before it" {
   set_time_limit(120s)
-  (label, fits) = each(("Heron total, twenties", (0, 10)), ("Heron total, ones", (5, 8)))
+  (label, lowest, highest) = each(("Heron total, twenties", 0, 10), ("Heron total, ones", 5, 8))
+  (between_keys, is_held) = (each(0ms, 1500ms), each(false, true))
   tab = open_tab("/")
   tab.click(face(label))
   var carved = "worn"
-  for typing in typings {
-    type_number(tab, typing)
-    wait(3s)
-    if fits.0 <= typing.number <= fits.1 {
-      carved = "{typing.number}"
-      expect tab.count(css(".refusal")) == 0
-    } else {
-      expect tab.texts(css(".refusal")) is [reason] and reason.starts_with("{typing.number} needs")
-    }
+  for earlier in [1, 5, 10, 11] {
+    for later in 0..20 {
+      for number in [earlier, later] {
+        type_number(tab, number, between_keys, is_held)
+        if lowest <= number <= highest {
+          carved = "{number}"
+          expect tab.count(css(".refusal")) == 0
+        } else {
+          expect tab.texts(css(".refusal")) is [reason] and reason.starts_with("{number} needs")
+        }
 
-    expect reading(tab, label) == carved
+        expect reading(tab, label) == carved
+      }
+    }
   }
 }
 
