@@ -82,6 +82,24 @@ test "a tab that missed another's work doesn't save over it" {
   expect reading(tab, "Turtle jade, ones") == "9"
 }
 
+test "starting over in a tab that missed another's work can bring that work back" {
+  tab = open_tab("/")
+  save_unheard(tab, "step-1", `[{"unknown":15,"value":9}]`)
+  tab.click("Start over")
+  tab.click("Undo")
+  tab.reload()
+  expect reading(tab, "Turtle jade, ones") == "9"
+}
+
+test "a tab that missed another's work on the next stone doesn't save over it" {
+  tab = open_tab("/?stone=step-2")
+  save_unheard(tab, "step-1", `[{"unknown":15,"value":9}]`)
+  tab.click("Previous stone")
+  carve(tab, "Heron total, ones", 5)
+  tab.reload()
+  expect reading(tab, "Turtle jade, ones") == "9" and reading(tab, "Heron total, ones") == "5"
+}
+
 test "half a typed number isn't taken back over another tab's work" {
   tab = open_tab("/")
   for key in ["up", "1"] { tab.press(key) }
@@ -202,5 +220,17 @@ test "the game goes on when nothing can be saved, or what was saved can't be rea
   tab.reload()
   tab.set_storage_full(true)
   carve(tab, "Heron total, ones", 5)
+  expect reading(tab, "Heron total, ones") == "5"
+}
+
+test "a move that couldn't be saved is kept, and is saved once there's room" {
+  tab = open_tab("/")
+  tab.set_storage_full(true)
+  carve(tab, "Heron total, ones", 5)
+  expect tab.is_visible("Your changes couldn't be saved on this device.")
+  tab.click("Next stone")
+  tab.set_storage_full(false)
+  tab.click("Previous stone")
+  tab.reload()
   expect reading(tab, "Heron total, ones") == "5"
 }
