@@ -20,6 +20,29 @@ There are four grades, with 7,999 stones in each. The address names the stone, a
 
 It's written in Stet, whose pages are experimental. This one has only been tried in Chromium.
 
+## Open questions for the owner
+
+The brief doesn't settle these, so each is left as it was built.
+
+- **Should Start over ask first?** It clears the stone at once, along with its "done" mark. Undo
+  brings both back, but only until the player reloads or goes to another stone.
+- **Should the top digit of a numeral be offered 0?** Leading zeros aren't carved, but a worn top
+  digit allows 0 whenever a shell agrees with what survives, as on most stones. It's never the
+  answer. Teaching the solver that would change the stones behind people's links.
+- **Should Tab select a digit?** The arrows move the focus and the selection together. Tab moves only
+  the focus, so a number that's typed before Enter goes on the digit that's still selected. If Tab
+  selected, the stone would have to be one Tab stop, or tabbing to the chisel would change the digit.
+- **Should the arrows stop in every column?** They keep to a straight line where they can, so on 43
+  Steps there's a worn digit that they never reach from the first one. Tab and Enter do.
+- **Should a grade have a floor?** Its limits are only ceilings. The least worn Step, Lintel, Altar
+  and Stela have 5, 8, 14 and 19 worn digits, and one Stela in eight never needs a step with three
+  doubtful digits. A floor would change those stones.
+- **Should a typed 1 win at once?** Where the last digit is 1, typing 15 restores the stone before
+  the 5 is heard. Otherwise a true 1 would have to wait for its ending.
+- **Is one saved value enough?** Two tabs that save within a few milliseconds can lose one move, and
+  a browser that's killed can lose its last minute. A record for each stone would mend the second,
+  and the first unless both tabs are on one stone, but saved games would have to be moved over.
+
 ## The rules, and what's proved
 
 These are proved for every stone, and for any marks that a player could make on it. The setter, the
@@ -56,6 +79,8 @@ that return.
 The proofs are about the rules' functions. No claim covers game, keyboard, progress or the views, so
 that the page calls those functions rightly, and shows their answers, is only tested. So are these:
 
+- That a line is made of the spots in its own row or column. The claims and the code share
+  `Line.spot`, so read it as part of the claims.
 - That a refused number leaves the stone as it was, and Undo and Redo too. Carving is proved to
   change nothing when it's refused, but taking back the 1 of a typed 15 is only tested.
 - That following the hints finishes a stone, from a fresh start or from work begun in any order. So
@@ -66,7 +91,8 @@ that the page calls those functions rightly, and shows their answers, is only te
   faces.
 - All that the page shows and says, including the lesson, and its layout at five sizes of screen.
 - The keys, Undo and saving, which are compared with a plain model on one digit, and two tabs at
-  once, including one that missed the other's save.
+  once, including one that missed the other's save. Each kind of move has to call `hear_other_tabs`
+  itself, and no claim would notice a new one that didn't.
 
 Twenty of the smaller stones are also checked against a search of every possible table.
 
