@@ -1,7 +1,7 @@
 import random { Rng }
 import test_tabs { BrowserTab, css, open_tab, wait }
 import ./carving { Digit }
-import ./playing { carve, face, reading }
+import ./playing { carve, carve_all_but_the_last, face, reading }
 
 with test_tabs
 
@@ -44,6 +44,15 @@ test "starting over clears the stone, and can be undone" {
   tab.click("Undo")
   tab.reload()
   expect reading(tab, "Heron total, ones") == "6"
+}
+
+test "one slip on Start over doesn't lose a restored stone" {
+  tab = open_tab("/")
+  carve_all_but_the_last(tab)
+  tab.click("Carve 2")
+  tab.click("Start over")
+  tab.reload()
+  expect tab.is_visible("6 of 6 recarved") and tab.is_visible("gentle · 1 done")
 }
 
 test "two tabs share a stone, and Undo in one can't erase the other's work" {
