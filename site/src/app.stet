@@ -1,5 +1,6 @@
 import icons { Icon }
 import site
+import widgets/dialog
 import widgets/tabs
 import widgets/tooltips
 import ./chisel { Chisel }
@@ -11,9 +12,15 @@ import ./lesson { Lesson }
 import ./monument { Monument }
 import ./notebook { Notebook }
 import ./picker { GradeTabs, StonePicker }
+import ./progress
 import ./tool { Tool }
+import ./work { Work }
 
 const config = site.Config { base: "./" }
+
+// Nothing puts a blank stone in place of the player's work, unless they've said yes.
+claim before game.start_over() { dialog.confirm returned true }
+claim never uses Work.new except [game.start_over, progress.Progress.resume]
 
 view Page() {
   <div class="page dark" on.keydown={keyboard.press(event)}>

@@ -7,7 +7,8 @@ import ./grid { Line, Place, Spot }
 
 type Action = move(Direction) | erase | carry_across | carry_down | hint | undo | redo | help
 
-const commands: List<Command<Action>> = [
+// As a const, this list stops the prover from following a key through the page's claims.
+live commands: List<Command<Action>> = [
   Command { id: :move(:left), label: "Move left", keys: "left" },
   Command { id: :move(:right), label: "Move right", keys: "right" },
   Command { id: :move(:up), label: "Move up", keys: "up" },
@@ -36,7 +37,7 @@ pub fn press(event: KeyEvent) {
     game.type_figure(figure)
   }
 
-  if @listener.press(event, commands) is some(action) { run(action) }
+  if @listener.press(event, @commands) is some(action) { run(action) }
 }
 
 fn run(action: Action) {
@@ -68,7 +69,7 @@ pub view Help() {
     <dialog.Dialog class="paper light stack" aria-label="Keys" on.close={@is_help_open = false}>
       <h2>"Keys"</h2>
       <p>"Type a number from 0 to 19 to carve it on the selected digit."</p>
-      <shortcuts.Sheet commands={commands}/>
+      <shortcuts.Sheet commands={@commands}/>
       <button on.click={@is_help_open = false}>"Close"</button>
     </dialog.Dialog>
   }
