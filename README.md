@@ -24,8 +24,6 @@ It's written in Stet, whose pages are experimental. This one has only been tried
 
 The brief doesn't settle these, so each is left as it was built.
 
-- **Should Start over ask first?** It clears the stone at once, along with its "done" mark. Undo
-  brings both back, but only until the player reloads or goes to another stone.
 - **Should the top digit of a numeral be offered 0?** Leading zeros aren't carved, but a worn top
   digit allows 0 whenever a shell agrees with what survives, as on most stones. It's never the
   answer. Teaching the solver that would change the stones behind people's links.
@@ -74,10 +72,15 @@ that return.
   points to something that is. Otherwise it gives the right value for a blank, and names a place
   that forces it, which has no more doubtful digits than the grade allows.
 
+One more is proved of the whole page, by Stet's experimental model of one.
+
+- **The page puts a blank stone in place of the player's work only after a yes.** That Start over
+  asks just when something is written, and what its question says, are only tested.
+
 ## Where the proofs stop, and what's only tested
 
-The proofs are about the rules' functions. No claim covers game, keyboard, progress or the views, so
-that the page calls those functions rightly, and shows their answers, is only tested. So are these:
+The other proofs are about the rules' functions. That the page calls those rightly, and shows their
+answers, is only tested. So are these:
 
 - That a line is made of the spots in its own row or column. The claims and the code share
   `Line.spot`, so read it as part of the claims.
@@ -105,6 +108,9 @@ Twenty of the smaller stones are also checked against a search of every possible
 - A line is marked right or wrong only once all its digits are in, and so is a place.
 - A typed 1 is carved at once, and is taken back if another figure follows within two seconds, so 10
   to 19 are each one move. But if that 1 restores the stone, it stays. A held figure counts once.
+- Start over asks first if a digit or a carry is written, in any tab, and otherwise does nothing.
+  Undo brings back a cleared stone, until the player reloads or goes to another. The browser's Back
+  and Forward answer the question as "Keep my work" does.
 - Changing the setter changes the stones behind people's links and saved games.
 
 ## The code

@@ -19,8 +19,8 @@ import ./work { Work }
 const config = site.Config { base: "./" }
 
 // Nothing puts a blank stone in place of the player's work, unless they've said yes.
-claim before game.start_over() { dialog.confirm returned true }
-claim never uses Work.new except [game.start_over, progress.Progress.resume]
+claim before game.clear_stone() { dialog.confirm returned true }
+claim never uses Work.new except [game.clear_stone, progress.Progress.resume]
 
 view Page() {
   <div class="page dark" on.keydown={keyboard.press(event)}>
@@ -47,6 +47,7 @@ view Page() {
       </div>
     </main>
     <keyboard.Help/>
+    <dialog.ConfirmDialog/>
     <tooltips.Tooltips/>
   </div>
 }

@@ -2,11 +2,13 @@
 import router
 import storage
 import extra/undo
+import widgets/dialog
 import ./carving { Digit }
 import ./deduction { Unknown }
 import ./grid { Line, Place, Spot }
 import ./hints { Hint }
 import ./progress { Progress, StoneName }
+import ./wording
 import ./work { Work }
 
 live saved = storage.slot("worn-number-stone", Progress {}, on.outside_change: catch_up())
@@ -49,6 +51,8 @@ pub var refused: Digit? = none
 // A hint first says where to look, and gives its answer away only if it's asked again.
 pub var hint: Hint? = none
 pub var is_hint_explained = false
+
+var is_asking_to_clear = false
 
 pub live is_restored = @work.is_restored()
 pub live grade = @name.grade
@@ -173,6 +177,28 @@ pub fn cycle_carry(line: Line, place: Place) {
 }
 
 pub fn start_over() {
+  hear_other_tabs()
+  @is_asking_to_clear = not @work.is_blank()
+}
+
+// If another tab restores the stone meanwhile, the question is put again, to say what's at stake.
+task ask_to_clear {
+  run while @is_asking_to_clear
+  restart on @is_restored
+
+  is_agreed = await dialog.confirm(
+    "Start {@name.title()} over?",
+    detail: wording.clearing(@is_restored),
+    accept: "Clear the stone",
+    decline: "Keep my work",
+    is_destructive: true,
+  )
+
+  if is_agreed { clear_stone() }
+  @is_asking_to_clear = false
+}
+
+fn clear_stone() {
   hear_other_tabs()
   commit(Work(@work.puzzle))
 }

@@ -40,6 +40,7 @@ test "starting over clears the stone, and can be undone" {
   tab = open_tab("/")
   carve(tab, "Heron total, ones", 6)
   tab.click("Start over")
+  tab.click("Clear the stone")
   expect tab.is_visible("0 of 6 recarved")
   tab.click("Undo")
   tab.reload()
@@ -53,6 +54,92 @@ test "one slip on Start over doesn't lose a restored stone" {
   tab.click("Start over")
   tab.reload()
   expect tab.is_visible("6 of 6 recarved") and tab.is_visible("gentle · 1 done")
+}
+
+const warning = "the stone will no longer count as done"
+
+test "Start over names the stone, and keeps the work and the keys from it unless it's told to clear" {
+  tab = open_tab("/")
+  carve(tab, "Heron total, ones", 6)
+  tab.click("Start over")
+  expect tab.is_visible("Start Step 1 over?") and not tab.has_text(css("dialog"), warning)
+  expect tab.is_focused("Keep my work")
+  for key in ["7", "backspace", "control+z", "r", "up"] { tab.press(key) }
+  if each(true, false) { tab.press(each("escape", "enter")) } else { tab.click("Keep my work") }
+  expect tab.count(css("dialog")) == 0 and tab.is_focused("Start over")
+  expect reading(tab, "Heron total, ones") == "6"
+  expect tab.texts(css(".chisel h2")) == ["Heron total, ones"] and tab.count(css(".noted")) == 0
+  tab.reload()
+  expect reading(tab, "Heron total, ones") == "6"
+}
+
+test "keys don't reach the stone after a press beside the question's buttons, or Tab past them" {
+  tab = open_tab("/")
+  carve(tab, "Heron total, ones", 6)
+  tab.click("Start over")
+  tab.point_at(css("dialog"), 5.0, 5.0)
+  tab.pointer_down()
+  tab.pointer_up()
+  for _ in 0..5 {
+    tab.press("7")
+    tab.press("tab")
+  }
+
+  tab.press("escape")
+  expect reading(tab, "Heron total, ones") == "6"
+}
+
+test "clearing a restored stone warns that it won't count as done, and Undo brings that back" {
+  tab = open_tab("/")
+  carve_all_but_the_last(tab)
+  tab.click("Carve 2")
+  tab.click("Start over")
+  expect tab.has_text(css("dialog"), warning)
+  tab.click("Clear the stone")
+  expect tab.count(css("dialog")) == 0 and tab.is_visible("0 of 6 recarved")
+  expect tab.texts(css("[role=tab] small"))[0] == "gentle"
+  tab.click("Undo")
+  expect tab.is_visible("The stone speaks again") and tab.is_visible("gentle · 1 done")
+}
+
+test "Start over does nothing on a blank stone, but asks about a lone carry of 0" {
+  tab = open_tab("/")
+  tab.click("Hint")
+  (shown, stored) = (tab.screen(), tab.stored(:local, "worn-number-stone"))
+  tab.click("Start over")
+  expect tab.screen() == shown and tab.stored(:local, "worn-number-stone") == stored
+  expect tab.is_disabled("Undo")
+  tab.click("Carry into the twenties of the Heron row: not noted")
+  tab.click("Start over")
+  tab.click("Clear the stone")
+  expect tab.is_visible("Carry into the twenties of the Heron row: not noted")
+}
+
+test "going Back takes the question away, so that its answer can't clear another stone" {
+  tab = open_tab("/")
+  carve(tab, "Heron total, ones", 6)
+  tab.click("Next stone")
+  tab.press("2")
+  tab.click("Start over")
+  expect tab.is_visible("Start Step 2 over?")
+  tab.back()
+  expect tab.count(css("dialog")) == 0 and reading(tab, "Heron total, ones") == "6"
+  tab.forward()
+  expect tab.is_visible("Step 2") and tab.is_visible("1 of 6 recarved")
+}
+
+test "the question gains its warning if another tab restores the stone meanwhile" {
+  (one, other) = (open_tab("/"), open_tab("/"))
+  carve_all_but_the_last(other)
+  wait(1s)
+  one.click("Start over")
+  expect not one.has_text(css("dialog"), warning)
+  other.click("Carve 2")
+  wait(1s)
+  expect one.has_text(css("dialog"), warning) and one.is_focused("Keep my work")
+  one.click("Clear the stone")
+  wait(1s)
+  expect other.is_visible("0 of 6 recarved") and one.count(css("dialog")) == 0
 }
 
 test "two tabs share a stone, and Undo in one can't erase the other's work" {
@@ -95,8 +182,20 @@ test "starting over in a tab that missed another's work can bring that work back
   tab = open_tab("/")
   save_unheard(tab, "step-1", `[{"unknown":15,"value":9}]`)
   tab.click("Start over")
+  tab.click("Clear the stone")
   tab.click("Undo")
   tab.reload()
+  expect reading(tab, "Turtle jade, ones") == "9"
+}
+
+test "clearing can be undone to work that was saved, unheard, while the question was open" {
+  tab = open_tab("/")
+  carve(tab, "Heron total, ones", 6)
+  tab.click("Start over")
+  save_unheard(tab, "step-1", `[{"unknown":15,"value":9}]`)
+  tab.click("Clear the stone")
+  expect tab.is_visible("0 of 6 recarved")
+  tab.click("Undo")
   expect reading(tab, "Turtle jade, ones") == "9"
 }
 
@@ -145,7 +244,14 @@ fn Model.put(edit self, digit: Int?) {
   @digit = digit
 }
 
-type Deed = type_number(Digit) | press(Digit) | erase | start_over | undo | redo | reload
+type Deed =
+  | type_number(Digit)
+  | press(Digit)
+  | erase
+  | start_over(is_agreed: Bool)
+  | undo
+  | redo
+  | reload
 
 fn random_deed(edit rng: Rng) -> Deed {
   digit = rng.below(20)
@@ -155,7 +261,7 @@ fn random_deed(edit rng: Rng) -> Deed {
     :type_number(10),
     :press(digit),
     :erase,
-    :start_over,
+    :start_over(digit < 12),
     :undo,
     :undo,
     :redo,
@@ -184,9 +290,13 @@ test "keys, presses, Undo and reloads agree with a plain model" {
         tab.press("backspace")
         model.put(none)
       }
-      :start_over => {
+      :start_over(is_agreed) => {
         tab.click("Start over")
-        model.put(none)
+        if model.digit is not none {
+          tab.click(if is_agreed { "Clear the stone" } else { "Keep my work" })
+        }
+
+        if is_agreed { model.put(none) }
       }
       :undo => {
         tab.press("control+z")

@@ -31,7 +31,7 @@ pub view Inscription() {
 }
 
 view Onward(name: StoneName, ...button) {
-  <button on.click={game.go_to(name)} ...>"On to {name.grade.title} {name.number}"</button>
+  <button on.click={game.go_to(name)} ...>"On to {name.title()}"</button>
 }
 
 // Reads a row out, as in "14 loads of cacao and 11 of jade, 25 in all".

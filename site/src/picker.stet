@@ -41,7 +41,7 @@ pub view GradeTabs() {
 pub view StonePicker() {
   <nav aria-label="Stones">
     <Neighbor label="Previous stone" icon={icons.chevron_left} name={game.name.plus(-1)}/>
-    <h2>"{game.grade.title} {game.name.number}"</h2>
+    <h2>{game.name.title()}</h2>
     <Neighbor label="Next stone" icon={icons.chevron_right} name={game.name.plus(1)}/>
   </nav>
 }

@@ -10,6 +10,9 @@ pub data StoneName { grade: Grade, number: StoneNumber }
 // The name as it's written in an address, such as "altar-3".
 pub fn StoneName.slug(self) -> Text { "{@grade.name}-{@number}" }
 
+// The name as the page shows it, such as "Altar 3".
+pub fn StoneName.title(self) -> Text { "{@grade.title} {@number}" }
+
 pub fn StoneName.read(slug: Str) -> StoneName? {
   (grade, some(number)) = slug.cut('-') else return none
   StoneName { grade: try Grade.from_name(grade), number: try StoneNumber.of(try number.to_int()) }

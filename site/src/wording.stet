@@ -78,3 +78,9 @@ pub fn conclusion(options: Options, step: Deduction) -> Text {
     :carry(_, _) => "The carry could be {could_be}, and only {step.value} works."
   }
 }
+
+// What Start over would cost.
+pub fn clearing(is_restored: Bool) -> Text {
+  cost = "Every digit and carry that you've written on it will be cleared"
+  if is_restored { "{cost}, and the stone will no longer count as done." } else { "{cost}." }
+}

@@ -48,6 +48,17 @@ pub fn Work.new(puzzle: Puzzle) -> Work {
 
 pub fn Work.written_at(self, unknown: Unknown) -> Int? { @written[unknown.number()] }
 
+pub fn Work.is_blank(self) -> Bool {
+  claim result == every unknown: Unknown { @written_at(unknown) is none }
+
+  for number in 0..unknown_count {
+    if @written_at(deduction.unknown_at(number)) is not none { return false }
+  }
+
+  prove every unknown: Unknown { deduction.unknown_at(unknown.number()) == unknown }
+  true
+}
+
 // Returns false, and changes nothing, if the stone rules the value out.
 pub fn Work.write(edit self, unknown: Unknown, value: Int) -> Bool {
   claim result == can_write(@puzzle.stone, unknown, value)
