@@ -22,6 +22,32 @@ test "the arrows move among the worn digits, and stop at the edge" {
   }
 }
 
+const focused_digit = ".monument .worn:focus"
+
+test "Tab leaves the stone, and goes on to the chisel for the same digit" {
+  tab = open_tab("/")
+  tab.click(face("Heron total, ones"))
+  tab.press("tab")
+  expect tab.count(css(focused_digit)) == 0
+    and tab.texts(css(".chisel h2")) == ["Heron total, ones"]
+  tab.press("shift+tab")
+  expect tab.is_focused(face("Heron total, ones"))
+  for _ in 0..20 {
+    if not tab.is_focused("Carve 5") { tab.press("tab") }
+  }
+
+  tab.press("enter")
+  expect reading(tab, "Heron total, ones") == "5" and tab.is_visible("1 of 6 recarved")
+}
+
+test "the focus follows a hint from one digit to another" {
+  tab = open_tab("/")
+  tab.click(face(each("Heron total, ones", "Turtle jade, ones", "Grand total, twenties")))
+  tab.press("h")
+  expect tab.texts(css(".chisel h2")) == ["Heron total, ones"]
+  expect tab.is_focused(face("Heron total, ones"))
+}
+
 test "a number is typed in one figure or two, and can be erased or undone" {
   tab = open_tab("/")
   press_each(tab, "up 1")
