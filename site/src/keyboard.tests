@@ -1,5 +1,8 @@
+import random
 import test_tabs { BrowserTab, css, open_tab, wait }
+import ./names
 import ./playing { carve, carve_all_but_the_last, face, reading }
+import ./setter
 
 with test_tabs
 
@@ -46,6 +49,37 @@ test "the focus follows a hint from one digit to another" {
   tab.press("h")
   expect tab.texts(css(".chisel h2")) == ["Heron total, ones"]
   expect tab.is_focused(face("Heron total, ones"))
+}
+
+test "the stone is one Tab stop, at the selected digit" {
+  tab = open_tab("/?stone=lintel-{each(1, 2)}")
+  tab.press(each("down", "right"))
+  selected = face(tab.texts(css(".chisel h2"))[0])
+  tab.press_in(css("[role=tab][aria-selected=true]"), "tab")
+  expect tab.is_focused(selected)
+  tab.press("tab")
+  expect tab.count(css("nav :focus")) == 1
+}
+
+test "however the focus and the selection move, a key changes only the digit that has the focus" {
+  set_time_limit(120s)
+  keys = "tab tab shift+tab shift+tab left right up down h h 1 5 7 9 backspace r".split(' ').list()
+  worn = setter.set(:lintel, 1).stone.worn_spots().map(spot => names.spot(spot))
+  tab = open_tab("/?stone=lintel-1")
+  var rng = random.new(each(1..=3))
+  for _ in 0..60 {
+    // A screen reader, or a press that slides off a digit, gives it the focus with no click.
+    if rng.below(4) == 0 { tab.focus(face(worn[rng.below(worn.size)])) }
+    selected = tab.texts(css(".chisel h2"))[0]
+    expect tab.count(css(focused_digit)) == 0 or tab.is_focused(face(selected))
+
+    others = worn.filter(name => name != selected)
+    before = others.map(name => reading(tab, name))
+    key = keys[rng.below(keys.size)]
+    tab.press(key)
+    expect others.map(name => reading(tab, name)) == before
+    if key.ends_with("tab") { expect tab.texts(css(".chisel h2")) == [selected] }
+  }
 }
 
 test "a number is typed in one figure or two, and can be erased or undone" {
