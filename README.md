@@ -27,9 +27,6 @@ The brief doesn't settle these, so each is left as it was built.
 - **Should the top digit of a numeral be offered 0?** Leading zeros aren't carved, but a worn top
   digit allows 0 whenever a shell agrees with what survives, as on most stones. It's never the
   answer. Teaching the solver that would change the stones behind people's links.
-- **Should Tab select a digit?** The arrows move the focus and the selection together. Tab moves only
-  the focus, so a number that's typed before Enter goes on the digit that's still selected. If Tab
-  selected, the stone would have to be one Tab stop, or tabbing to the chisel would change the digit.
 - **Should the arrows stop in every column?** They keep to a straight line where they can, so on 43
   Steps there's a worn digit that they never reach from the first one. Tab and Enter do.
 - **Should a grade have a floor?** Its limits are only ceilings. The least worn Step, Lintel, Altar
@@ -111,6 +108,9 @@ Twenty of the smaller stones are also checked against a search of every possible
 - Start over asks first if a digit or a carry is written, in any tab, and otherwise does nothing.
   Undo brings back a cleared stone, until the player reloads or goes to another. The browser's Back
   and Forward answer the question as "Keep my work" does.
+- The stone is one Tab stop, at the selected digit, and a worn digit that has the focus is always
+  the selected one. Figures and Backspace change that digit alone. Undo and Redo act on the last
+  move, wherever it was made, and leave the selection where it is.
 - Changing the setter changes the stones behind people's links and saved games.
 
 ## The code

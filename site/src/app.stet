@@ -33,7 +33,8 @@ view Page() {
       <GradeTabs/>
     </header>
     <main>
-      <tabs.Panel id="grades" class="site">
+      // The stone's one Tab stop is its selected digit, while it has one.
+      <tabs.Panel id="grades" class="site" tabindex={if game.is_restored { 0 } else { -1 }}>
         <Monument key={game.name.slug()}/><StonePicker/>
       </tabs.Panel>
       <div class="bench">

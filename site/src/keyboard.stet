@@ -4,6 +4,7 @@ import widgets/shortcuts { Command }
 import ./cursor { Direction }
 import ./game
 import ./grid { Line, Place, Spot }
+import ./monument
 
 type Action = move(Direction) | erase | carry_across | carry_down | hint | undo | redo | help
 
@@ -57,7 +58,7 @@ fn move(direction: Direction) {
   from = game.selected else return
   to = cursor.neighbor(game.stone.worn_spots(), from, direction) else return
   game.select(to)
-  Window.focus("spot-{to.number()}")
+  monument.focus(to)
 }
 
 fn cycle_carry_above(spot: Spot, line: Line) {

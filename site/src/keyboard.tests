@@ -51,6 +51,13 @@ test "the focus follows a hint from one digit to another" {
   expect tab.is_focused(face("Heron total, ones"))
 }
 
+test "a hint leaves the focus alone if it's off the stone" {
+  tab = open_tab("/")
+  tab.click(face("Grand total, twenties"))
+  tab.press_in("Hint", "enter")
+  expect tab.texts(css(".chisel h2")) == ["Heron total, ones"] and tab.is_focused("Show me")
+}
+
 test "the stone is one Tab stop, at the selected digit" {
   tab = open_tab("/?stone=lintel-{each(1, 2)}")
   tab.press(each("down", "right"))
@@ -68,6 +75,9 @@ test "however the focus and the selection move, a key changes only the digit tha
   tab = open_tab("/?stone=lintel-1")
   var rng = random.new(each(1..=3))
   for _ in 0..60 {
+    // In the row of grades, an arrow would go to another stone.
+    if tab.count(css("[role=tab]:focus")) > 0 { tab.press("tab") }
+
     // A screen reader, or a press that slides off a digit, gives it the focus with no click.
     if rng.below(4) == 0 { tab.focus(face(worn[rng.below(worn.size)])) }
     selected = tab.texts(css(".chisel h2"))[0]

@@ -9,6 +9,14 @@ import ./notebook { Tick }
 import ./setter { Grade }
 
 pub view Monument() {
+  // Keys go to the selected digit, so the focus mustn't be left behind on another.
+  task follow_selection {
+    restart on game.selected
+
+    has_focus = Window.find(".monument .worn", "id").any(((_, is_focused)) => is_focused)
+    if has_focus and game.selected is some(spot) { focus(spot) }
+  }
+
   grade = game.grade
 
   <section class="monument {grade.name}" class.restored={game.is_restored} aria-label="The stone">
@@ -30,6 +38,8 @@ pub view Monument() {
     }
   </section>
 }
+
+pub fn focus(spot: Spot) { Window.focus("spot-{spot.number()}") }
 
 view Numeral(grade: Grade, row: Index, column: Index) {
   is_total = row == totals or column == totals
@@ -67,6 +77,8 @@ view Carving(spot: Spot, face: Face) {
       id="spot-{spot.number()}"
       aria-label="{names.spot(spot)}: {@reading}"
       aria-pressed={game.selected == spot}
+      tabindex={if game.selected == spot { 0 } else { -1 }}
+      on.focus={if game.selected != spot { game.select(spot) }}
       on.click={game.select(spot)}
     >
       <Relief face={face} seed={spot.number()} recarved={@digit}/>
