@@ -10,19 +10,37 @@ fn press_each(tab: BrowserTab, keys: Str) {
   for key in keys.split(' ') { tab.press(key) }
 }
 
+fn expect_moves(tab: BrowserTab, moves: [(Str, Str)]) {
+  for (key, reached) in moves {
+    tab.press(key)
+    expect tab.texts(css(".chisel h2")) == [reached] and tab.is_focused(face(reached))
+  }
+}
+
 test "the arrows move among the worn digits, and stop at the edge" {
-  tab = open_tab("/")
-  for (key, reached) in [
+  expect_moves(open_tab("/"), [
     ("up", "Heron total, twenties"),
     ("up", "Heron total, twenties"),
     ("down", "Heron total, ones"),
     ("down", "Grand total, twenties"),
     ("left", "Jade total, twenties"),
     ("up", "Turtle jade, ones"),
-  ] {
-    tab.press(key)
-    expect tab.texts(css(".chisel h2")) == [reached] and tab.is_focused(face(reached))
-  }
+  ])
+}
+
+test "Left and Right don't jump a column that has a worn digit" {
+  tab = open_tab("/?stone=step-439")
+  expect tab.texts(css(".chisel h2")) == ["Heron cacao, ones"]
+  expect_moves(tab, [
+    ("right", "Turtle jade, ones"),
+    ("right", "Heron total, ones"),
+    ("right", "Heron total, ones"),
+    ("left", "Turtle jade, ones"),
+  ])
+
+  tab.visit("/?stone=step-392")
+  expect tab.texts(css(".chisel h2")) == ["Heron cacao, ones"]
+  expect_moves(tab, [("right", "Turtle jade, ones"), ("down", "Jade total, twenties")])
 }
 
 const focused_digit = ".monument .worn:focus"
