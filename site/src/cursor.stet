@@ -24,3 +24,18 @@ fn offset(from: Spot, to: Spot, direction: Direction) -> (Int, Int) {
   aside = across * direction.y + down * direction.x
   (aside.abs(), across * direction.x + down * direction.y)
 }
+
+// A worn digit is nearer to another if it's fewer columns away, or as many but less far up or down.
+spec fn distance(from: Spot, to: Spot) -> Int {
+  100 * (to.column - from.column).abs() + (3 * (to.row - from.row) - (to.place - from.place)).abs()
+}
+
+// Some arrow always leads nearer to any other worn digit, so a run of them reaches it.
+pub proof fn arrows_reach_every_digit(spots: List<Spot>, from: Spot, to: Spot) {
+  require spots.has(from), spots.has(to), from != to
+  claim any direction: Direction {
+    neighbor(spots, from, direction) is some(next)
+      and spots.has(next)
+      and distance(next, to) < distance(from, to)
+  }
+}
