@@ -27,8 +27,6 @@ The brief doesn't settle these, so each is left as it was built.
 - **Should the top digit of a numeral be offered 0?** Leading zeros aren't carved, but a worn top
   digit allows 0 whenever a shell agrees with what survives, as on most stones. It's never the
   answer. Teaching the solver that would change the stones behind people's links.
-- **Should the arrows stop in every column?** They keep to a straight line where they can, so on 43
-  Steps there's a worn digit that they never reach from the first one. Tab and Enter do.
 - **Should a grade have a floor?** Its limits are only ceilings. The least worn Step, Lintel, Altar
   and Stela have 5, 8, 14 and 19 worn digits, and one Stela in eight never needs a step with three
   doubtful digits. A floor would change those stones.
@@ -68,6 +66,8 @@ that return.
 - **There's always a hint, until the stone is restored.** If anything written is wrong, the hint
   points to something that is. Otherwise it gives the right value for a blank, and names a place
   that forces it, which has no more doubtful digits than the grade allows.
+- **From any worn digit, the arrows reach every other.** Some arrow always leads nearer to it. Which
+  digit each arrow stops at is only tested, for Left and Right against where the digits are drawn.
 
 One more is proved of the whole page, by Stet's experimental model of one.
 
@@ -111,6 +111,8 @@ Twenty of the smaller stones are also checked against a search of every possible
 - The stone is one Tab stop, at the selected digit, and a worn digit that has the focus is always
   the selected one. Figures and Backspace change that digit alone. Undo and Redo act on the last
   move, wherever it was made, and leave the selection where it is.
+- Left and Right stop in the next column that has a worn digit, at the one that's drawn nearest in
+  height, or the upper of two. Up and Down keep to their column where they can.
 - Changing the setter changes the stones behind people's links and saved games.
 
 ## The code

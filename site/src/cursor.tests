@@ -33,3 +33,20 @@ test "Left and Right stop in the next column, at the digit that looks nearest in
     }
   }
 }
+
+test "height is as the stone is drawn, and a tie goes to the upper digit" {
+  heron_ones = Spot { row: 0, column: 1, place: 0 }
+  turtle_ones = Spot { row: 1, column: 1, place: 0 }
+  total_twenties = Spot { row: totals, column: 1, place: 1 }
+
+  // A Step has no Rabbit row, so its totals come straight after the Turtle's ones.
+  from_ones = Spot { row: 1, column: 0, place: 0 }
+  expect neighbor(:step, [heron_ones, total_twenties], from_ones, :right) == total_twenties
+
+  // Both are one face away, but there's a gap between the rows.
+  from_twenties = Spot { row: 1, column: totals, place: 1 }
+  expect neighbor(:step, [heron_ones, turtle_ones], from_twenties, :left) == turtle_ones
+
+  turtle_top = Spot { ..turtle_ones, place: 2 }
+  expect neighbor(:altar, [turtle_ones, turtle_top], from_twenties, :left) == turtle_top
+}

@@ -56,7 +56,7 @@ fn run(action: Action) {
 
 fn move(direction: Direction) {
   from = game.selected else return
-  to = cursor.neighbor(game.stone.worn_spots(), from, direction) else return
+  to = cursor.neighbor(game.grade, game.stone.worn_spots(), from, direction) else return
   game.select(to)
   monument.focus(to)
 }
