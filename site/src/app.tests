@@ -1,5 +1,5 @@
-import test_tabs { css, open_tab }
-import ./playing { carve_all_but_the_last }
+import test_tabs { BrowserTab, css, open_tab }
+import ./playing { carve_all_but_the_last, face }
 
 test "the page has its name" with test_tabs {
   expect open_tab("/").texts(css("h1")) == ["The Worn Number Stone"]
@@ -49,4 +49,39 @@ test "no page of the lesson, and no ending, is wider than its screen" with test_
   carve_all_but_the_last(tab)
   tab.click("Carve 2")
   expect tab.is_visible("On to Step 2") and not tab.overflows_horizontally(css("html"))
+}
+
+data Screen { width: Int, height: Int }
+
+fn Screen.shows(self, tab: BrowserTab, target: Str) -> Bool {
+  tab.bounding_boxes(target).all(box => {
+    box.x >= 0.0
+      and box.y >= 0.0
+      and box.x + box.width <= F64(@width)
+      and box.y + box.height <= F64(@height)
+  })
+}
+
+const heron_row = ".headings + .tier"
+
+// This part of the page and all twenty carvings are in view, and the chisel covers nothing.
+fn expect_beside_chisel(tab: BrowserTab, screen: Screen, part: Str) {
+  expect screen.shows(tab, css(part))
+  expect tab.count(css(".candidate")) == 20 and screen.shows(tab, css(".candidate"))
+  chisel = tab.bounding_box(css(".chisel"))
+  expect not tab.bounding_boxes(css(".monument, .notebook")).any(box => box.overlaps(chisel))
+  expect not tab.overflows_horizontally(css("html"))
+}
+
+test "a phone held sideways shows the stone beside the chisel" with test_tabs {
+  set_time_limit(120s)
+  screen = each(Screen { width: 800, height: 390 }, Screen { width: 667, height: 375 })
+  tab = open_tab("/")
+  tab.resize(screen.width, screen.height)
+  for slug in ["altar-3", "stela-1"] {
+    tab.visit("/?stone={slug}")
+    expect_beside_chisel(tab, screen, heron_row)
+    tab.click(face("Grand total, four-hundreds"))
+    expect_beside_chisel(tab, screen, ".totals .worn[aria-pressed=true]")
+  }
 }
