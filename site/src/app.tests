@@ -85,3 +85,40 @@ test "a phone held sideways shows the stone beside the chisel" with test_tabs {
     expect_beside_chisel(tab, screen, ".totals .worn[aria-pressed=true]")
   }
 }
+
+test "on any phone held sideways, every grade keeps the chisel beside it all the way down"
+    with test_tabs {
+  set_time_limit(120s)
+  (width, height) = each((568, 320), (667, 375), (800, 390), (932, 430))
+  screen = Screen { width, height }
+  tab = open_tab("/")
+  tab.resize(width, height)
+  for grade in ["step", "lintel", "altar", "stela"] {
+    tab.visit("/?stone={grade}-1")
+    expect_beside_chisel(tab, screen, heron_row)
+    for _ in 0..6 {
+      tab.scroll_by(css(".chisel"), 0.0, 200.0)
+      expect_beside_chisel(tab, screen, ".chisel")
+    }
+
+    expect_beside_chisel(tab, screen, ".advice button")
+  }
+}
+
+test "on a phone held sideways, a stone opens at its top however it's reached" with test_tabs {
+  set_time_limit(120s)
+  screen = Screen { width: 667, height: 375 }
+  tab = open_tab("/")
+  tab.resize(screen.width, screen.height)
+  carve_all_but_the_last(tab)
+  tab.click("Carve 2")
+  expect screen.shows(tab, css(".inscription h2")) and not tab.overflows_horizontally(css("html"))
+  tab.click("On to Lintel 1")
+  expect_beside_chisel(tab, screen, heron_row)
+  tab.click("Next stone")
+  expect_beside_chisel(tab, screen, heron_row)
+  tab.click("Hint")
+  tab.back()
+  expect tab.is_visible("Lintel 1")
+  expect_beside_chisel(tab, screen, heron_row)
+}
