@@ -89,7 +89,8 @@ answers, is only tested. So are these:
   one. Twenty stones are pinned patch by patch.
 - That the dots, bars and shell lie where a carver would put them, and that the drawings match the
   faces.
-- All that the page shows and says, including the lesson, and its layout at five sizes of screen.
+- All that the page shows and says, including the lesson, and its layout at nine sizes of screen,
+  four of them phones held sideways.
 - The keys, Undo and saving, which are compared with a plain model on one digit, and two tabs at
   once, including one that missed the other's save. Each kind of move has to call `hear_other_tabs`
   itself, and no claim would notice a new one that didn't.
@@ -113,6 +114,9 @@ Twenty of the smaller stones are also checked against a search of every possible
   move, wherever it was made, and leave the selection where it is.
 - Left and Right stop in the next column that has a worn digit, at the one that's drawn nearest in
   height, or the upper of two. Up and Down keep to their column where they can.
+- A window that's 480 to 1,055 pixels wide and under 480 high counts as a phone held sideways. There
+  the chisel stays beside the stone, the notebook is below it, the line under the title is left out,
+  and each stone opens at its top.
 - Changing the setter changes the stones behind people's links and saved games.
 
 ## The code

@@ -26,3 +26,8 @@
 @media (width < 66rem) {
   :root { scroll-padding-bottom: 13rem }
 }
+
+/* On a phone held sideways it's beside the stone instead, and covers nothing. */
+@media (30rem <= width < 66rem) and (height < 30rem) {
+  :root { --chisel-width: clamp(13rem, 37vw, 20rem); scroll-padding-block: 0.5rem }
+}

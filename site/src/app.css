@@ -36,3 +36,13 @@ main { display: grid; grid-template-columns: 1fr minmax(26rem, 41rem); gap: 2rem
   .invitation :global(svg) { display: none }
   .count { padding-inline: 0.3rem; font-size: 0.8rem; line-height: 1.1 }
 }
+
+/* On a phone held sideways, the header is one line, and the chisel has a column to itself. */
+@media (30rem <= width < 66rem) and (height < 30rem) {
+  .page { padding-top: 0.2rem }
+  header { flex-wrap: nowrap; gap: 0.7rem; justify-content: space-between; padding-left: 0.3rem; text-align: left }
+  h1 { font-size: 1.1rem }
+  hgroup p { display: none }
+  main { display: grid; grid-template: auto auto 1fr / minmax(0, 1fr) var(--chisel-width); gap: 0.3rem 0.7rem; align-items: start; max-width: none }
+  .toolbar, .site { grid-column: 1 }
+}

@@ -1,4 +1,4 @@
-import test_tabs { BrowserTab, css, open_tab }
+import test_tabs { BrowserTab, css, open_blank_tab, open_tab }
 import ./playing { carve_all_but_the_last, face }
 
 test "the page has its name" with test_tabs {
@@ -119,6 +119,29 @@ test "on a phone held sideways, a stone opens at its top however it's reached" w
   expect_beside_chisel(tab, screen, heron_row)
   tab.click("Hint")
   tab.back()
-  expect tab.is_visible("Lintel 1")
+  expect tab.is_visible("Lintel 1") and screen.shows(tab, css("h1"))
+  expect_beside_chisel(tab, screen, heron_row)
+  tab.click("Hint")
+  tab.reload()
+  expect_beside_chisel(tab, screen, heron_row)
+}
+
+test "a finger's larger buttons, and stones done in every grade, still fit a phone held sideways"
+    with test_tabs {
+  set_time_limit(120s)
+  screen = each(Screen { width: 568, height: 320 }, Screen { width: 667, height: 375 })
+  tab = open_blank_tab()
+  tab.add_touch_screen()
+  tab.resize(screen.width, screen.height)
+  var done = List<Text>()
+  for grade in ["step", "lintel", "altar", "stela"] {
+    for number in 10..22 {
+      done.push(`"SLUG":{"is_restored":true}`.replace("SLUG", "{grade}-{number}"))
+    }
+  }
+
+  tab.store(:local, "worn-number-stone", `{"stones":{DONE}}`.replace("DONE", done.join(",")))
+  tab.visit("/?stone=stela-1")
+  expect tab.is_visible("fiendish · 12 done") and screen.shows(tab, css("[role=tab]"))
   expect_beside_chisel(tab, screen, heron_row)
 }

@@ -45,3 +45,15 @@
   .candidates { gap: 0.25rem 0.15rem }
   .candidate { min-height: 2.75rem; padding-inline: 0.05rem }
 }
+
+/* On a phone held sideways it stays beside the stone, with its carvings in rows of five. */
+@media (30rem <= width < 66rem) and (height < 30rem) {
+  .chisel { grid-area: 1 / 2 / -1; top: 0.4rem; bottom: auto; gap: 0.2rem 0.4rem }
+  .close-up { width: 3.8rem }
+  .caption { display: contents }
+  .caption h2 { font-size: 0.85rem; line-height: 1.1 }
+  .caption p { grid-area: 2 / 1 / 3 / -1; align-content: center; min-height: 2lh }
+  .candidates { grid-template-columns: repeat(5, 1fr); grid-auto-rows: min(3.2rem, (100svh - 11.5rem) / 4); gap: 0.2rem }
+  .candidate { grid-template-rows: minmax(0, 1fr) auto; min-height: 0; padding-top: 0.15rem; line-height: 1.1 }
+  .candidate :global(svg) { height: 100% }
+}

@@ -12,6 +12,13 @@ blockquote {
   font: italic 1.25rem / 1.4 var(--font-heading);
 }
 
+/* On a phone held sideways it takes the chisel's place, so it's seen from anywhere on the stone. */
+@media (30rem <= width < 66rem) and (height < 30rem) {
+  .inscription { grid-area: 1 / 2 / -1; position: sticky; top: 0.4rem; gap: 0.5rem; padding: 0.7rem; font-size: 0.8rem }
+  .inscription h2 { font-size: 1.2rem }
+  blockquote { gap: 0.3rem; padding-left: 0.6rem; font-size: 0.85rem; line-height: 1.25 }
+}
+
 @media (prefers-reduced-motion: no-preference) {
   .inscription { animation: arrive 0.9s ease-out }
 }

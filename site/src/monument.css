@@ -50,6 +50,17 @@
   transition: stroke 1.2s;
 }
 
+/* On a phone held sideways the stone shares the width with the chisel, and its crest is lower. */
+@media (30rem <= width < 66rem) and (height < 30rem) {
+  .monument {
+    --room-across: calc(100vw - var(--chisel-width) - 7.7rem - var(--faces-wide) * var(--gap) - 3vw);
+    padding-top: 0.6rem;
+    border-radius: 46% 43% 7px 10px / 2.8rem 2.5rem 7px 10px;
+  }
+
+  .crest { height: 1.7rem }
+}
+
 .tier {
   display: grid;
   grid-template-columns: 2.9rem repeat(var(--faces-wide), var(--face-width)) 1.7rem;

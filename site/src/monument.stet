@@ -8,7 +8,16 @@ import ./names
 import ./notebook { Tick }
 import ./setter { Grade }
 
+// The style sheets have this same test for a phone that's held sideways.
+const sideways_phone = "(30rem <= width < 66rem) and (height < 30rem)"
+
 pub view Monument() {
+  // So short a screen would otherwise show only the foot of a stone that's opened from below.
+  task open_at_top {
+    _ = await Window.next_frame()  // Until then, Back or a reload may put back an old scroll.
+    if Window.matches_media(sideways_phone) { Window.scroll("html", 0, 0) }
+  }
+
   // Keys go to the selected digit, so the focus mustn't be left behind on another.
   task follow_selection {
     restart on game.selected

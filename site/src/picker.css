@@ -6,3 +6,10 @@ small { color: #b9cdc4 }
 
 nav { position: relative; display: flex; gap: 0.5rem; align-items: center; justify-content: center }
 h2 { margin: 0; color: var(--gold); font: 700 1.15rem var(--font-heading) }
+
+/* On a phone held sideways there's no height for the grades to wrap into. */
+@media (30rem <= width < 66rem) and (height < 30rem) {
+  .grades { flex: none }
+  .grades :global([role="tab"]) { padding-inline: 0.5rem }
+  small { font-size: 0.75rem }
+}
