@@ -20,22 +20,6 @@ There are four grades, with 7,999 stones in each. The address names the stone, a
 
 It's written in Stet, whose pages are experimental. This one has only been tried in Chromium.
 
-## Open questions for the owner
-
-The brief doesn't settle these, so each is left as it was built.
-
-- **Should the top digit of a numeral be offered 0?** Leading zeros aren't carved, but a worn top
-  digit allows 0 whenever a shell agrees with what survives, as on most stones. It's never the
-  answer. Teaching the solver that would change the stones behind people's links.
-- **Should a grade have a floor?** Its limits are only ceilings. The least worn Step, Lintel, Altar
-  and Stela have 5, 8, 14 and 19 worn digits, and one Stela in eight never needs a step with three
-  doubtful digits. A floor would change those stones.
-- **Should a typed 1 win at once?** Where the last digit is 1, typing 15 restores the stone before
-  the 5 is heard. Otherwise a true 1 would have to wait for its ending.
-- **Is one saved value enough?** Two tabs that save within a few milliseconds can lose one move, and
-  a browser that's killed can lose its last minute. A record for each stone would mend the second,
-  and the first unless both tabs are on one stone, but saved games would have to be moved over.
-
 ## The rules, and what's proved
 
 These are proved for every stone, and for any marks that a player could make on it. The setter, the
@@ -91,6 +75,7 @@ answers, is only tested. So are these:
   faces.
 - All that the page shows and says, including the lesson, and its layout at nine sizes of screen,
   four of them phones held sideways.
+- That the focus stays with the selected digit, and that no key reaches the stone from a dialog.
 - The keys, Undo and saving, which are compared with a plain model on one digit, and two tabs at
   once, including one that missed the other's save. Each kind of move has to call `hear_other_tabs`
   itself, and no claim would notice a new one that didn't.
@@ -101,11 +86,17 @@ Twenty of the smaller stones are also checked against a search of every possible
 
 - Dots rest on the bars, so a surviving dot also tells how many bars were under it.
 - Leading zeros aren't carved. A smooth space at the top of a numeral counts for nothing.
+- A worn top digit is still offered 0 where a shell agrees with what survives. It's never the answer,
+  but the solver and the hints don't use that.
 - A grade sets the table's size, how many digits are worn, and how many doubtful digits one step
-  may have to weigh: one on a Step, two on a Lintel or an Altar, and three on a Stela.
+  may have to weigh: one on a Step, two on a Lintel or an Altar, and three on a Stela. These are ceilings,
+  and grades have no floor. The least worn Step, Lintel, Altar and Stela have 5, 8, 14 and 19 worn
+  digits, and one Stela in eight never needs a step with three doubtful digits.
 - A line is marked right or wrong only once all its digits are in, and so is a place.
 - A typed 1 is carved at once, and is taken back if another figure follows within two seconds, so 10
-  to 19 are each one move. But if that 1 restores the stone, it stays. A held figure counts once.
+  to 19 are each one move. After that it stands, so someone who types more slowly needs the chisel
+  for those. A 1 that restores the stone wins at once, even if it was the start of 15. A held figure
+  counts once.
 - Start over asks first if a digit or a carry is written, in any tab, and otherwise does nothing.
   Undo brings back a cleared stone, until the player reloads or goes to another. The browser's Back
   and Forward answer the question as "Keep my work" does.
@@ -117,6 +108,8 @@ Twenty of the smaller stones are also checked against a search of every possible
 - A window that's 480 to 1,055 pixels wide and under 480 high counts as a phone held sideways. There
   the chisel stays beside the stone, the notebook is below it, the line under the title is left out,
   and each stone opens at its top.
+- All progress is one saved value. So two tabs that save within a few milliseconds can lose a move,
+  and a browser that's killed can lose its last minute.
 - Changing the setter changes the stones behind people's links and saved games.
 
 ## The code
