@@ -55,8 +55,9 @@ that return.
 
 One more is proved of the whole page, by Stet's experimental model of one.
 
-- **The page puts a blank stone in place of the player's work only after a yes.** That Start over
-  asks just when something is written, and what its question says, are only tested.
+- **Start over clears a stone only after a yes,** and nothing else makes a blank one, apart from
+  loading a stone's saved marks onto it. That it asks just when something is written, what its
+  question says, and that no other move rubs out more than it should, are only tested.
 
 ## Where the proofs stop, and what's only tested
 
@@ -89,9 +90,9 @@ Twenty of the smaller stones are also checked against a search of every possible
 - A worn top digit is still offered 0 where a shell agrees with what survives. It's never the answer,
   but the solver and the hints don't use that.
 - A grade sets the table's size, how many digits are worn, and how many doubtful digits one step
-  may have to weigh: one on a Step, two on a Lintel or an Altar, and three on a Stela. These are ceilings,
-  and grades have no floor. The least worn Step, Lintel, Altar and Stela have 5, 8, 14 and 19 worn
-  digits, and one Stela in eight never needs a step with three doubtful digits.
+  may have to weigh: one on a Step, two on a Lintel or an Altar, and three on a Stela. These are
+  ceilings, and grades have no floor. The least worn Step, Lintel, Altar and Stela have 5, 8, 14 and
+  19 worn digits, and one Stela in eight never needs a step with three doubtful digits.
 - A line is marked right or wrong only once all its digits are in, and so is a place.
 - A typed 1 is carved at once, and is taken back if another figure follows within two seconds, so 10
   to 19 are each one move. After that it stands, so someone who types more slowly needs the chisel
