@@ -20,11 +20,30 @@ There are four grades, with 7,999 stones in each. The address names the stone, a
 
 It's written in Stet, whose pages are experimental. This one has only been tried in Chromium.
 
+## The pencil
+
+While the chisel's Pencil switch (`P`) is on, pressing a carving or typing its number marks that
+candidate on the selected digit, or takes the mark off. Marks mean "it's one of these", and no marks
+means that nothing is narrowed. "Pencil all" (`A`) marks every candidate. The pencil stays on as the
+selection moves, and is off whenever a stone opens.
+
+- The pencil never carves, and marks only what the surviving stone allows. Marks never change a
+  tick, a cross or the count, and never win a stone.
+- Any candidate can be carved, marked or not. The marks stay under the carving, hidden and counting
+  for nothing, and a recarved digit takes no pencil. Erase takes off the carving if there is one,
+  and otherwise all the marks.
+- The chisel and the notebook show all of a digit's marks. The stone shows up to three, and a pencil
+  sign for more.
+- A hint points first to a wrong digit or carry, then to marks that leave out the true digit, and
+  then to a digit with just one mark. Otherwise it's the easiest step, reasoned from the marks.
+- Each change of marks is one move. Marks are saved, shared between tabs and cleared by Start over,
+  as digits are.
+
 ## The rules, and what's proved
 
-These are proved for every stone, and for any marks that a player could make on it. The setter, the
-solver and the hints are also proved to finish without a panic. The other claims are about calls
-that return.
+These are proved for every stone, and for anything that a player could write or pencil on it. The
+setter, the solver and the hints are also proved to finish without a panic. The other claims are
+about calls that return.
 
 - **Every digit lies between 0 and 19,** whether the setter carved it or the player did.
 - **Every sum is exact** in the table that's carved, along the rows and down the columns.
@@ -56,7 +75,7 @@ that return.
 One more is proved of the whole page, by Stet's experimental model of one.
 
 - **Start over clears a stone only after a yes,** and nothing else makes a blank one, apart from
-  loading a stone's saved marks onto it. That it asks just when something is written, what its
+  loading a stone's saved work onto it. That it asks just when something is written, what its
   question says, and that no other move rubs out more than it should, are only tested.
 
 ## Where the proofs stop, and what's only tested
