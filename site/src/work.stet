@@ -1,5 +1,6 @@
-// A restoration in progress: the digits that the player has recarved, and the carries noted.
-import ./carving { Digit, Patch, mark_at }
+// A restoration in progress: the digits that the player has recarved, the carries noted, and the
+// candidates pencilled.
+import ./carving { Digit, Patch, all_digits, mark_at }
 import ./deduction { Options, PlaceSum, Filling, Unknown, could_be, unknown_count }
 import ./grid { Index, Line, Place, Spot, Table, all_spots, spot_count }
 import ./puzzle { Puzzle }
@@ -7,10 +8,20 @@ import ./stone { Stone }
 
 part proofs/work
 
-pub type Work { pub readonly puzzle: Puzzle, written: [Int?; unknown_count] }
+pub type Work {
+  pub readonly puzzle: Puzzle,
+  written: [Int?; unknown_count],
+  pencilled: [[Bool; 20]; spot_count],
+}
   // Whatever has been recarved is a digit, and agrees with all the surviving stone.
   claim every unknown: Unknown {
     if @written[unknown.number()] is some(value) { can_write(@puzzle.stone, unknown, value) }
+  }
+  // A pencil mark is always on a worn digit, and is a candidate that the surviving stone allows.
+  claim every spot: Spot {
+    every digit: Digit {
+      if @pencilled[spot.number()][digit] { can_write(@puzzle.stone, :digit(spot), digit) }
+    }
   }
 
 pub fn can_write(stone: Stone, unknown: Unknown, value: Int) -> Bool {
@@ -42,15 +53,17 @@ pub fn can_write(stone: Stone, unknown: Unknown, value: Int) -> Bool {
 
 pub fn Work.new(puzzle: Puzzle) -> Work {
   claim result.puzzle == puzzle and every unknown: Unknown { result.written_at(unknown) is none }
+  claim result.has_no_marks()
 
-  Work { puzzle, written: [none; unknown_count] }
+  Work { puzzle, written: [none; unknown_count], pencilled: [[false; 20]; spot_count] }
 }
 
 pub fn Work.written_at(self, unknown: Unknown) -> Int? { @written[unknown.number()] }
 
 pub fn Work.is_blank(self) -> Bool {
-  claim result == every unknown: Unknown { @written_at(unknown) is none }
+  claim result == (@has_no_marks() and every unknown: Unknown { @written_at(unknown) is none })
 
+  if @pencilled.any(marks => marks.has(true)) { return false }
   for number in 0..unknown_count {
     if @written_at(deduction.unknown_at(number)) is not none { return false }
   }
@@ -62,7 +75,7 @@ pub fn Work.is_blank(self) -> Bool {
 // Returns false, and changes nothing, if the stone rules the value out.
 pub fn Work.write(edit self, unknown: Unknown, value: Int) -> Bool {
   claim result == can_write(@puzzle.stone, unknown, value)
-  claim @puzzle == old @puzzle
+  claim @puzzle == old @puzzle and @pencilled == old @pencilled
   claim every other: Unknown {
     @written_at(other)
       == if result and other == unknown { some(value) } else { old @written_at(other) }
@@ -74,12 +87,89 @@ pub fn Work.write(edit self, unknown: Unknown, value: Int) -> Bool {
 }
 
 pub fn Work.erase(edit self, unknown: Unknown) {
-  claim @puzzle == old @puzzle
+  claim @puzzle == old @puzzle and @pencilled == old @pencilled
   claim every other: Unknown {
     @written_at(other) == if other == unknown { none } else { old @written_at(other) }
   }
 
   @written[unknown.number()] = none
+}
+
+// Whether a candidate is pencilled, even under a carving.
+pub fn Work.has_mark(self, spot: Spot, digit: Digit) -> Bool { @pencilled[spot.number()][digit] }
+
+spec fn Work.has_no_marks(self) -> Bool {
+  every spot: Spot {
+    every digit: Digit { not @has_mark(spot, digit) }
+  }
+}
+
+// The pencil marks that show and count. A carving hides those under it.
+pub fn Work.marks(self, spot: Spot) -> List<Digit> {
+  claim every digit: Digit {
+    result.has(digit) == (@digit(spot) is none and @has_mark(spot, digit))
+  }
+
+  if @digit(spot) is not none { return [] }
+  all_digits.filter(digit => @has_mark(spot, digit))
+}
+
+// Returns false, and changes nothing, if the stone rules the digit out or there's a carving there.
+pub fn Work.set_mark(edit self, spot: Spot, digit: Digit, is_marked: Bool) -> Bool {
+  claim result == (@digit(spot) is none and @puzzle.stone.allows(spot, digit))
+  claim @is_carved_like(old self)
+  claim every other: Spot {
+    every value: Digit {
+      @has_mark(other, value)
+        == if result and other == spot and value == digit {
+          is_marked
+        } else {
+          old @has_mark(other, value)
+        }
+    }
+  }
+
+  if @digit(spot) is not none or not @puzzle.stone.allows(spot, digit) { return false }
+  @pencilled[spot.number()][digit] = is_marked
+  true
+}
+
+// Returns false, and changes nothing, if there's a carving there.
+pub fn Work.mark_all(edit self, spot: Spot) -> Bool {
+  claim result == (@digit(spot) is none)
+  claim @is_carved_like(old self)
+  claim every other: Spot {
+    every value: Digit {
+      @has_mark(other, value)
+        == if result and other == spot {
+          @puzzle.stone.allows(spot, value)
+        } else {
+          old @has_mark(other, value)
+        }
+    }
+  }
+
+  if @digit(spot) is not none { return false }
+  var marks = [false; 20]
+  for digit in 0..20 { marks[digit] = @puzzle.stone.allows(spot, digit) }
+  @pencilled[spot.number()] = marks
+  true
+}
+
+pub fn Work.erase_marks(edit self, spot: Spot) {
+  claim @is_carved_like(old self)
+  claim every other: Spot {
+    every value: Digit {
+      @has_mark(other, value) == (other != spot and old @has_mark(other, value))
+    }
+  }
+
+  @pencilled[spot.number()] = [false; 20]
+}
+
+// Whether the two have the same stone, digits and carries, whatever is pencilled on them.
+spec fn Work.is_carved_like(self, other: Work) -> Bool {
+  @puzzle == other.puzzle and @written == other.written
 }
 
 // The digit that stands at a spot now, or none if it's worn and hasn't been recarved.
@@ -280,4 +370,13 @@ pub fn Work.place_verdict(self, sum: PlaceSum) -> Verdict {
   if options.open_digits(sum) > 0 { return :open }
   if not options.can_balance(sum) { return :wrong }
   if options.is_open(sum.term(0)) or options.is_open(sum.term(5)) { :open } else { :exact }
+}
+
+// Marks never change a tick, a cross or the count, and never win a stone.
+pub proof fn marks_decide_nothing(one: Work, other: Work) {
+  require one.is_carved_like(other)
+  claim every line: Line { one.line_verdict(line) == other.line_verdict(line) }
+  claim every sum: PlaceSum { one.place_verdict(sum) == other.place_verdict(sum) }
+  claim one.missing_spots() == other.missing_spots()
+  claim one.is_restored() == other.is_restored()
 }
