@@ -1,7 +1,9 @@
 // What is kept between visits. A stone can be set again from its name, so only the player's own
-// marks are saved.
+// work is saved.
 import json { Json }
+import ./carving { Digit, all_digits }
 import ./deduction { UnknownNumber, all_unknowns, unknown_at }
+import ./grid { SpotNumber, all_spots }
 import ./setter { Grade, StoneNumber }
 import ./work { Work }
 
@@ -19,7 +21,13 @@ pub fn StoneName.read(slug: Str) -> StoneName? {
 }
 
 pub data Note is Json { unknown: UnknownNumber, value: Int }
-pub data Record is Json { notes: List<Note> = [], is_restored: Bool = false }
+pub data Pencilling is Json { spot: SpotNumber, digits: List<Int> }
+
+pub data Record is Json {
+  notes: List<Note> = [],
+  is_restored: Bool = false,
+  pencilled: List<Pencilling> = [],
+}
 
 // The stones are found by their slugs.
 pub data Progress is Json { stones: Map<Text, Record> = Map(), last_opened: Text = "" }
@@ -30,12 +38,24 @@ pub fn Progress.keep(edit self, name: StoneName, work: Work) {
   record.notes = all_unknowns.filter_map(unknown => {
     Note { unknown: unknown.number(), value: try work.written_at(unknown) }
   })
+
+  record.pencilled = all_spots.filter_map(spot => {
+    digits = all_digits.filter(digit => work.has_mark(spot, digit)).map(digit => Int(digit))
+    if digits.is_empty() { none } else { Pencilling { spot: spot.number(), digits } }
+  })
 }
 
-// Saved notes are written again one by one, so any that the stone rules out are dropped.
+// Saved marks and notes are made again one by one, so any that the stone rules out are dropped. The
+// marks go first, since a recarved digit takes no pencil.
 pub fn Progress.resume(self, name: StoneName) -> Work {
   var work = Work(setter.set(name.grade, name.number))
   record = @stones.get(name.slug()) else return work
+  for pencilling in record.pencilled {
+    for digit in pencilling.digits.filter_map(value => Digit.of(value)) {
+      _ = work.set_mark(grid.spot_at(pencilling.spot), digit, true)
+    }
+  }
+
   for note in record.notes { _ = work.write(unknown_at(note.unknown), note.value) }
   work
 }

@@ -1,4 +1,3 @@
-import ./carving { Digit }
 import ./samples { ones }
 
 const first_step = StoneName { grade: :step, number: 1 }
@@ -36,6 +35,38 @@ test "work that's kept comes back the same, and leaves other stones alone" (
   loaded = json.decode<Progress>(json.encode(progress))
   expect loaded.resume(first_step) == work
   expect loaded.resume(second_step) == Work(setter.set(:step, 2))
+}
+
+test "saved marks that the stone rules out are dropped, and the rest of the save is kept" {
+  pencilled = [
+    Pencilling { spot: ones(0, 3).number(), digits: [7, 9, -1, 5, 20, 7] },
+    Pencilling { spot: ones(0, 0).number(), digits: [14] },
+  ]
+
+  var progress = Progress {}
+  progress.stones["step-1"] = Record { pencilled }
+  work = progress.resume(first_step)
+  expect work.marks(ones(0, 3)) == [5, 7] and not work.has_mark(ones(0, 0), 14)
+}
+
+test "marks come back the same, under a carving too" (moves: List<(u8, u8, Bool)>) {
+  var progress = Progress {}
+  var work = progress.resume(first_step)
+  worn = work.puzzle.stone.worn_spots()
+  for (where_at, which, is_carving) in moves {
+    spot = worn[Int(where_at) % worn.size]
+    candidates = work.puzzle.stone.candidates(spot)
+    digit = candidates[Int(which) % candidates.size]
+    if is_carving {
+      expect work.write(:digit(spot), digit)
+    } else if not work.set_mark(spot, digit, not work.has_mark(spot, digit)) {
+      work.erase(:digit(spot))
+    }
+
+    progress.keep(first_step, work)
+  }
+
+  expect json.decode<Progress>(json.encode(progress)).resume(first_step) == work
 }
 
 test "restored stones are counted by grade, and passed over" {
