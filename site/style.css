@@ -7,6 +7,8 @@
   --maya-blue: #0f7f92;
   --cinnabar: #b5341c;
   --gold: #f0c268;
+  --graphite: #3b4252;
+  --slip: #e4e9f2;
   --jungle: url(./jungle.svg);
   --limestone: url(./limestone.svg), linear-gradient(150deg, #e6d8b6, #d3c29a 55%, #bba97f);
 }
@@ -24,7 +26,7 @@
 
 /* On a narrow screen the chisel covers the bottom of the window, so the focus is kept above it. */
 @media (width < 66rem) {
-  :root { scroll-padding-bottom: 13rem }
+  :root { scroll-padding-bottom: 15rem }
 }
 
 /* On a phone held sideways it's beside the stone instead, and covers nothing. */

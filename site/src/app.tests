@@ -1,5 +1,5 @@
 import test_tabs { BrowserTab, css, open_blank_tab, open_tab }
-import ./playing { carve_all_but_the_last, face }
+import ./playing { carve_all_but_the_last, face, press_each }
 
 test "the page has its name" with test_tabs {
   expect open_tab("/").texts(css("h1")) == ["The Worn Number Stone"]
@@ -144,4 +144,25 @@ test "a finger's larger buttons, and stones done in every grade, still fit a pho
   tab.visit("/?stone=stela-1")
   expect tab.is_visible("fiendish · 12 done") and screen.shows(tab, css("[role=tab]"))
   expect_beside_chisel(tab, screen, heron_row)
+}
+
+test "the pencil's switch and Pencil all are in view with the carvings, on any phone"
+    with test_tabs {
+  set_time_limit(120s)
+  tab = open_blank_tab()
+  if each(false, true) { tab.add_touch_screen() }
+  for (width, height) in [(320, 568), (390, 800), (568, 320), (667, 375), (932, 430)] {
+    screen = Screen { width, height }
+    tab.resize(width, height)
+    tab.visit("/?stone=stela-1")
+
+    // The longest name and a refusal make the chisel as tall as it gets.
+    tab.click(face("Plumes total, four-hundreds"))
+    press_each(tab, "p a 1 9")
+    tab.scroll_by(css(".chisel"), 0.0, -2000.0)
+    parts = css(".pencil label, .pencil button, .candidate")
+    expect tab.count(parts) == 22 and tab.count(css(".refusal")) == 1 and screen.shows(tab, parts)
+    expect not tab.overflows_horizontally(css(".chisel"))
+    expect not tab.overflows_horizontally(css("html"))
+  }
 }

@@ -28,9 +28,12 @@ var cursor: Spot? = first_to_restore(@work)
 // Nothing is selected on a restored stone, so a stray key can't spoil it.
 pub live selected: Spot? = if @is_restored { none } else { @cursor }
 
+// While the pencil is on, a digit that's pressed or typed is marked, and not carved.
+pub var is_pencil_on = false
+
 data Snapshot { work: Work, history: undo.History<Work> }
 
-// A typed 1 is carved at once, but another figure may follow it to make a number from 10 to 19.
+// A typed 1 counts at once, but another figure may follow it to make a number from 10 to 19.
 // Until that's known, this is how things stood before it.
 var before_one: Snapshot? = none
 pub live has_typed_one = @before_one is not none
@@ -45,8 +48,10 @@ task let_one_stand {
   @before_one = none
 }
 
-// The digit that was last tried on the selected spot, if the stone ruled it out.
-pub var refused: Digit? = none
+pub type Refusal = ruled_out(Digit) | recarved
+
+// Why what was last tried on the selected spot was refused, if it was.
+pub var refused: Refusal? = none
 
 // A hint first says where to look, and gives its answer away only if it's asked again.
 pub var hint: Hint? = none
@@ -79,10 +84,11 @@ fn open(wanted: StoneName) {
   @work = @progress.resume(wanted)
   @history.clear()
   @cursor = first_to_restore(@work)
+  @is_pencil_on = false
   dismiss_messages()
 }
 
-// If another tab has worked on this stone, its marks replace these, and Undo mustn't erase them.
+// If another tab has worked on this stone, its work replaces this, and Undo mustn't erase it.
 fn catch_up() {
   theirs = @progress.resume(@name)
   if theirs == @work { return }
@@ -92,7 +98,7 @@ fn catch_up() {
 }
 
 // A tab that was frozen has missed what the others saved. So every move begins with this, or it
-// would be made on old marks, and saved over the new ones.
+// would be made on old work, and saved over the new.
 fn hear_other_tabs() { @saved.read_again() }
 
 // A sum is worked from the ones upward, so that's where to begin.
@@ -106,12 +112,38 @@ pub fn select(spot: Spot) {
   @before_one = none
 }
 
-pub fn recarve(digit: Digit) {
+pub fn switch_pencil() {
+  spot = @selected else return
+  @is_pencil_on = not @is_pencil_on
+  select(spot)  // This ends a half-typed number, and a refusal.
+}
+
+// Carves the digit, or with the pencil, puts its mark on or takes it off.
+pub fn choose(digit: Digit) {
   hear_other_tabs()
   spot = @selected else return
   var changed = copy @work
+  is_taken = if @is_pencil_on {
+    changed.set_mark(spot, digit, not @work.has_mark(spot, digit))
+  } else {
+    changed.write(:digit(spot), digit)
+  }
+
+  if is_taken { return commit(changed) }
+  refuse(if @stone.allows(spot, digit) { :recarved } else { :ruled_out(digit) })
+}
+
+pub fn pencil_all() {
+  if not @is_pencil_on { return }
+  hear_other_tabs()
+  spot = @selected else return
+  var changed = copy @work
+  if changed.mark_all(spot) { commit(changed) } else { refuse(:recarved) }
+}
+
+fn refuse(refusal: Refusal) {
+  @refused = refusal
   @before_one = none
-  if changed.write(:digit(spot), digit) { commit(changed) } else { @refused = digit }
 }
 
 pub fn type_figure(figure: Int) {
@@ -119,13 +151,13 @@ pub fn type_figure(figure: Int) {
   if @selected is none { return }
   if @before_one.take() is some(before) {
     go_back_to(before)
-    recarve(10 + figure)
+    choose(10 + figure)
   } else if figure == 1 {
     before = Snapshot { work: @work, history: @history }
-    recarve(1)
+    choose(1)
     @before_one = before
   } else {
-    recarve(figure)
+    choose(figure)
   }
 }
 
@@ -136,9 +168,17 @@ fn go_back_to(before: Snapshot) {
   after_change()
 }
 
+// Takes off the carving, or if there's none, the pencil marks.
 pub fn erase() {
   hear_other_tabs()
-  if @selected is some(spot) { rub_out(:digit(spot)) }
+  spot = @selected else return
+  if @work.digit(spot) is none { rub_out_marks(spot) } else { rub_out(:digit(spot)) }
+}
+
+fn rub_out_marks(spot: Spot) {
+  var changed = copy @work
+  changed.erase_marks(spot)
+  commit(changed)
 }
 
 fn rub_out(unknown: Unknown) {

@@ -6,7 +6,7 @@ import ./game
 import ./grid { Line, Place, Spot }
 import ./monument
 
-type Action = move(Direction) | erase | carry_across | carry_down | hint | undo | redo | help
+type Action = move(Direction) | erase | pencil | pencil_all | carry_across | carry_down | hint | undo | redo | help
 
 // As a const, this list stops the prover from following a key through the page's claims.
 live commands: List<Command<Action>> = [
@@ -14,7 +14,9 @@ live commands: List<Command<Action>> = [
   Command { id: :move(:right), label: "Move right", keys: "right" },
   Command { id: :move(:up), label: "Move up", keys: "up" },
   Command { id: :move(:down), label: "Move down", keys: "down" },
-  Command { id: :erase, label: "Erase the digit", keys: "backspace" },
+  Command { id: :erase, label: "Erase the digit, or else its marks", keys: "backspace" },
+  Command { id: :pencil, label: "Switch the pencil on or off", keys: "p" },
+  Command { id: :pencil_all, label: "Pencil all, while the pencil is on", keys: "a" },
   Command { id: :carry_across, label: "Note the row's carry out of this place", keys: "r" },
   Command { id: :carry_down, label: "Note the column's carry out of this place", keys: "c" },
   Command { id: :hint, label: "Ask for a hint, and then for its working", keys: "h" },
@@ -38,13 +40,18 @@ pub fn press(event: KeyEvent) {
     game.type_figure(figure)
   }
 
-  if @listener.press(event, @commands) is some(action) { run(action) }
+  action = @listener.press(event, @commands) else return
+
+  // Nor may a held Backspace go on to the marks under a carving, or a held P flick the switch.
+  if not (event.repeat and action is :erase | :pencil) { run(action) }
 }
 
 fn run(action: Action) {
   match action {
     :move(direction) => move(direction)
     :erase => game.erase()
+    :pencil => game.switch_pencil()
+    :pencil_all => game.pencil_all()
     :carry_across => if game.selected is some(spot) { cycle_carry_above(spot, :row(spot.row)) }
     :carry_down => if game.selected is some(spot) { cycle_carry_above(spot, :column(spot.column)) }
     :hint => game.ask_for_hint()
@@ -69,7 +76,7 @@ pub view Help() {
   if @is_help_open {
     <dialog.Dialog class="paper light stack" aria-label="Keys" on.close={@is_help_open = false}>
       <h2>"Keys"</h2>
-      <p>"Type a number from 0 to 19 to carve it on the selected digit."</p>
+      <p>"Type a number from 0 to 19 to carve it on the selected digit. While the pencil is on, that marks it as a candidate, or takes the mark off."</p>
       <shortcuts.Sheet commands={@commands}/>
       <button on.click={@is_help_open = false}>"Close"</button>
     </dialog.Dialog>

@@ -1,14 +1,10 @@
 import random
 import test_tabs { BrowserTab, css, open_tab, wait }
 import ./names
-import ./playing { carve, carve_all_but_the_last, face, reading }
+import ./playing { carve, carve_all_but_the_last, face, marked, pencil, press_each, reading }
 import ./setter
 
 with test_tabs
-
-fn press_each(tab: BrowserTab, keys: Str) {
-  for key in keys.split(' ') { tab.press(key) }
-}
 
 fn expect_moves(tab: BrowserTab, moves: [(Str, Str)]) {
   for (key, reached) in moves {
@@ -249,7 +245,66 @@ test "the arrows in the row of grades change the grade, and not the selection" {
 test "keys don't reach the stone while their list is open" {
   tab = open_tab("/")
   press_each(tab, "? 5")
-  expect tab.is_visible("Erase the digit")
+  expect tab.is_visible("Erase the digit, or else its marks")
   tab.press("escape")
   expect reading(tab, "Heron total, ones") == "worn"
+}
+
+test "a pencilled number of two figures is one move, and leaves the mark for 1 as it was" {
+  tab = open_tab("/")
+  tab.click("Pencil")
+  tab.click(face("Heron total, twenties"))
+  press_each(tab, "1 0")
+  expect marked(tab) == "10"
+  tab.click("Undo")
+  expect marked(tab) == "" and tab.is_disabled("Undo")
+  tab.press("a")
+  expect marked(tab) == "0 1 2 3 4 5 6 7 8 9 10"
+  tab.press("0")
+  expect marked(tab) == "1 2 3 4 5 6 7 8 9 10"
+  press_each(tab, "1 0")
+  expect marked(tab) == "1 2 3 4 5 6 7 8 9"
+  tab.click(face("Jade total, twenties"))
+  tab.click("Pencil 1")
+  press_each(tab, "1 5")
+  expect tab.has_text(css(".refusal"), "15 needs") and marked(tab) == "1"
+}
+
+test "switching the pencil ends a half-typed number" {
+  tab = open_tab("/")
+  press_each(tab, "up p 1 p 0")
+  expect reading(tab, "Heron total, twenties") == "0"
+  tab.press("backspace")
+  expect marked(tab) == "1"
+  press_each(tab, "1 p 0")
+  expect reading(tab, "Heron total, twenties") == "1" and tab.has_text(css(".refusal"), "erase it")
+}
+
+test "a held P switches the pencil once, and a held Backspace spares the marks under a carving" {
+  tab = open_tab("/")
+  pencil(tab, "Heron total, ones", "6 7")
+  tab.press("5")
+  for key in ["p", "backspace"] {
+    tab.key_down(key)
+    tab.key_repeat(key)
+    tab.key_up(key)
+  }
+
+  expect tab.is_checked("Pencil") and marked(tab) == "6 7"
+}
+
+test "the keys still work while the switch has the focus" {
+  tab = open_tab("/")
+  tab.press_in("Pencil", "space")
+  press_each(tab, "up 3 p")
+  expect marked(tab) == "3" and not tab.is_checked("Pencil")
+}
+
+test "the list of keys has the pencil's" {
+  tab = open_tab("/")
+  press_each(tab, "? p")
+  expect tab.is_visible("Switch the pencil on or off")
+  expect tab.is_visible("Pencil all, while the pencil is on")
+  tab.press("escape")
+  expect not tab.is_checked("Pencil")
 }

@@ -27,3 +27,16 @@ pub fn carve_all_but_the_last(tab: BrowserTab) {
   carve(tab, "Grand total, ones", 6)
   tab.click(face("Grand total, twenties"))
 }
+
+pub fn press_each(tab: BrowserTab, keys: Str) {
+  for key in keys.split(' ') { tab.press(key) }
+}
+
+// Types these with the pencil, which is off before and after.
+pub fn pencil(tab: BrowserTab, name: Str, keys: Str) {
+  tab.click(face(name))
+  press_each(tab, "p {keys} p")
+}
+
+// The carvings that the chisel shows as marked.
+pub fn marked(tab: BrowserTab) -> Text { tab.texts(css(".candidate.marked")).join(" ") }

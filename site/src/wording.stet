@@ -21,6 +21,9 @@ pub fn choices(values: [Int]) -> Text {
   if parts.is_empty() { last } else { "{parts.join(", ")} or {last}" }
 }
 
+// How a screen reader hears a digit's pencil marks.
+pub fn pencilled(marks: [Digit]) -> Text { "pencilled {choices(marks.map(digit => Int(digit)))}" }
+
 table mark_name(mark: Mark) -> Str {
   :bare  => "bare stone"
   :dot   => "a dot"
