@@ -115,6 +115,31 @@
 .worn[aria-pressed="true"] { z-index: 1; background: #fff8e090; box-shadow: 0 0 0 3px var(--maya-blue), 0 0 1rem 4px #7fe3eea0 }
 .worn:focus-visible { outline: 2px solid white; outline-offset: 3px }
 
+.slip {
+  position: absolute;
+  z-index: 1;
+  top: 1px;
+  left: 50%;
+  display: grid;
+  place-items: center;
+  min-width: 40%;
+  height: 32%;
+  padding-inline: 0.15em;
+  translate: -50%;
+  border-radius: 0.25em;
+  background: var(--slip);
+  color: var(--graphite);
+  font: italic 700 calc(var(--face-height) * 0.31) / 1 var(--font-sans);
+  white-space: nowrap;
+  word-spacing: 0.1em;
+  box-shadow: 0 0 0 0.5px var(--graphite);
+}
+
+.slip :global(svg) { width: 1em; height: 1em; stroke-width: 3 }
+
+/* The face draws back to make room for its slip. */
+.slip + :global(.glyph) { scale: 0.74; transform-origin: 50% 108% }
+
 .blank { display: grid; place-items: center; color: var(--ornament, #9c8860); transition: color 1.2s }
 .blank :global(svg) { width: auto; height: calc(var(--face-height) * 0.52); filter: drop-shadow(1px 1px 0 #fff6ddc0) }
 

@@ -1,12 +1,13 @@
 // Draws the stone, with its table of numerals.
 import icons { Icon }
-import ./carving { Face }
+import ./carving { Digit, Face }
 import ./game
 import ./glyph { Relief }
 import ./grid { Index, Line, Spot, totals }
 import ./names
 import ./notebook { Tick }
 import ./setter { Grade }
+import ./wording
 
 // The style sheets have this same test for a phone that's held sideways.
 const sideways_phone = "(30rem <= width < 66rem) and (height < 30rem)"
@@ -78,7 +79,14 @@ view Seal(line: Line) {
 
 view Carving(spot: Spot, face: Face) {
   live digit = game.work.digit(spot)
-  live reading = if @digit is some(value) { "{value}" } else { "worn" }
+  live marks = game.work.marks(spot)
+  live reading = if @digit is some(value) {
+    "{value}"
+  } else if @marks.is_empty() {
+    "worn"
+  } else {
+    "worn, {wording.pencilled(@marks)}"
+  }
 
   if face.is_worn() and not game.is_restored {
     <button
@@ -90,6 +98,7 @@ view Carving(spot: Spot, face: Face) {
       on.focus={if game.selected != spot { game.select(spot) }}
       on.click={game.select(spot)}
     >
+      if not @marks.is_empty() { <Slip marks={@marks}/> }
       <Relief face={face} seed={spot.number()} recarved={@digit}/>
     </button>
   } else {
@@ -101,6 +110,19 @@ view Carving(spot: Spot, face: Face) {
       />
     </div>
   }
+}
+
+const most_marks_shown = 3
+
+// Pencil marks go on a slip of paper above the face, so that they hide nothing that survives.
+view Slip(marks: List<Digit>) {
+  <span class="slip" aria-hidden="true">
+    if marks.size > most_marks_shown {
+      <Icon name={icons.pencil}/>
+    } else {
+      {marks.map(digit => "{digit}").join(" ")}
+    }
+  </span>
 }
 
 // The sun rising between two scrolls.

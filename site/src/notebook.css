@@ -14,13 +14,13 @@
   display: grid;
   grid-template-columns: subgrid;
   place-items: center;
-  height: 2.5rem;
+  min-height: 2.5rem;
   border-radius: 0.4rem;
 }
 
 .current { background: #e0c99160 }
 .hinted { background: #f0c268a0; box-shadow: 0 0 0 1.5px #b9822a }
-.whole { height: 2rem; margin-top: 0.15rem; border-top: 1px solid #b9a988; border-radius: 0; color: #6a5c44 }
+.whole { min-height: 2rem; margin-top: 0.15rem; border-top: 1px solid #b9a988; border-radius: 0; color: #6a5c44 }
 .whole .caption { grid-column: span 2 }
 .caption { justify-self: start; padding-left: 0.2rem; color: #6a5c44; font-size: 0.72rem }
 .sign, .uncarved { color: #7b6b4d; font-size: 0.75rem }
@@ -28,6 +28,9 @@
 .figure { display: grid; place-items: center; width: 100%; max-width: 3.2rem; height: 2.1rem; font-size: 1.1rem; font-weight: 600; text-align: center }
 button.figure { padding: 0; border: 1px solid #b9a988; border-radius: 0.35rem; background: #fffaf0; color: #0b6a7a }
 button.open { background: #e3d8bf; color: #4d402b; font-size: 0.72rem; line-height: 1.05 }
+
+/* A player's own list is never cut short, so its row grows to hold it. */
+button.pencilled { height: auto; min-height: 2.1rem; margin-block: 0.2rem; border-color: var(--graphite); background: var(--slip); color: var(--graphite); font-style: italic }
 button.figure[aria-pressed="true"] { border-color: var(--maya-blue); box-shadow: 0 0 0 2px var(--maya-blue) }
 
 .carry { width: 1.65rem; height: 1.65rem; padding: 0; border: 1.5px dashed #a5652a; border-radius: 50%; font-size: 0.78rem; font-weight: 700; text-align: center }

@@ -79,22 +79,27 @@ view Carry(sum: PlaceSum) {
   </button>
 }
 
-// A worn digit shows what it could be, until it's recarved.
+// Until it's recarved, a worn digit shows its pencil marks, or else what the stone allows.
 view Figure(spot: Spot) {
   live digit = game.work.digit(spot)
-  live could_be = wording.choices(game.stone.candidates(spot).map(value => Int(value)))
+  live marks = game.work.marks(spot)
+  live is_pencilled = not @marks.is_empty()
+  live listed = if @is_pencilled { @marks } else { game.stone.candidates(spot) }
+  live could_be = wording.choices(@listed.map(value => Int(value)))
+  live heard = if @is_pencilled { wording.pencilled(@marks) } else { @could_be }
 
   if game.stone.is_worn(spot) {
     <button
       class="plain figure"
       class.open={@digit is none}
-      aria-label="Go to {names.spot(spot)}: {@digit.map(value => "{value}") else @could_be}"
+      class.pencilled={@is_pencilled}
+      aria-label="Go to {names.spot(spot)}: {@digit.map(value => "{value}") else @heard}"
       aria-pressed={game.selected == spot}
       on.click={game.select(spot)}
     >
       if @digit is some(value) {
         "{value}"
-      } else if @could_be.char_count() <= 12 {
+      } else if @is_pencilled or @could_be.char_count() <= 12 {
         {@could_be.replace(" or", ",")}
       } else {
         "?"
