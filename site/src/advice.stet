@@ -7,12 +7,14 @@ import ./wording
 pub view Advice() {
   live button_label = match game.hint {
     none => "Hint"
-    some(:mistake(_)) => "Rub it out"
+    some(:mistake(_) | :wrong_marks(_)) => "Rub it out"
+    some(:lone_mark(_, _)) => "Write it in"
     some(:step(_)) => if game.is_hint_explained { "Write it in" } else { "Show me" }
   }
 
   fn go_on() {
-    if game.is_hint_explained or game.hint is some(:mistake(_)) {
+    if game.is_hint_explained
+        or game.hint is some(:mistake(_) | :wrong_marks(_) | :lone_mark(_, _)) {
       game.follow_hint()
     } else {
       game.ask_for_hint()
@@ -27,6 +29,12 @@ pub view Advice() {
         </p>
         some(:mistake(unknown)) => <p>
           "Something has gone astray. Look again at {wording.unknown(unknown)}."
+        </p>
+        some(:wrong_marks(spot)) => <p>
+          "Look again at your pencil marks on {wording.unknown(:digit(spot))}. It's none of those."
+        </p>
+        some(:lone_mark(spot, digit)) => <p>
+          "Your pencilled {digit} is the only one left for {wording.unknown(:digit(spot))}."
         </p>
         some(:step(step)) => <Step step={step}/>
       }

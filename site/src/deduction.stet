@@ -116,7 +116,7 @@ fn can_balance(choices: [List<Digit>; 6]) -> Bool {
 pub type Options { values: [List<Digit>; unknown_count] }
   claim every list in @values { is_ascending(list) }
 
-spec fn is_ascending(list: [Digit]) -> Bool {
+pub spec fn is_ascending(list: [Digit]) -> Bool {
   every later in 0..list.size {
     every earlier in 0..later { list[earlier] < list[later] }
   }

@@ -197,12 +197,16 @@ pub fn follow_hint() {
   given = @hint else return
   match given {
     :mistake(unknown) => rub_out(unknown)
-    :step(step) => {
-      var changed = copy @work
-      if not changed.write(step.unknown, step.value) { panic("a hint should agree with its stone") }
-      commit(changed)
-    }
+    :wrong_marks(spot) => rub_out_marks(spot)
+    :lone_mark(spot, digit) => write_in(:digit(spot), digit)
+    :step(step) => write_in(step.unknown, step.value)
   }
+}
+
+fn write_in(unknown: Unknown, value: Digit) {
+  var changed = copy @work
+  if not changed.write(unknown, value) { panic("a hint should agree with its stone") }
+  commit(changed)
 }
 
 // Steps a carry's note through each value that it could have, and then back to blank.

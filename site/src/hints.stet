@@ -1,15 +1,18 @@
-// Finds what a player could work out next, from the stone and from what they've written.
+// Finds what a player could work out next, from the stone and from what they've written and
+// pencilled.
+import ./carving { Digit }
 import ./deduction { Deduction, Options, PlaceSum, Unknown }
 import ./grid { Spot }
 import ./stone { Stone }
 import ./work { Work, can_write }
 
-pub type Hint = mistake(Unknown) | step(Deduction)
+pub type Hint = mistake(Unknown) | wrong_marks(Spot) | lone_mark(Spot, Digit) | step(Deduction)
 
 // The worn digit to select, so that the notebook opens at the sum that the hint is about.
 pub fn Hint.spot_to_show(self, stone: Stone) -> Spot? {
   unknown = match self {
     :mistake(wrong) => wrong
+    :wrong_marks(spot) | :lone_mark(spot, _) => Unknown.digit(spot)
     :step(step) => step.unknown
   }
 
@@ -30,6 +33,8 @@ pub fn next_hint(work: Work) -> Hint? {
     work.written_at(unknown) is some(value) and value != unknown.value_in(work.puzzle.original)
   }
 
+  claim if result is some(:wrong_marks(spot)) { work.is_mispencilled(spot) }
+  claim if result is some(:lone_mark(spot, digit)) { digit == work.puzzle.original.digit(spot) }
   claim if result is some(:step(step)) { step.value == step.unknown.value_in(work.puzzle.original) }
 
   // There's a hint until the stone is restored, and a mistake is never passed over.
@@ -37,6 +42,19 @@ pub fn next_hint(work: Work) -> Hint? {
   claim never panics
   claim (result is none) == (work.is_restored() and work.is_right_so_far())
   claim (result is some(:mistake(_))) == not work.is_right_so_far()
+
+  // Marks that leave out the true digit come next, and then a digit that has just one.
+  spec has_wrong_marks = any spot: Spot { work.is_mispencilled(spot) }
+  spec has_lone_mark = any spot: Spot {
+    any digit: Digit { work.has_lone_mark(spot, digit) }
+  }
+
+  claim (result is some(:wrong_marks(_))) == (work.is_right_so_far() and has_wrong_marks)
+  claim (result is some(:lone_mark(_, _)))
+    == (work.is_right_so_far() and not has_wrong_marks and has_lone_mark)
+  claim if result is some(:lone_mark(spot, digit)) {
+    work.has_lone_mark(spot, digit) and can_write(work.puzzle.stone, :digit(spot), digit)
+  }
 
   // A step is forced by the place that it names, is no harder than the puzzle's limit, and fills in
   // a blank.
@@ -47,6 +65,8 @@ pub fn next_hint(work: Work) -> Hint? {
   }
 
   if first_mistake(work) is some(unknown) { return :mistake(unknown) }
+  if first_wrong_marks(work) is some(spot) { return :wrong_marks(spot) }
+  if first_lone_mark(work) is some((spot, digit)) { return :lone_mark(spot, digit) }
   (options, most_open) = (work.options(), work.puzzle.most_open)
   useful = options.deductions(most_open).filter(step => is_useful(options, step.unknown))
   proof has_a_step(work)
@@ -71,6 +91,35 @@ fn first_mistake(work: Work) -> Unknown? {
   }
 
   prove every unknown: Unknown { deduction.unknown_at(unknown.number()) == unknown }
+  none
+}
+
+fn first_wrong_marks(work: Work) -> Spot? {
+  claim if result is some(spot) {
+    work.is_mispencilled(spot)
+  } else {
+    every spot: Spot { not work.is_mispencilled(spot) }
+  }
+
+  work.missing_spots().first_where(spot => {
+    marks = work.marks(spot)
+    not marks.is_empty() and not marks.has(work.puzzle.original.digit(spot))
+  })
+}
+
+fn first_lone_mark(work: Work) -> (Spot, Digit)? {
+  claim if result is some((spot, digit)) {
+    work.has_lone_mark(spot, digit)
+  } else {
+    every spot: Spot {
+      every digit: Digit { not work.has_lone_mark(spot, digit) }
+    }
+  }
+
+  for spot in work.missing_spots() {
+    if work.marks(spot) is [digit] { return (spot, digit) }
+  }
+
   none
 }
 

@@ -69,6 +69,24 @@ test "hints finish work that was begun in any order, mistakes and all" (
   finish_by_hints(edit work)
 }
 
+test "a mistake comes before wrong marks, and those before a lone mark, wherever each is" {
+  var work = Work(small_puzzle())
+  expect work.set_mark(ones(0, 0), 6, true) and work.set_mark(ones(0, 1), 19, true)
+  expect work.write(:digit(ones(1, 1)), 4)
+  expect next_hint(work) == :mistake(:digit(ones(1, 1)))
+  work.erase(:digit(ones(1, 1)))
+  expect next_hint(work) == :wrong_marks(ones(0, 1))
+  expect work.set_mark(ones(0, 1), 17, true)
+  expect next_hint(work) == :lone_mark(ones(0, 0), 6)
+}
+
+test "marks under a carving change no hint" {
+  var plain = Work(small_puzzle()), pencilled = Work(small_puzzle())
+  expect pencilled.set_mark(ones(1, 1), each(4, 5), true)
+  expect plain.write(:digit(ones(1, 1)), 5) and pencilled.write(:digit(ones(1, 1)), 5)
+  expect next_hint(pencilled) == next_hint(plain)
+}
+
 test "a hint about a carry shows a worn digit in the place that settles it" {
   stone = setter.set(:altar, 1).stone
   place = each(grid.all_places)

@@ -110,6 +110,8 @@ pub fn Work.marks(self, spot: Spot) -> List<Digit> {
     result.has(digit) == (@digit(spot) is none and @has_mark(spot, digit))
   }
 
+  claim deduction.is_ascending(result)
+
   if @digit(spot) is not none { return [] }
   all_digits.filter(digit => @has_mark(spot, digit))
 }
@@ -221,6 +223,18 @@ pub spec fn Work.is_right_so_far(self) -> Bool {
   every unknown: Unknown {
     if @written_at(unknown) is some(value) { value == unknown.value_in(@puzzle.original) }
   }
+}
+
+// Whether a digit shows marks, and the true digit isn't one of them.
+pub spec fn Work.is_mispencilled(self, spot: Spot) -> Bool {
+  @digit(spot) is none
+    and not @has_mark(spot, @puzzle.original.digit(spot))
+    and any digit: Digit { @has_mark(spot, digit) }
+}
+
+// Whether a digit shows this mark and no other.
+pub spec fn Work.has_lone_mark(self, spot: Spot, digit: Digit) -> Bool {
+  @digit(spot) is none and every other: Digit { @has_mark(spot, other) == (other == digit) }
 }
 
 // A line is judged by its digits alone, once it has them all.
