@@ -44,12 +44,12 @@ pub view Advice() {
 }
 
 view Step(step: Deduction) {
-  live options = game.work.options()
+  live options = game.work.pencilled_options()
   live addends = game.grade.indexes_along(step.sum.line).size - 1
 
   if game.is_hint_explained {
     <p class="working">{wording.working(@options, step, @addends)}</p>
-    <p>{wording.conclusion(@options, step)}</p>
+    <p>{wording.conclusion(game.work, step)}</p>
   } else {
     <p>"Look at {wording.place_sum(step.sum)}. They settle {wording.goal(step)}."</p>
   }

@@ -106,3 +106,26 @@ test "a hint offers to carve a lone mark, even while the pencil is on" {
   tab.click("Write it in")
   expect reading(tab, "Grand total, twenties") == "2" and tab.is_visible("The stone speaks again")
 }
+
+test "a hint's working says that the pencil narrowed a digit, and not the stone" {
+  tab = open_tab("/")
+  press_each(tab, "p 5 6 h")
+  expect tab.has_text(css(".advice"), "Look at the ones of the Heron row.")
+  tab.click("Show me")
+  expect tab.texts(css(".advice p"))
+    == ["14 + 11 → write ?, carry (0 or 1)", "Of the 5 or 6 that you've pencilled, only 5 works."]
+  tab.click("Write it in")
+  expect reading(tab, "Heron total, ones") == "5"
+}
+
+test "a hint's working shows another digit's marks in place of the stone's list" {
+  tab = open_tab("/?stone=lintel-206")
+  press_each(tab, "h h")
+  expect tab.texts(css(".working")) == ["11 + ? → write (5–8), carry (0 or 1)"]
+  pencil(tab, "Grand total, ones", "5 6")
+  press_each(tab, "h h")
+  expect tab.texts(css(".working")) == ["11 + ? → write (5 or 6), carry (0 or 1)"]
+  expect tab.has_text(css(".advice"), "only 14 works with your pencil marks.")
+  tab.click("Write it in")
+  expect reading(tab, "Turtle total, ones") == "14"
+}

@@ -196,6 +196,17 @@ pub fn Options.settle(edit self, unknown: Unknown, value: Digit) {
   @values[unknown.number()] = [value]
 }
 
+// Drops whichever of an unknown's values aren't among these.
+pub fn Options.narrow(edit self, unknown: Unknown, kept: [Digit]) {
+  claim every other: Unknown {
+    every value: Digit {
+      @of(other).has(value) == ((old self).of(other).has(value) and (other != unknown or kept.has(value)))
+    }
+  }
+
+  @values[unknown.number()] = @of(unknown).filter(value => kept.has(value))
+}
+
 fn Options.choices(self, sum: PlaceSum) -> [List<Digit>; 6] {
   claim every term in 0..6 { result[term] == @of(sum.term(term)) }
   claim every table: Table {

@@ -56,10 +56,10 @@ pub fn next_hint(work: Work) -> Hint? {
     work.has_lone_mark(spot, digit) and can_write(work.puzzle.stone, :digit(spot), digit)
   }
 
-  // A step is forced by the place that it names, is no harder than the puzzle's limit, and fills in
-  // a blank.
+  // A step is forced by the place that it names and the marks there, is no harder than the puzzle's
+  // limit, and fills in a blank.
   claim if result is some(:step(step)) {
-    work.options().offer(step, work.puzzle.most_open)
+    work.pencilled_options().offer(step, work.puzzle.most_open)
       and work.written_at(step.unknown) is none
       and can_write(work.puzzle.stone, step.unknown, step.value)
   }
@@ -67,7 +67,7 @@ pub fn next_hint(work: Work) -> Hint? {
   if first_mistake(work) is some(unknown) { return :mistake(unknown) }
   if first_wrong_marks(work) is some(spot) { return :wrong_marks(spot) }
   if first_lone_mark(work) is some((spot, digit)) { return :lone_mark(spot, digit) }
-  (options, most_open) = (work.options(), work.puzzle.most_open)
+  (options, most_open) = (work.pencilled_options(), work.puzzle.most_open)
   useful = options.deductions(most_open).filter(step => is_useful(options, step.unknown))
   proof has_a_step(work)
   prove every step: Deduction {
@@ -142,12 +142,17 @@ fn effort(options: Options, step: Deduction) -> Int {
 // Good work is on the way to the original, so the puzzle's promise of a forced step applies to it.
 proof fn has_a_step(work: Work) {
   require work.is_right_so_far()
-  claim work.is_restored() == not any step: Deduction {
-    work.options().offer(step, work.puzzle.most_open)
-      and work.options().bears_on_a_digit(step.unknown)
+  require every spot: Spot { not work.is_mispencilled(spot) }
+  require every spot: Spot {
+    every digit: Digit { not work.has_lone_mark(spot, digit) }
   }
 
-  (options, puzzle) = (work.options(), work.puzzle)
+  claim work.is_restored() == not any step: Deduction {
+    work.pencilled_options().offer(step, work.puzzle.most_open)
+      and work.pencilled_options().bears_on_a_digit(step.unknown)
+  }
+
+  (options, puzzle) = (work.pencilled_options(), work.puzzle)
   prove options.are_on_the_way(puzzle.stone, puzzle.original)
 
   // This is the puzzle's promise.

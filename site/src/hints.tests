@@ -1,3 +1,4 @@
+import random
 import ./deduction { UnknownNumber }
 import ./samples { ones, small_puzzle }
 import ./setter { Grade, StoneNumber }
@@ -85,6 +86,68 @@ test "marks under a carving change no hint" {
   expect pencilled.set_mark(ones(1, 1), each(4, 5), true)
   expect plain.write(:digit(ones(1, 1)), 5) and pencilled.write(:digit(ones(1, 1)), 5)
   expect next_hint(pencilled) == next_hint(plain)
+}
+
+test "marks can force a step that the stone alone doesn't" {
+  // The Turtle row's two lost digits come to 13, and of 7 or 8 and 4 or 5, only 8 + 5 does.
+  var work = Work(small_puzzle())
+  for (spot, digit) in [(ones(1, 0), 7), (ones(1, 0), 8), (ones(1, 1), 4), (ones(1, 1), 5)] {
+    expect work.set_mark(spot, digit, true)
+  }
+
+  step = Deduction {
+    sum: PlaceSum { line: :row(1), place: 0 },
+    unknown: :digit(ones(1, 0)),
+    value: 8,
+  }
+
+  expect work.pencilled_options().deductions(2).has(step)
+  expect not work.options().deductions(2).has(step)
+}
+
+test "marking every candidate narrows nothing, so it changes no hint" {
+  var plain = Work(setter.set(each(Grade.all), each(1, 31)))
+  var pencilled = copy plain
+  for spot in plain.missing_spots() { expect pencilled.mark_all(spot) }
+  while next_hint(plain) is some(:step(step)) {
+    expect next_hint(pencilled) == :step(step)
+    expect plain.write(step.unknown, step.value) and pencilled.write(step.unknown, step.value)
+  }
+
+  expect pencilled.is_restored()
+}
+
+test "hints finish a stone whatever is pencilled on it" (
+  grade: Grade,
+  number: StoneNumber,
+  seed: u32,
+) {
+  set_time_limit(120s)
+  var work = Work(setter.set(grade, number)), rng = random.new(seed)
+  for spot in work.missing_spots() {
+    for digit in work.puzzle.stone.candidates(spot) {
+      expect work.set_mark(spot, digit, rng.below(3) > 0)
+    }
+  }
+
+  original = copy work.puzzle.original
+  while next_hint(work) is some(hint) {
+    match hint {
+      :mistake(_) => panic("following hints should make no mistake")
+      :wrong_marks(spot) => {
+        expect not work.marks(spot).is_empty() and not work.marks(spot).has(original.digit(spot))
+        work.erase_marks(spot)
+      }
+      :lone_mark(spot, digit) =>
+        expect work.marks(spot) == [digit] and work.write(:digit(spot), digit)
+      :step(step) => {
+        expect work.missing_spots().all(spot => work.marks(spot).size != 1)
+        expect work.written_at(step.unknown) is none and work.write(step.unknown, step.value)
+      }
+    }
+  }
+
+  expect work.is_restored()
 }
 
 test "a hint about a carry shows a worn digit in the place that settles it" {

@@ -1,7 +1,9 @@
 // Puts the stone's limits, and the steps of a solution, into words.
 import ./carving { Digit, Face, Mark, all_patches, mark_at }
 import ./deduction { Deduction, Options, PlaceSum, Term, Unknown }
+import ./grid
 import ./names
+import ./work { Work }
 
 // Lists numbers that are in order, as in "0–3, 6 or 8".
 pub fn choices(values: [Int]) -> Text {
@@ -74,11 +76,17 @@ fn term_text(options: Options, step: Deduction, term: Term) -> Text {
   }
 }
 
-pub fn conclusion(options: Options, step: Deduction) -> Text {
-  could_be = choices(options.of(step.unknown))
+// What only the pencil has ruled out mustn't be put down to the stone.
+pub fn conclusion(work: Work, step: Deduction) -> Text {
+  could_be = choices(work.pencilled_options().of(step.unknown))
+  spots = grid.all_indexes.map(along => step.sum.line.spot(along, step.sum.place))
+  has_other_marks =
+    spots.any(spot => step.unknown != :digit(spot) and not work.marks(spot).is_empty())
+  outcome = "only {step.value} works{if has_other_marks { " with your pencil marks" } else { "" }}"
   match step.unknown {
-    :digit(_) => "The stone allows {could_be}, and only {step.value} works."
-    :carry(_, _) => "The carry could be {could_be}, and only {step.value} works."
+    :digit(spot) if work.marks(spot).is_empty() => "The stone allows {could_be}, and {outcome}."
+    :digit(_) => "Of the {could_be} that you've pencilled, {outcome}."
+    :carry(_, _) => "The carry could be {could_be}, and {outcome}."
   }
 }
 

@@ -36,7 +36,7 @@ test "a step is shown as a sum, with what each term could be" {
   }
 
   expect working(options, digit, 2) == "? + (17 or 19) → write 3, carry (0 or 1)"
-  expect conclusion(options, digit) == "The stone allows 6 or 8, and only 6 works."
+  expect conclusion(Work(small_puzzle()), digit) == "The stone allows 6 or 8, and only 6 works."
 
   carry = Deduction {
     sum: PlaceSum { line: :row(0), place: 1 },
@@ -46,4 +46,17 @@ test "a step is shown as a sum, with what each term could be" {
 
   expect working(options, carry, 2) == "? carried + 0 + 0 → write 1, carry 0"
   expect unknown(carry.unknown) == "the carry into the twenties of the Heron row"
+}
+
+test "a conclusion says when it rests on the pencil marks in its own place" {
+  var work = Work(small_puzzle())
+  sum = PlaceSum { line: :column(0), place: 0 }
+  digit = Deduction { sum, unknown: :digit(ones(0, 0)), value: 6 }
+  carry = Deduction { sum, unknown: :carry(:column(0), 1), value: 0 }
+  expect work.mark_all(ones(0, 1))
+  expect conclusion(work, digit) == "The stone allows 6 or 8, and only 6 works."
+  expect work.set_mark(ones(1, 0), 7, true) and work.set_mark(ones(1, 0), 8, true)
+  expect conclusion(work, digit)
+    == "The stone allows 6 or 8, and only 6 works with your pencil marks."
+  expect conclusion(work, carry).ends_with("only 0 works with your pencil marks.")
 }

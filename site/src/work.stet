@@ -344,6 +344,30 @@ pub fn Work.options(self) -> Options {
   options
 }
 
+// Whether an unknown shows pencil marks, and the value isn't one of them.
+pub spec fn Work.crosses_off(self, unknown: Unknown, value: Digit) -> Bool {
+  :digit(spot) = unknown else return false
+  @digit(spot) is none and not @has_mark(spot, value) and any digit: Digit { @has_mark(spot, digit) }
+}
+
+// The options, narrowed to the pencil marks too. Hints reason from these, and ticks never do.
+pub fn Work.pencilled_options(self) -> Options {
+  claim every unknown: Unknown {
+    every value: Digit {
+      result.of(unknown).has(value) == (@leaves(unknown, value) and not @crosses_off(unknown, value))
+    }
+  }
+
+  var options = @options()
+  for number in 0..spot_count {
+    spot = grid.spot_at(number)
+    marks = @marks(spot)
+    if not marks.is_empty() { options.narrow(:digit(spot), marks) }
+  }
+
+  options
+}
+
 // Whether the carry into a place is still to be noted. It needs no note where there can't be one,
 // as above the top place.
 pub spec fn Work.lacks_note(self, line: Line, place: Int) -> Bool {
