@@ -1,7 +1,7 @@
 import random { Rng }
 import test_tabs { BrowserTab, css, open_tab, wait }
 import ./carving { Digit }
-import ./playing { carve, carve_all_but_the_last, face, reading }
+import ./playing { carve, carve_all_but_the_last, face, marked, pencil, press_each, reading }
 
 with test_tabs
 
@@ -152,6 +152,45 @@ test "two tabs share a stone, and Undo in one can't erase the other's work" {
   expect one.is_disabled("Undo")
 }
 
+test "two tabs share their marks, which Start over asks about and clears, and Undo brings back" {
+  (one, other) = (open_tab("/"), open_tab("/"))
+  names = ["Heron total, ones", "Turtle jade, ones"]
+  both: List<Text> = ["worn, pencilled 5", "worn, pencilled 9"]
+  pencil(one, names[0], "5")
+  wait(1s)
+  pencil(other, names[1], "9")
+  wait(1s)
+  expect names.map(name => reading(one, name)) == both and one.is_disabled("Undo")
+  expect names.map(name => reading(other, name)) == both
+  one.click("Start over")
+  expect one.has_text(css("dialog"), "pencil marks")
+  one.click("Clear the stone")
+  wait(1s)
+  expect one.count(css(".slip")) == 0 and other.count(css(".slip")) == 0
+  one.click("Undo")
+  wait(1s)
+  expect names.map(name => reading(one, name)) == both
+  expect names.map(name => reading(other, name)) == both
+}
+
+test "each stone keeps its own marks, and opens with the pencil off" {
+  tab = open_tab("/")
+  press_each(tab, "p 5")
+  tab.click("Next stone")
+  expect not tab.is_checked("Pencil") and tab.count(css(".slip")) == 0
+  tab.press("p")
+  expect tab.is_checked("Pencil")
+  tab.back()
+  expect not tab.is_checked("Pencil") and marked(tab) == "5"
+}
+
+test "P does nothing on a restored stone, where the switch can't be seen" {
+  tab = open_tab("/")
+  carve_all_but_the_last(tab)
+  press_each(tab, "2 p control+z")
+  expect not tab.is_checked("Pencil")
+}
+
 fn saved_game(slug: Str, notes: Str) -> Text {
   `{"stones":{"SLUG":{"notes":NOTES}}}`.replace("SLUG", slug).replace("NOTES", notes)
 }
@@ -176,6 +215,21 @@ test "a tab that missed another's work doesn't save over it" {
 
   tab.reload()
   expect reading(tab, "Turtle jade, ones") == "9"
+}
+
+test "a tab that missed another's marks doesn't save over them" {
+  tab = open_tab("/")
+  press_each(tab, "p 5 h")
+  theirs = `{"stones":{"step-1":{"pencilled":[{"spot":15,"digits":[9]}]}}}`
+  tab.store(:local, "worn-number-stone", theirs, is_heard: false)
+  if each(true, false) {
+    tab.click(each("Pencil 6", "Pencil all", "Erase", "Undo", "Write it in"))
+  } else {
+    press_each(tab, each("7", "a", "p 7", "r", "backspace"))
+  }
+
+  tab.reload()
+  expect reading(tab, "Turtle jade, ones") == "worn, pencilled 9"
 }
 
 test "starting over in a tab that missed another's work can bring that work back" {
@@ -235,18 +289,35 @@ test "a tab on another stone leaves this one's Undo alone" {
 }
 
 // A plain model of the first stone's twenties of the Heron total, which may be 0 to 10.
-data Model { digit: Int? = none, undone: List<Int?> = [], earlier: List<Int?> = [] }
+data Cell { digit: Int? = none, marks: List<Int> = [] }
 
-fn Model.put(edit self, digit: Int?) {
-  if digit == @digit or (digit else 0) > 10 { return }
-  @earlier.push(@digit)
+data Model {
+  now: Cell = Cell {},
+  undone: List<Cell> = [],
+  earlier: List<Cell> = [],
+  is_pencil_on: Bool = false,
+}
+
+fn Model.put(edit self, take cell: Cell) {
+  if cell == @now { return }
+  @earlier.push(@now)
   @undone = []
-  @digit = digit
+  @now = cell
+}
+
+fn Model.enter(edit self, digit: Int) {
+  if digit > 10 { return }
+  if not @is_pencil_on { return @put(Cell { ..@now, digit }) }
+  if @now.digit is not none { return }
+  others = @now.marks.filter(mark => mark != digit)
+  @put(Cell { marks: if @now.marks.has(digit) { others } else { (others + [digit]).sorted() } })
 }
 
 type Deed =
   | type_number(Digit)
   | press(Digit)
+  | switch_pencil
+  | pencil_all
   | erase
   | start_over(is_agreed: Bool)
   | undo
@@ -255,11 +326,15 @@ type Deed =
 
 fn random_deed(edit rng: Rng) -> Deed {
   digit = rng.below(20)
-  deeds: [Deed; 10] = [
+  deeds: [Deed; 14] = [
     :type_number(digit),
     :type_number(digit),
     :type_number(10),
     :press(digit),
+    :switch_pencil,
+    :switch_pencil,
+    :pencil_all,
+    :erase,
     :erase,
     :start_over(digit < 12),
     :undo,
@@ -274,49 +349,60 @@ test "keys, presses, Undo and reloads agree with a plain model" {
   set_time_limit(120s)
   label = "Heron total, twenties"
   tab = open_tab("/")
-  var model = Model {}, rng = random.new(each(1..=5))
-  for _ in 0..40 {
+  var model = Model {}, rng = random.new(each(1..=8))
+  for _ in 0..60 {
     tab.click(face(label))
     match random_deed(edit rng) {
       :type_number(digit) => {
         for figure in "{digit}".chars { tab.press("{figure}") }
-        model.put(digit)
+        model.enter(digit)
       }
       :press(digit) => {
-        tab.click(if digit <= 10 { "Carve {digit}" } else { "Why not {digit}?" })
-        model.put(digit)
+        tab.click(css(".candidate", text: "{digit}"))
+        model.enter(digit)
+      }
+      :switch_pencil => {
+        tab.press("p")
+        model.is_pencil_on = not model.is_pencil_on
+      }
+      :pencil_all => {
+        tab.press("a")
+        if model.is_pencil_on and model.now.digit is none {
+          model.put(Cell { marks: List.filled_by(11, mark => mark) })
+        }
       }
       :erase => {
         tab.press("backspace")
-        model.put(none)
+        model.put(if model.now.digit is none { Cell {} } else { Cell { marks: model.now.marks } })
       }
       :start_over(is_agreed) => {
         tab.click("Start over")
-        if model.digit is not none {
+        if model.now != (Cell {}) {
           tab.click(if is_agreed { "Clear the stone" } else { "Keep my work" })
         }
 
-        if is_agreed { model.put(none) }
+        if is_agreed { model.put(Cell {}) }
       }
       :undo => {
         tab.press("control+z")
-        if model.earlier.pop() is some(digit) {
-          model.undone.push(replace(edit model.digit, digit))
-        }
+        if model.earlier.pop() is some(cell) { model.undone.push(replace(edit model.now, cell)) }
       }
       :redo => {
         tab.press("control+shift+z")
-        if model.undone.pop() is some(digit) {
-          model.earlier.push(replace(edit model.digit, digit))
-        }
+        if model.undone.pop() is some(cell) { model.earlier.push(replace(edit model.now, cell)) }
       }
       :reload => {
         tab.reload()
-        model = Model { digit: model.digit }
+        tab.click(face(label))
+        model = Model { now: model.now }
       }
     }
 
-    expect reading(tab, label) == (model.digit.map(digit => "{digit}") else "worn")
+    shown: List<Int> = if model.now.digit is none { model.now.marks } else { [] }
+    worn = if shown.is_empty() { "worn" } else { "worn, pencilled {wording.choices(shown)}" }
+    expect reading(tab, label) == (model.now.digit.map(digit => "{digit}") else worn)
+    expect marked(tab) == shown.map(mark => "{mark}").join(" ")
+    expect tab.is_checked("Pencil") == model.is_pencil_on
     expect tab.is_disabled("Undo") == model.earlier.is_empty()
     expect tab.is_disabled("Redo") == model.undone.is_empty()
   }

@@ -92,6 +92,6 @@ pub fn conclusion(work: Work, step: Deduction) -> Text {
 
 // What Start over would cost.
 pub fn clearing(is_restored: Bool) -> Text {
-  cost = "Every digit and carry that you've written on it will be cleared"
+  cost = "The digits, carries and pencil marks that you've put on it will all be cleared"
   if is_restored { "{cost}, and the stone will no longer count as done." } else { "{cost}." }
 }
