@@ -92,7 +92,7 @@ pub view Deducing() {
   var chosen: Int? = none
 
   <p>
-    "That digit could be 6 or 8, so the sum has to decide. On a stone, every row and every column is such a sum. There's always just one answer, and you never have to guess."
+    "That digit could be 6 or 8, so the sum has to decide. On a stone, every row and every column is such a sum. There's always just one answer, and you never have to guess. Use the pencil to mark what a digit could still be."
   </p>
   <figure>
     <Fragment tried={@chosen} is_settled={@chosen == 6}/>

@@ -44,3 +44,7 @@ test "the lesson ends at the stone, and starts from its first page the next time
   tab.click("Lesson")
   expect tab.is_visible("Lesson, 1 of 5") and tab.is_disabled("Back")
 }
+
+test "the last page mentions the pencil" {
+  expect open_lesson(5).has_text(css("dialog"), "Use the pencil to mark")
+}
