@@ -123,13 +123,13 @@
   display: grid;
   place-items: center;
   min-width: 40%;
-  height: 32%;
+  height: min(32%, 1.1rem);
   padding-inline: 0.15em;
   translate: -50%;
   border-radius: 0.25em;
   background: var(--slip);
   color: var(--graphite);
-  font: italic 700 calc(var(--face-height) * 0.31) / 1 var(--font-sans);
+  font: italic 700 min(var(--face-height) * 0.31, 0.9rem) / 1 var(--font-sans);
   white-space: nowrap;
   word-spacing: 0.1em;
   box-shadow: 0 0 0 0.5px var(--graphite);
