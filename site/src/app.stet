@@ -22,6 +22,9 @@ const config = site.Config { base: "./" }
 claim before game.clear_stone() { dialog.confirm returned true }
 claim never uses Work.new except [game.clear_stone, progress.Progress.resume]
 
+// Every move that's saved, the pencil's too, has first read what other tabs saved.
+claim before progress.Progress.keep(_, _, _) { game.hear_other_tabs called }
+
 view Page() {
   <div class="page dark" on.keydown={keyboard.press(event)}>
     <Lighting/>

@@ -200,7 +200,8 @@ pub fn Options.settle(edit self, unknown: Unknown, value: Digit) {
 pub fn Options.narrow(edit self, unknown: Unknown, kept: [Digit]) {
   claim every other: Unknown {
     every value: Digit {
-      @of(other).has(value) == ((old self).of(other).has(value) and (other != unknown or kept.has(value)))
+      @of(other).has(value)
+        == ((old self).of(other).has(value) and (other != unknown or kept.has(value)))
     }
   }
 

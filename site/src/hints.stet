@@ -74,7 +74,9 @@ pub fn next_hint(work: Work) -> Hint? {
     useful.has(step) == (options.offer(step, most_open) and options.bears_on_a_digit(step.unknown))
   }
 
-  :step(try useful.min_by(step => effort(options, step)))
+  easiest = try useful.min_by(step => effort(options, step))
+  proof fills_a_blank(work, easiest)
+  :step(easiest)
 }
 
 fn first_mistake(work: Work) -> Unknown? {
@@ -117,7 +119,7 @@ fn first_lone_mark(work: Work) -> (Spot, Digit)? {
   }
 
   for spot in work.missing_spots() {
-    if work.marks(spot) is [digit] { return (spot, digit) }
+    if work.lone_mark(spot) is some(digit) { return (spot, digit) }
   }
 
   none
@@ -158,4 +160,14 @@ proof fn has_a_step(work: Work) {
   // This is the puzzle's promise.
   prove not options.are_stuck(puzzle.most_open)
   prove work.is_restored() == every spot: Spot { not options.is_open(:digit(spot)) }
+}
+
+// Marks only narrow the options, so what's open with them is blank, and the stone allows its value.
+proof fn fills_a_blank(work: Work, step: Deduction) {
+  require work.pencilled_options().is_open(step.unknown)
+  require step.value == step.unknown.value_in(work.puzzle.original)
+  claim work.written_at(step.unknown) is none
+  claim can_write(work.puzzle.stone, step.unknown, step.value)
+
+  prove work.options().is_open(step.unknown)
 }

@@ -6,7 +6,17 @@ import ./game
 import ./grid { Line, Place, Spot }
 import ./monument
 
-type Action = move(Direction) | erase | pencil | pencil_all | carry_across | carry_down | hint | undo | redo | help
+type Action =
+  | move(Direction)
+  | erase
+  | pencil
+  | pencil_all
+  | carry_across
+  | carry_down
+  | hint
+  | undo
+  | redo
+  | help
 
 // As a const, this list stops the prover from following a key through the page's claims.
 live commands: List<Command<Action>> = [
@@ -76,7 +86,9 @@ pub view Help() {
   if @is_help_open {
     <dialog.Dialog class="paper light stack" aria-label="Keys" on.close={@is_help_open = false}>
       <h2>"Keys"</h2>
-      <p>"Type a number from 0 to 19 to carve it on the selected digit. While the pencil is on, that marks it as a candidate, or takes the mark off."</p>
+      <p>
+        "Type a number from 0 to 19 to carve it on the selected digit. While the pencil is on, that marks it as a candidate, or takes the mark off."
+      </p>
       <shortcuts.Sheet commands={@commands}/>
       <button on.click={@is_help_open = false}>"Close"</button>
     </dialog.Dialog>

@@ -63,7 +63,10 @@ pub fn Work.written_at(self, unknown: Unknown) -> Int? { @written[unknown.number
 pub fn Work.is_blank(self) -> Bool {
   claim result == (@has_no_marks() and every unknown: Unknown { @written_at(unknown) is none })
 
-  if @pencilled.any(marks => marks.has(true)) { return false }
+  if all_spots.any(spot => all_digits.any(digit => @has_mark(spot, digit))) { return false }
+  prove every spot: Spot { all_spots[spot.number()] == spot }
+  prove every digit: Digit { all_digits[digit] == digit }
+  prove @has_no_marks()
   for number in 0..unknown_count {
     if @written_at(deduction.unknown_at(number)) is not none { return false }
   }
@@ -237,6 +240,17 @@ pub spec fn Work.has_lone_mark(self, spot: Spot, digit: Digit) -> Bool {
   @digit(spot) is none and every other: Digit { @has_mark(spot, other) == (other == digit) }
 }
 
+pub fn Work.lone_mark(self, spot: Spot) -> Digit? {
+  claim every digit: Digit { (result == digit) == @has_lone_mark(spot, digit) }
+
+  marks = @marks(spot)
+  prove if marks.size > 1 {
+    marks[0] != marks[1] and marks.has(marks[0]) and marks.has(marks[1])
+  }
+
+  if marks is [digit] { digit } else { none }
+}
+
 // A line is judged by its digits alone, once it has them all.
 pub fn Work.line_verdict(self, line: Line) -> Verdict {
   claim (result == :open) == any along: Index {
@@ -347,19 +361,34 @@ pub fn Work.options(self) -> Options {
 // Whether an unknown shows pencil marks, and the value isn't one of them.
 pub spec fn Work.crosses_off(self, unknown: Unknown, value: Digit) -> Bool {
   :digit(spot) = unknown else return false
-  @digit(spot) is none and not @has_mark(spot, value) and any digit: Digit { @has_mark(spot, digit) }
+  @digit(spot) is none
+    and not @has_mark(spot, value)
+    and any digit: Digit { @has_mark(spot, digit) }
 }
 
 // The options, narrowed to the pencil marks too. Hints reason from these, and ticks never do.
 pub fn Work.pencilled_options(self) -> Options {
   claim every unknown: Unknown {
     every value: Digit {
-      result.of(unknown).has(value) == (@leaves(unknown, value) and not @crosses_off(unknown, value))
+      result.of(unknown).has(value)
+        == (@leaves(unknown, value) and not @crosses_off(unknown, value))
     }
+  }
+
+  claim if @is_right_so_far() and every spot: Spot { not @is_mispencilled(spot) } {
+    result.admit(@puzzle.original)
   }
 
   var options = @options()
   for number in 0..spot_count {
+    invariant every other: Unknown {
+      every value: Digit {
+        options.of(other).has(value)
+          == (@leaves(other, value)
+            and not (other.number() < number and @crosses_off(other, value)))
+      }
+    }
+
     spot = grid.spot_at(number)
     marks = @marks(spot)
     if not marks.is_empty() { options.narrow(:digit(spot), marks) }
