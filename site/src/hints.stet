@@ -142,6 +142,7 @@ fn effort(options: Options, step: Deduction) -> Int {
 }
 
 // Good work is on the way to the original, so the puzzle's promise of a forced step applies to it.
+// With no lone mark, every missing digit is still in doubt.
 proof fn has_a_step(work: Work) {
   require work.is_right_so_far()
   require every spot: Spot { not work.is_mispencilled(spot) }
@@ -168,6 +169,4 @@ proof fn fills_a_blank(work: Work, step: Deduction) {
   require step.value == step.unknown.value_in(work.puzzle.original)
   claim work.written_at(step.unknown) is none
   claim can_write(work.puzzle.stone, step.unknown, step.value)
-
-  prove work.options().is_open(step.unknown)
 }

@@ -65,8 +65,6 @@ pub fn Work.is_blank(self) -> Bool {
 
   if all_spots.any(spot => all_digits.any(digit => @has_mark(spot, digit))) { return false }
   prove every spot: Spot { all_spots[spot.number()] == spot }
-  prove every digit: Digit { all_digits[digit] == digit }
-  prove @has_no_marks()
   for number in 0..unknown_count {
     if @written_at(deduction.unknown_at(number)) is not none { return false }
   }
@@ -243,12 +241,7 @@ pub spec fn Work.has_lone_mark(self, spot: Spot, digit: Digit) -> Bool {
 pub fn Work.lone_mark(self, spot: Spot) -> Digit? {
   claim every digit: Digit { (result == digit) == @has_lone_mark(spot, digit) }
 
-  marks = @marks(spot)
-  prove if marks.size > 1 {
-    marks[0] != marks[1] and marks.has(marks[0]) and marks.has(marks[1])
-  }
-
-  if marks is [digit] { digit } else { none }
+  if @marks(spot) is [digit] { digit } else { none }
 }
 
 // A line is judged by its digits alone, once it has them all.
