@@ -131,7 +131,6 @@
   color: var(--graphite);
   font: italic 700 min(var(--face-height) * 0.31, 0.9rem) / 1 var(--font-sans);
   white-space: nowrap;
-  word-spacing: 0.1em;
   box-shadow: 0 0 0 0.5px var(--graphite);
 }
 

@@ -120,7 +120,7 @@ view Slip(marks: List<Digit>) {
     if marks.size > most_marks_shown {
       <Icon name={icons.pencil}/>
     } else {
-      {marks.map(digit => "{digit}").join(" ")}
+      {marks.map(digit => "{digit}").join(",")}
     }
   </span>
 }

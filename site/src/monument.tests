@@ -34,7 +34,7 @@ test "the rows, columns and places are labeled" {
 test "the stone shows up to three marks in figures, a pencil sign for more, and none if carved" {
   tab = open_tab("/")
   pencil(tab, "Heron total, twenties", "7 1 0 0")
-  expect tab.texts(css(".slip")) == ["0 7 10"] and tab.count(css(".slip svg")) == 0
+  expect tab.texts(css(".slip")) == ["0,7,10"] and tab.count(css(".slip svg")) == 0
   expect reading(tab, "Heron total, twenties") == "worn, pencilled 0, 7 or 10"
   expect tab.count(css(".monument .scar")) == 6 and tab.count(css(".monument .recarved")) == 0
   pencil(tab, "Heron total, twenties", "8")
@@ -52,7 +52,7 @@ test "the widest marks stay within their face, and cover none of its patches" {
   name = "Heron plumes, twenties"
   tab = open_tab("/?stone=stela-1")
   pencil(tab, name, "1 0 1 6 1 8")
-  expect tab.texts(css(".slip")) == ["10 16 18"]
+  expect tab.texts(css(".slip")) == ["10,16,18"]
   for (width, height) in [(320, 568), (568, 320), (390, 800), (1366, 768)] {
     tab.resize(width, height)
     (whole, slip) = (tab.bounding_box(face(name)), tab.bounding_box(css(".slip")))
