@@ -293,11 +293,15 @@ test "a held P switches the pencil once, and a held Backspace spares the marks u
   expect tab.is_checked("Pencil") and marked(tab) == "6 7"
 }
 
-test "the keys still work while the switch has the focus" {
+test "the keys still work once the focus has been on the switch, or on Pencil all" {
   tab = open_tab("/")
   tab.press_in("Pencil", "space")
   press_each(tab, "up 3 p")
   expect marked(tab) == "3" and not tab.is_checked("Pencil")
+  tab.press("p")
+  tab.click("Pencil all")
+  press_each(tab, "p 4")
+  expect reading(tab, "Heron total, twenties") == "4"
 }
 
 test "the list of keys has the pencil's" {
