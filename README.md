@@ -66,17 +66,25 @@ about calls that return.
 - **Good work is never marked wrong.** While all the digits and carries are right, no line or place
   is crossed.
 - **The game is won just when every digit is the original,** which is just when every line is ticked.
-- **There's always a hint, until the stone is restored.** If anything written is wrong, the hint
-  points to something that is. Otherwise it gives the right value for a blank, and names a place
-  that forces it, which has no more doubtful digits than the grade allows.
+- **A pencil mark is always a candidate that the surviving stone allows,** on a worn digit, and any
+  such candidate can be marked until the digit is recarved. Marking changes no digit or carry, and
+  carving changes no mark.
+- **Marks never change a tick, a cross or which digits are missing, and never win a stone.**
+- **There's always a hint, until the stone is restored,** whatever is pencilled. If any digit or
+  carry is wrong, the hint points to one that is. Next it points to marks that leave out the true
+  digit, and never to any that include it or lie under a carving. Next it gives a digit's lone mark,
+  which is then right. Otherwise it gives the right value for a blank, and names a place that forces
+  it, given the marks, which has no more doubtful digits than the grade allows.
 - **From any worn digit, the arrows reach every other.** Some arrow always leads nearer to it. Which
   digit each arrow stops at is only tested, for Left and Right against where the digits are drawn.
 
-One more is proved of the whole page, by Stet's experimental model of one.
+Two more are proved of the whole page, by Stet's experimental model of one.
 
 - **Start over clears a stone only after a yes,** and nothing else makes a blank one, apart from
   loading a stone's saved work onto it. That it asks just when something is written, what its
   question says, and that no other move rubs out more than it should, are only tested.
+- **A move is never saved without first reading what other tabs have saved,** the pencil's moves
+  included. That the move is then made on what was read is only tested.
 
 ## Where the proofs stop, and what's only tested
 
@@ -87,8 +95,11 @@ answers, is only tested. So are these:
   `Line.spot`, so read it as part of the claims.
 - That a refused number leaves the stone as it was, and Undo and Redo too. Carving is proved to
   change nothing when it's refused, but taking back the 1 of a typed 15 is only tested.
-- That following the hints finishes a stone, from a fresh start or from work begun in any order. So
-  are a hint's words, the digit that it selects, and that the easiest step comes first.
+- That the switch decides between marking and carving, that Erase takes the carving before the
+  marks, and that marks come back from a save.
+- That following the hints finishes a stone, from a fresh start, from work begun in any order, or
+  from any marks. So are a hint's words, the digit that it selects, and that the easiest step comes
+  first.
 - That the setter wears a good share of each stone, and that a stone's name always gives the same
   one. Twenty stones are pinned patch by patch.
 - That the dots, bars and shell lie where a carver would put them, and that the drawings match the
@@ -96,9 +107,8 @@ answers, is only tested. So are these:
 - All that the page shows and says, including the lesson, and its layout at nine sizes of screen,
   four of them phones held sideways.
 - That the focus stays with the selected digit, and that no key reaches the stone from a dialog.
-- The keys, Undo and saving, which are compared with a plain model on one digit, and two tabs at
-  once, including one that missed the other's save. Each kind of move has to call `hear_other_tabs`
-  itself, and no claim would notice a new one that didn't.
+- The keys, the pencil, Undo and saving, which are compared with a plain model on one digit, and two
+  tabs at once, including one that missed the other's save.
 
 Twenty of the smaller stones are also checked against a search of every possible table.
 
@@ -113,13 +123,19 @@ Twenty of the smaller stones are also checked against a search of every possible
   ceilings, and grades have no floor. The least worn Step, Lintel, Altar and Stela have 5, 8, 14 and
   19 worn digits, and one Stela in eight never needs a step with three doubtful digits.
 - A line is marked right or wrong only once all its digits are in, and so is a place.
-- A typed 1 is carved at once, and is taken back if another figure follows within two seconds, so 10
-  to 19 are each one move. After that it stands, so someone who types more slowly needs the chisel
-  for those. A 1 that restores the stone wins at once, even if it was the start of 15. A held figure
-  counts once.
-- Start over asks first if a digit or a carry is written, in any tab, and otherwise does nothing.
-  Undo brings back a cleared stone, until the player reloads or goes to another. The browser's Back
-  and Forward answer the question as "Keep my work" does.
+- A typed 1 is carved or pencilled at once, and is taken back if another figure follows within two
+  seconds, so 10 to 19 are each one move. After that it stands, so someone who types more slowly
+  needs the chisel for those. A 1 that restores the stone wins at once, even if it was the start of
+  15. A held figure, Backspace or P counts once.
+- With the pencil on a recarved digit, a number that the stone rules out is explained as usual,
+  since erasing wouldn't help. For any other, or "Pencil all", the chisel says to erase first.
+- A face with marks is drawn smaller, under a slip that holds them, so they cover nothing. The
+  notebook's row grows to hold a long list of marks.
+- A step's conclusion says "with your pencil marks" whenever another digit in its place has some,
+  whether or not the step needs them.
+- Start over asks first if there's a digit, a carry or a mark, in any tab, and otherwise does
+  nothing. Undo brings back a cleared stone, until the player reloads or goes to another. The
+  browser's Back and Forward answer the question as "Keep my work" does.
 - The stone is one Tab stop, at the selected digit, and a worn digit that has the focus is always
   the selected one. Figures and Backspace change that digit alone. Undo and Redo act on the last
   move, wherever it was made, and leave the selection where it is.
@@ -129,7 +145,8 @@ Twenty of the smaller stones are also checked against a search of every possible
   the chisel stays beside the stone, the notebook is below it, the line under the title is left out,
   and each stone opens at its top.
 - All progress is one saved value. So two tabs that save within a few milliseconds can lose a move,
-  and a browser that's killed can lose its last minute.
+  and a browser that's killed can lose its last minute. A tab that's still running a version from
+  before the pencil drops all the marks when it saves.
 - Changing the setter changes the stones behind people's links and saved games.
 
 ## The code
@@ -138,9 +155,9 @@ It's all in site/src/.
 
 | Files | What they have |
 |-|-|
-| carving, grid, stone | A digit's marks, the table's sums, and the worn monument |
+| carving, grid, stone | A digit's dots and bars, the table's sums, and the worn monument |
 | deduction, puzzle, setter | The solver, the promise of one answer and no guess, and the chipping |
-| work, hints, progress | The player's digits and carries, the next step, and what's saved |
+| work, hints, progress | The player's digits, carries and pencil marks, the next step, and what's saved |
 | proofs/ | The longer lemmas for deduction and work |
 | outlines, names, wording, cursor | Shapes, words and arrow moves, as plain functions |
 | game, keyboard | The page's state, and what changes it |
