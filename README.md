@@ -39,6 +39,22 @@ selection moves, and is off whenever a stone opens.
 - Each change of marks is one move. Marks are saved, shared between tabs and cleared by Start over,
   as digits are.
 
+## Adding up
+
+Each of the notebook's sums has an "Add it up" button while the numerals to be added have all their
+digits, the line's total has a worn digit, and the line isn't ticked. `Shift+R` presses it for the
+selected digit's row, and `Shift+C` for its column.
+
+- It adds the numerals as they stand, right or wrong, carves the sum on the total's worn digits, and
+  notes the line's carries. That replaces whatever was carved or noted there, and changes nothing
+  else. It's one move, and can restore the stone.
+- Pencil marks don't count as digits. It carves even while the pencil is on, and the marks stay
+  under the carving.
+- Wrong numerals can give a sum that the stone has no room for, or that needs a worn digit to be one
+  that the stone rules out. Then nothing at all is carved or noted, and the notebook says why.
+- If the sum differs only from a digit of the total that survives whole, the worn digits and the
+  carries are still written. The line is then crossed, and the notebook names the digit.
+
 ## The rules, and what's proved
 
 These are proved for every stone, and for anything that a player could write or pencil on it. The
