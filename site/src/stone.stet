@@ -1,6 +1,6 @@
 // The monument as it is found: all that a restorer has to go on.
 import ./carving { Digit, Face, Patch }
-import ./grid { Index, Line, Place, Spot, Table, all_spots, spot_count, totals }
+import ./grid { Index, Line, Place, Spot, Table, all_places, all_spots, spot_count, totals }
 
 // A spot that was never carved has no face. Carvers left off leading zeros, as we do.
 pub data Stone { faces: [Face?; spot_count] }
@@ -147,4 +147,25 @@ pub fn Stone.largest_carry(self, line: Line, place: Place) -> Int {
 
   if place == 0 or not @reaches(line, totals, place) { return 0 }
   if @reaches(line, 2, 0) { 2 } else { 1 }
+}
+
+// Why a number can't be a line's total. A digit of it is `ruled_out` by a worn face, or `differs`
+// from one that's whole.
+pub type Misfit = too_large | ruled_out(Place, Digit) | differs(Place, Digit)
+
+// The gravest reason, or none if the number agrees with all that survives of the total.
+pub fn Stone.misfit(self, line: Line, number: Int) -> Misfit? {
+  require number >= 0
+
+  height = all_places.count(place => @reaches(line, totals, place))
+  if number >= 20.pow(height) { return :too_large }
+  var misfit: Misfit? = none
+  for place in all_places {
+    (spot, digit) = (line.spot(totals, place), grid.digit_of(number, place))
+    if @allows(spot, digit) { continue }
+    if @is_worn(spot) { return :ruled_out(place, digit) }
+    if misfit is none { misfit = :differs(place, digit) }
+  }
+
+  misfit
 }

@@ -24,3 +24,17 @@ test "a carry is limited by how many numerals there are, and how tall their tota
   expect grid.all_places.map(place => sample.largest_carry(:column(0), place)) == [0, 1, 1]
   expect grid.all_places.map(place => sample.largest_carry(:column(1), place)) == [0, 0, 0]
 }
+
+test "a number fits a total only if there's room for it, and each digit agrees with the stone" {
+  // The second row comes to 399, and its ones are chipped so that they could be 15 to 19.
+  ones = Spot { row: 1, column: totals, place: 0 }
+  worn = sample.chipped(ones, [21, 22, 23, 24, 25, 26, 27])
+  expect worn.misfit(:row(1), 399) is none and worn.misfit(:row(1), 395) is none
+  expect worn.misfit(:row(1), 394) == :ruled_out(0, 14)
+  expect worn.misfit(:row(1), 379) == :differs(1, 18)
+  expect worn.misfit(:row(1), 400) == :too_large
+  expect worn.misfit(:column(1), 19) == :differs(0, 19)
+  expect worn.misfit(:column(1), 20) == :too_large
+  expect worn.misfit(:column(0), 7990) == :differs(1, 19)
+  expect worn.misfit(:column(0), 8000) == :too_large
+}

@@ -295,6 +295,38 @@ pub proof fn ticks_win_the_game(work: Work) {
   }
 }
 
+// What a line's numerals come to as they stand, once they have all their digits.
+pub fn Work.sum(self, line: Line) -> Int? {
+  first = try @numeral(line, 0)
+  second = try @numeral(line, 1)
+  third = try @numeral(line, 2)
+  first + second + third
+}
+
+pub fn Work.offers_adding(self, line: Line) -> Bool {
+  @sum(line) is not none
+    and grid.all_places.any(place => @puzzle.stone.is_worn(line.spot(grid.totals, place)))
+    and @line_verdict(line) != :exact
+}
+
+// Carves a line's sum on its total's worn digits, and notes its carries. Returns false, and changes
+// nothing, if that isn't offered, or if the stone rules out any of what would be written.
+pub fn Work.add_up(edit self, line: Line) -> Bool {
+  sum = @sum(line) else return false
+  if not @offers_adding(line) { return false }
+  if @puzzle.stone.misfit(line, sum) is some(:too_large | :ruled_out(_, _)) { return false }
+  draft = @draft()
+  for place in 0..3 {
+    spot = line.spot(grid.totals, place)
+    if @puzzle.stone.is_worn(spot) { @written[spot.number()] = grid.digit_of(sum, place) }
+    if @puzzle.stone.largest_carry(line, place) > 0 {
+      @written[Unknown.carry(line, place).number()] = draft.carry(line, place)
+    }
+  }
+
+  true
+}
+
 // What has been written for an unknown, or else anything that the stone allows.
 pub spec fn Work.leaves(self, unknown: Unknown, value: Digit) -> Bool {
   if @written_at(unknown) is some(written) {
