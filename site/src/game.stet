@@ -220,6 +220,12 @@ pub fn cycle_carry(line: Line, place: Place) {
   commit(changed)
 }
 
+pub fn add_up(line: Line) {
+  hear_other_tabs()
+  var changed = copy @work
+  if changed.add_up(line) { commit(changed) }
+}
+
 pub fn start_over() {
   hear_other_tabs()
   @is_asking_to_clear = not @work.is_blank()

@@ -1,7 +1,9 @@
 import random { Rng }
 import test_tabs { BrowserTab, css, open_tab, wait }
 import ./carving { Digit }
-import ./playing { carve, carve_all_but_the_last, face, marked, pencil, press_each, reading }
+import ./playing {
+  add_it_up, carve, carve_all_but_the_last, face, marked, pencil, press_each, reading,
+}
 
 with test_tabs
 
@@ -208,7 +210,7 @@ test "a tab that missed another's work doesn't save over it" {
   tab.click(face("Heron total, ones"))
   save_unheard(tab, "step-1", `[{"unknown":15,"value":9}]`)
   if each(true, false) {
-    tab.click(each("Carve 6", "Erase", "Undo", "Redo", "Write it in"))
+    tab.click(each("Carve 6", "Erase", "Undo", "Redo", "Write it in", "Add it up: Heron row"))
   } else {
     tab.press(each("7", "r", "backspace"))
   }
@@ -230,6 +232,26 @@ test "a tab that missed another's marks doesn't save over them" {
 
   tab.reload()
   expect reading(tab, "Turtle jade, ones") == "worn, pencilled 9"
+}
+
+test "a tab that missed another's work adds up the numerals as they were saved" {
+  tab = open_tab("/")
+  carve(tab, "Turtle jade, ones", 9)
+
+  // The other tab has erased that digit, so there's nothing to add.
+  save_unheard(tab, "step-1", `[{"unknown":9,"value":6}]`)
+  add_it_up(tab, "Jade column")
+  tab.reload()
+  expect reading(tab, "Jade total, twenties") == "worn" and reading(tab, "Heron total, ones") == "6"
+}
+
+test "two tabs each add up a line, and keep the other's" {
+  (one, other) = (open_tab("/"), open_tab("/"))
+  carve(other, "Turtle jade, ones", 9)
+  add_it_up(one, "Heron row")
+  add_it_up(other, "Jade column")
+  wait(1s)
+  expect one.is_visible("4 of 6 recarved") and other.is_visible("4 of 6 recarved")
 }
 
 test "starting over in a tab that missed another's work can bring that work back" {

@@ -18,11 +18,28 @@ pub view Notebook(spot: Spot) {
 view Addition(line: Line) {
   live indexes = game.grade.indexes_along(line)
 
-  <section class="addition" aria-label={names.line(line)} style.--numerals={@indexes.size}>
-    <h2>
-      <Icon name={if line is :row(_) { icons.move_right } else { icons.move_down }}/>
-      {names.line(line)}
-    </h2>
+  // The button goes once its line is ticked, and the tabindex then keeps the focus on this sum.
+  <section
+    class="addition"
+    aria-label={names.line(line)}
+    tabindex="-1"
+    style.--numerals={@indexes.size}
+  >
+    <div class="heading">
+      <h2>
+        <Icon name={if line is :row(_) { icons.move_right } else { icons.move_down }}/>
+        {names.line(line)}
+      </h2>
+      if game.work.offers_adding(line) {
+        <button
+          class="small"
+          aria-label="Add it up: {names.line(line)}"
+          on.click={game.add_up(line)}
+        >
+          "Add it up"
+        </button>
+      }
+    </div>
     for place in game.grade.places_from_top() {
       <PlaceRow sum={PlaceSum { line, place }} indexes={@indexes}/>
     }

@@ -1,5 +1,7 @@
 import test_tabs { BrowserTab, css, open_tab }
-import ./playing { carve, carve_all_but_the_last, face, pencil }
+import ./playing {
+  add_it_up, carries, carve, carve_all_but_the_last, face, offered, pencil, reading, two_digits,
+}
 
 with test_tabs
 
@@ -100,4 +102,92 @@ test "one mark on the last digit brings no tick or cross, and doesn't count" {
   expect ticks(tab, "Totals row") == (0, 0) and ticks(tab, "Totals column") == (0, 0)
   expect tab.count(css(".monument [aria-label^='The Totals']")) == 0
   expect numerals(tab, "Totals row") == ["26", "20", "?"]
+}
+
+fn seal(tab: BrowserTab, line: Str) -> Text? {
+  tab.attribute(css(".monument [aria-label^='The {line}']"), "aria-label")
+}
+
+test "adding up a row is one move, which is saved, and leaves the selection where it is" {
+  tab = open_tab("/")
+  tab.click(face("Heron total, ones"))
+  expect offered(tab) == ["Heron row"] and tab.texts(css(".heading button")) == ["Add it up"]
+  add_it_up(tab, "Heron row")
+  expect two_digits(tab, "Heron total") == "1 5" and carries(tab, "Heron row") == ["+1"]
+  expect tab.is_visible("2 of 6 recarved") and seal(tab, "Heron row") == "The Heron row adds up"
+  expect offered(tab) == ["Totals column"] and tab.texts(css(".chisel h2")) == ["Heron total, ones"]
+  tab.click("Undo")
+  expect tab.is_visible("0 of 6 recarved") and carries(tab, "Heron row") == [""]
+  expect tab.is_disabled("Undo")
+  tab.click("Redo")
+  tab.reload()
+  tab.click(face("Heron total, ones"))
+  expect two_digits(tab, "Heron total") == "1 5" and carries(tab, "Heron row") == ["+1"]
+}
+
+test "the focus stays on a sum when its button goes, and the keys go on working" {
+  tab = open_tab("/")
+  if each(true, false) {
+    add_it_up(tab, "Heron row")
+  } else {
+    tab.press_in("Add it up: Heron row", each("enter", "space"))
+  }
+
+  expect tab.is_focused(css(".addition[aria-label='Heron row']"))
+  tab.press("7")
+  expect two_digits(tab, "Heron total") == "1 7"
+}
+
+test "adding up replaces a wrong total and carry, and one Undo puts them back" {
+  tab = open_tab("/")
+  carve(tab, "Heron total, twenties", 3)
+  carve(tab, "Heron total, ones", 8)
+  tab.click(css(heron_carry))
+  expect seal(tab, "Heron row") == "The Heron row doesn't add up"
+  add_it_up(tab, "Heron row")
+  expect two_digits(tab, "Heron total") == "1 5" and carries(tab, "Heron row") == ["+1"]
+  tab.click("Undo")
+  expect two_digits(tab, "Heron total") == "3 8" and carries(tab, "Heron row") == ["+0"]
+}
+
+test "adding up goes by what's carved, and not by the answer" {
+  tab = open_tab("/")
+  carve(tab, "Heron total, twenties", 1)
+  carve(tab, "Heron total, ones", 6)
+  add_it_up(tab, "Totals column")
+  expect two_digits(tab, "Grand total") == "2 7" and carries(tab, "Totals column") == ["+0"]
+  expect seal(tab, "Totals column") == "The Totals column adds up"
+  expect seal(tab, "Heron row") == "The Heron row doesn't add up"
+  expect tab.is_visible("4 of 6 recarved")
+}
+
+test "adding up either line of the grand total restores the stone" {
+  tab = open_tab("/")
+  add_it_up(tab, "Heron row")
+  carve(tab, "Turtle jade, ones", 9)
+  add_it_up(tab, "Jade column")
+  tab.click(face("Grand total, ones"))
+  expect offered(tab) == ["Totals row", "Totals column"]
+  add_it_up(tab, each("Totals row", "Totals column"))
+  expect two_digits(tab, "Grand total") == "2 6" and tab.is_visible("The stone speaks again")
+  expect tab.is_visible("gentle · 1 done")
+  tab.press("control+z")
+  expect two_digits(tab, "Grand total") == "worn worn"
+}
+
+test "adding up three numerals can carry two" {
+  tab = open_tab("/?stone=lintel-18")
+  tab.click(face("Turtle total, ones"))
+  add_it_up(tab, "Turtle row")
+  expect two_digits(tab, "Turtle total") == "2 2" and carries(tab, "Turtle row") == ["+2"]
+  expect tab.is_visible("2 of 13 recarved")
+}
+
+test "adding up a tall total notes both carries, and leaves its surviving digit" {
+  tab = open_tab("/?stone=altar-12")
+  carve(tab, "Heron jade, ones", 17)
+  add_it_up(tab, "Heron row")
+  expect reading(tab, "Heron total, four-hundreds") == "2"
+    and two_digits(tab, "Heron total") == "7 4"
+  expect carries(tab, "Heron row") == ["+2", "+1"] and tab.is_visible("3 of 21 recarved")
 }

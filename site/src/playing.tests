@@ -38,5 +38,22 @@ pub fn pencil(tab: BrowserTab, name: Str, keys: Str) {
   press_each(tab, "p {keys} p")
 }
 
+pub fn add_it_up(tab: BrowserTab, line: Str) { tab.click("Add it up: {line}") }
+
+// The lines in the notebook that have an "Add it up" button.
+pub fn offered(tab: BrowserTab) -> List<Text> {
+  tab.texts(css(".addition h2")).filter(line => tab.is_visible("Add it up: {line}"))
+}
+
+// A total's digits, from the twenties down.
+pub fn two_digits(tab: BrowserTab, total: Str) -> Text {
+  "{reading(tab, "{total}, twenties")} {reading(tab, "{total}, ones")}"
+}
+
+// What the notebook shows in a line's circles, from the top place down.
+pub fn carries(tab: BrowserTab, line: Str) -> List<Text> {
+  tab.texts(css("[aria-label='{line}'] .carry"))
+}
+
 // The carvings that the chisel shows as marked.
 pub fn marked(tab: BrowserTab) -> Text { tab.texts(css(".candidate.marked")).join(" ") }
