@@ -212,7 +212,7 @@ test "a tab that missed another's work doesn't save over it" {
   if each(true, false) {
     tab.click(each("Carve 6", "Erase", "Undo", "Redo", "Write it in", "Add it up: Heron row"))
   } else {
-    tab.press(each("7", "r", "backspace"))
+    tab.press(each("7", "r", "backspace", "shift+r"))
   }
 
   tab.reload()

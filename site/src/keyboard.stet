@@ -13,6 +13,8 @@ type Action =
   | pencil_all
   | carry_across
   | carry_down
+  | add_across
+  | add_down
   | hint
   | undo
   | redo
@@ -29,6 +31,8 @@ live commands: List<Command<Action>> = [
   Command { id: :pencil_all, label: "Pencil all, while the pencil is on", keys: "a" },
   Command { id: :carry_across, label: "Note the row's carry out of this place", keys: "r" },
   Command { id: :carry_down, label: "Note the column's carry out of this place", keys: "c" },
+  Command { id: :add_across, label: "Add up the row", keys: "shift+r" },
+  Command { id: :add_down, label: "Add up the column", keys: "shift+c" },
   Command { id: :hint, label: "Ask for a hint, and then for its working", keys: "h" },
   Command { id: :undo, label: "Undo", keys: "mod+z" },
   Command { id: :redo, label: "Redo", keys: "mod+shift+z" },
@@ -64,6 +68,8 @@ fn run(action: Action) {
     :pencil_all => game.pencil_all()
     :carry_across => if game.selected is some(spot) { cycle_carry_above(spot, :row(spot.row)) }
     :carry_down => if game.selected is some(spot) { cycle_carry_above(spot, :column(spot.column)) }
+    :add_across => if game.selected is some(spot) { game.add_up(:row(spot.row)) }
+    :add_down => if game.selected is some(spot) { game.add_up(:column(spot.column)) }
     :hint => game.ask_for_hint()
     :undo => game.step_back()
     :redo => game.step_forward()

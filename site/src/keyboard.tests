@@ -1,7 +1,10 @@
 import random
 import test_tabs { BrowserTab, css, open_tab, wait }
 import ./names
-import ./playing { carve, carve_all_but_the_last, face, marked, pencil, press_each, reading }
+import ./playing {
+  carries, carve, carve_all_but_the_last, face, marked, offered, pencil, press_each, reading,
+  two_digits,
+}
 import ./setter
 
 with test_tabs
@@ -232,7 +235,7 @@ test "r and c note the carries out of the selected place" {
 test "keys leave a restored stone alone" {
   tab = open_tab("/")
   carve_all_but_the_last(tab)
-  press_each(tab, "2 4 backspace r h")
+  press_each(tab, "2 4 backspace r h shift+r shift+c")
   expect tab.is_visible("The stone speaks again")
 }
 
@@ -311,4 +314,44 @@ test "the list of keys has the pencil's" {
   expect tab.is_visible("Pencil all, while the pencil is on")
   tab.press("escape")
   expect not tab.is_checked("Pencil")
+}
+
+test "Shift+R and Shift+C add up only a line that has the button, and a mark isn't a digit" {
+  tab = open_tab("/")
+  tab.click(face("Turtle jade, ones"))
+  press_each(tab, "p 9 h")
+  (shown, stored) = (tab.screen(), tab.stored(:local, "worn-number-stone"))
+  press_each(tab, "shift+r shift+c")
+  expect offered(tab) == [] and tab.screen() == shown
+  expect tab.stored(:local, "worn-number-stone") == stored
+  press_each(tab, "p 9")
+  expect offered(tab) == ["Jade column"]
+  press_each(tab, "shift+r shift+c")
+  expect reading(tab, "Jade total, twenties") == "1" and carries(tab, "Jade column") == ["+1"]
+  expect tab.is_visible("2 of 6 recarved") and carries(tab, "Turtle row") == [""]
+  expect tab.is_focused(face("Turtle jade, ones"))
+}
+
+test "adding up carves while the pencil is on, and the marks stay under the carving" {
+  tab = open_tab("/")
+  tab.click(face("Heron total, ones"))
+  press_each(tab, "p 6 7 shift+r")
+  expect two_digits(tab, "Heron total") == "1 5" and tab.is_checked("Pencil")
+  expect marked(tab) == "" and not offered(tab).has("Heron row")
+  tab.press("backspace")
+  expect marked(tab) == "6 7" and offered(tab) == ["Heron row"]
+}
+
+test "adding up ends a half-typed number, so the next figure can't take it back" {
+  tab = open_tab("/")
+  press_each(tab, "up 1 shift+r 0")
+  expect two_digits(tab, "Heron total") == "0 5" and carries(tab, "Heron row") == ["+1"]
+}
+
+test "the list of keys has those for adding up" {
+  tab = open_tab("/")
+  press_each(tab, "? shift+r")
+  expect tab.is_visible("Add up the row") and tab.is_visible("Add up the column")
+  tab.press("escape")
+  expect tab.is_visible("0 of 6 recarved")
 }
