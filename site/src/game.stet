@@ -53,6 +53,9 @@ pub type Refusal = ruled_out(Digit) | recarved
 // Why what was last tried on the selected spot was refused, if it was.
 pub var refused: Refusal? = none
 
+// Until the work next changes, the notebook says why this line's sum didn't fit, if it didn't.
+pub var last_added: Line? = none
+
 // A hint first says where to look, and gives its answer away only if it's asked again.
 pub var hint: Hint? = none
 pub var is_hint_explained = false
@@ -222,8 +225,13 @@ pub fn cycle_carry(line: Line, place: Place) {
 
 pub fn add_up(line: Line) {
   hear_other_tabs()
+  spot = @selected else return
+  if not @work.offers_adding(line) { return }
   var changed = copy @work
-  if changed.add_up(line) { commit(changed) }
+
+  // A sum that's refused still ends a half-typed number, and an earlier refusal.
+  if changed.add_up(line) { commit(changed) } else { select(spot) }
+  @last_added = line
 }
 
 pub fn start_over() {
@@ -277,6 +285,7 @@ fn after_change() {
 fn dismiss_messages() {
   @refused = none
   @before_one = none
+  @last_added = none
   @hint = none
   @is_hint_explained = false
 }

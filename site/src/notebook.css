@@ -11,6 +11,7 @@
 .heading { grid-column: 1 / -1; display: flex; gap: 0.4rem; align-items: center; justify-content: space-between; height: 1.7rem; margin-bottom: 0.15rem }
 .heading h2 { display: flex; gap: 0.4rem; align-items: center; font-size: 1rem }
 .heading button { height: 100%; min-height: 0; padding: 0 0.6rem; border: 1px solid #a58f62; border-radius: 0.45rem; background: #fffaf0; font-size: 0.85rem; font-weight: 600; white-space: nowrap }
+.misfit { grid-column: 1 / -1; margin: 0; color: var(--cinnabar); font-size: 0.85rem; font-weight: 600; line-height: 1.3 }
 
 .figures {
   grid-column: 1 / -1;

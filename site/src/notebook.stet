@@ -40,6 +40,9 @@ view Addition(line: Line) {
         </button>
       }
     </div>
+    <p class="misfit" role="status">
+      if game.last_added == line and wording.misfit(game.work, line) is some(reason) { {reason} }
+    </p>
     for place in game.grade.places_from_top() {
       <PlaceRow sum={PlaceSum { line, place }} indexes={@indexes}/>
     }

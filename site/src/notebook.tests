@@ -1,6 +1,7 @@
 import test_tabs { BrowserTab, css, open_tab }
 import ./playing {
-  add_it_up, carries, carve, carve_all_but_the_last, face, offered, pencil, reading, two_digits,
+  add_it_up, carries, carve, carve_all_but_the_last, face, offered, pencil, press_each, reading,
+  two_digits,
 }
 
 with test_tabs
@@ -190,4 +191,65 @@ test "adding up a tall total notes both carries, and leaves its surviving digit"
   expect reading(tab, "Heron total, four-hundreds") == "2"
     and two_digits(tab, "Heron total") == "7 4"
   expect carries(tab, "Heron row") == ["+2", "+1"] and tab.is_visible("3 of 21 recarved")
+}
+
+fn misfits(tab: BrowserTab) -> List<Text> {
+  tab.texts(css(".misfit[role=status]")).filter(text => not text.is_empty())
+}
+
+test "a sum that the stone rules out is refused whole, and the notebook says why" {
+  // 45 + 21 = 66, which is written 3, 6. The 6 would fit, but the twenties are 2 or 4.
+  tab = open_tab("/")
+  press_each(tab, "up 2 down 5 c c 6 control+z")
+  stored = tab.stored(:local, "worn-number-stone")
+  expect misfits(tab) == []
+  if each(true, false) { add_it_up(tab, "Totals column") } else { tab.press("shift+c") }
+  expect misfits(tab) == [
+    "The Totals column comes to 66, which needs 3 in the twenties. The stone rules that out, so nothing was carved.",
+  ]
+
+  expect two_digits(tab, "Grand total") == "worn worn" and carries(tab, "Totals column") == ["+1"]
+  expect tab.stored(:local, "worn-number-stone") == stored and not tab.is_disabled("Redo")
+
+  // It stays while the player looks for the slip, and goes with the next move.
+  tab.press("up")
+  expect misfits(tab).size == 1
+  tab.press("4")
+  expect misfits(tab) == []
+}
+
+test "a sum that's too tall for its total is refused, and isn't cut down to fit" {
+  // The Heron row is 10 + 9 = 19, and its total has no twenties. 10 + 15 = 25 would leave a 5.
+  tab = open_tab("/?stone=step-23")
+  carve(tab, "Heron jade, ones", 15)
+  add_it_up(tab, "Heron row")
+  expect misfits(tab)
+    == ["The Heron row comes to 25, which is too tall for its total. Nothing was carved."]
+  expect reading(tab, "Heron total, ones") == "worn"
+  tab.click("Next stone")
+  expect misfits(tab) == []
+}
+
+test "a sum that differs from a surviving digit is carved, and the notebook says why it's crossed" {
+  tab = open_tab("/?stone=altar-12")
+  carve(tab, "Heron jade, ones", 19)
+  add_it_up(tab, "Heron row")
+  expect two_digits(tab, "Heron total") == "7 4" and tab.is_visible("3 of 21 recarved")
+  expect seal(tab, "Heron row") == "The Heron row doesn't add up"
+  expect misfits(tab)
+    == ["The Heron row comes to 946, which needs 6 in the ones, where another digit survives."]
+
+  // A second press changes nothing, so it isn't another move.
+  add_it_up(tab, "Heron row")
+  tab.click("Undo")
+  expect tab.is_visible("1 of 21 recarved") and misfits(tab) == []
+}
+
+test "a refused sum ends a half-typed number" {
+  // 28 + 21 = 49, and the grand total can't end in 9.
+  tab = open_tab("/")
+  press_each(tab, "8 up 1 shift+c")
+  expect misfits(tab).size == 1
+  tab.press("0")
+  expect two_digits(tab, "Heron total") == "0 8"
 }

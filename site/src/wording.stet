@@ -1,7 +1,7 @@
 // Puts the stone's limits, and the steps of a solution, into words.
 import ./carving { Digit, Face, Mark, all_patches, mark_at }
 import ./deduction { Deduction, Options, PlaceSum, Term, Unknown }
-import ./grid
+import ./grid { Line }
 import ./names
 import ./work { Work }
 
@@ -88,6 +88,18 @@ pub fn conclusion(work: Work, step: Deduction) -> Text {
     :digit(_) => "Of the {could_be} that you've pencilled, {outcome}."
     :carry(_, _) => "The carry could be {could_be}, and {outcome}."
   }
+}
+
+// Why a line's sum doesn't fit its total, or none if it does.
+pub fn misfit(work: Work, line: Line) -> Text? {
+  sum = try work.sum(line)
+  reason = match try work.puzzle.stone.misfit(line, sum) {
+    :too_large => "is too tall for its total. Nothing was carved."
+    :ruled_out(place, digit) => "needs {digit} in the {names.place(place)}. The stone rules that out, so nothing was carved."
+    :differs(place, digit) => "needs {digit} in the {names.place(place)}, where another digit survives."
+  }
+
+  "The {names.line(line)} comes to {sum.with_commas()}, which {reason}"
 }
 
 // What Start over would cost.
