@@ -153,9 +153,44 @@ pub fn Stone.largest_carry(self, line: Line, place: Place) -> Int {
 // from one that's whole.
 pub type Misfit = too_large | ruled_out(Place, Digit) | differs(Place, Digit)
 
+pub spec fn digit_in(number: Int, place: Place) -> Int {
+  match place {
+    0 => number % 20
+    1 => number / 20 % 20
+    else => number / 400
+  }
+}
+
+// Whether a line's total is carved as high as this number would be.
+pub spec fn Stone.has_room(self, line: Line, number: Int) -> Bool {
+  number < 8000 and every place: Place {
+    if number >= grid.place_values[place] { @reaches(line, totals, place) }
+  }
+}
+
+// Whether this place of a line's total could hold the number's digit.
+pub spec fn Stone.takes(self, line: Line, number: Int, place: Place) -> Bool {
+  any digit: Digit {
+    digit == digit_in(number, place) and @allows(line.spot(totals, place), digit)
+  }
+}
+
 // The gravest reason, or none if the number agrees with all that survives of the total.
 pub fn Stone.misfit(self, line: Line, number: Int) -> Misfit? {
   require number >= 0
+  claim (result == :too_large) == not @has_room(line, number)
+  claim (result is some(:ruled_out(_, _)))
+    == (@has_room(line, number) and any place: Place {
+      @is_worn(line.spot(totals, place)) and not @takes(line, number, place)
+    })
+
+  claim (result is none)
+    == (@has_room(line, number) and every place: Place { @takes(line, number, place) })
+
+  // The digit that's blamed is the number's own, and does clash with the stone.
+  claim if result is some(:ruled_out(place, digit) | :differs(place, digit)) {
+    digit == digit_in(number, place) and not @takes(line, number, place)
+  }
 
   height = all_places.count(place => @reaches(line, totals, place))
   if number >= 20.pow(height) { return :too_large }

@@ -95,8 +95,10 @@ pub fn misfit(work: Work, line: Line) -> Text? {
   sum = try work.sum(line)
   reason = match try work.puzzle.stone.misfit(line, sum) {
     :too_large => "is too tall for its total. Nothing was carved."
-    :ruled_out(place, digit) => "needs {digit} in the {names.place(place)}. The stone rules that out, so nothing was carved."
-    :differs(place, digit) => "needs {digit} in the {names.place(place)}, where another digit survives."
+    :ruled_out(place, digit) =>
+      "needs {digit} in the {names.place(place)}. The stone rules that out, so nothing was carved."
+    :differs(place, digit) =>
+      "needs {digit} in the {names.place(place)}, where another digit survives."
   }
 
   "The {names.line(line)} comes to {sum.with_commas()}, which {reason}"

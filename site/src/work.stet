@@ -4,7 +4,7 @@ import ./carving { Digit, Patch, all_digits, mark_at }
 import ./deduction { Options, PlaceSum, Filling, Unknown, could_be, unknown_count }
 import ./grid { Index, Line, Place, Spot, Table, all_spots, spot_count }
 import ./puzzle { Puzzle }
-import ./stone { Stone }
+import ./stone { Stone, digit_in }
 
 part proofs/work
 
@@ -304,6 +304,13 @@ pub fn Work.sum(self, line: Line) -> Int? {
 }
 
 pub fn Work.offers_adding(self, line: Line) -> Bool {
+  claim result
+    == (every along in 0..3 {
+      every place: Place { @digit(line.spot(along, place)) is not none }
+    }
+      and any place: Place { @puzzle.stone.is_worn(line.spot(grid.totals, place)) }
+      and @line_verdict(line) != :exact)
+
   @sum(line) is not none
     and grid.all_places.any(place => @puzzle.stone.is_worn(line.spot(grid.totals, place)))
     and @line_verdict(line) != :exact
@@ -312,19 +319,93 @@ pub fn Work.offers_adding(self, line: Line) -> Bool {
 // Carves a line's sum on its total's worn digits, and notes its carries. Returns false, and changes
 // nothing, if that isn't offered, or if the stone rules out any of what would be written.
 pub fn Work.add_up(edit self, line: Line) -> Bool {
+  spec found = old @puzzle.stone
+  spec table = old @draft()
+  spec added = table.numeral(line, 0) + table.numeral(line, 1) + table.numeral(line, 2)
+  claim result
+    == (old @offers_adding(line) and found.has_room(line, added) and every place: Place {
+      if found.is_worn(line.spot(grid.totals, place)) { found.takes(line, added, place) }
+    })
+
+  claim if not result { identical(self, old self) }
+  claim every place: Place {
+    if result and found.is_worn(line.spot(grid.totals, place)) {
+      @written_at(:digit(line.spot(grid.totals, place))) == digit_in(added, place)
+    }
+  }
+
+  claim every place: Place {
+    if result and found.largest_carry(line, place) > 0 {
+      @written_at(:carry(line, place)) == table.carry(line, place)
+    }
+  }
+
+  // It changes nothing but the line's total and the line's carries.
+  claim @puzzle == old @puzzle and @pencilled == old @pencilled
+  claim every unknown: Unknown {
+    @written_at(unknown) == old @written_at(unknown) or any place: Place {
+      unknown == :digit(line.spot(grid.totals, place))
+        or (unknown == :carry(line, place) and found.largest_carry(line, place) > 0)
+    }
+  }
+
+  // Right numerals are never refused. They give the true total and carries, whatever else is wrong.
+  spec original = old @puzzle.original
+  claim if old @offers_adding(line) and old @has_right_numerals(line) {
+    result and every place: Place {
+      @digit(line.spot(grid.totals, place)) == original.digit(line.spot(grid.totals, place))
+        and if found.largest_carry(line, place) > 0 {
+          @written_at(:carry(line, place)) == original.carry(line, place)
+        }
+    }
+  }
+
   sum = @sum(line) else return false
+  prove sum == added
+  prove if @has_right_numerals(line) {
+    sum == original.numeral(line, grid.totals)
+      and every place: Place { table.carry(line, place) == original.carry(line, place) }
+  }
+
   if not @offers_adding(line) { return false }
   if @puzzle.stone.misfit(line, sum) is some(:too_large | :ruled_out(_, _)) { return false }
   draft = @draft()
+  prove every place: Place {
+    if found.largest_carry(line, place) > 0 {
+      can_write(found, :carry(line, place), draft.carry(line, place))
+    }
+  }
+
   for place in 0..3 {
+    invariant @puzzle == old @puzzle and @pencilled == old @pencilled
+    invariant every unknown: Unknown {
+      @written_at(unknown) == match unknown {
+        :digit(at)
+          if at.place < place and at == line.spot(grid.totals, at.place) and found.is_worn(at) =>
+            some(digit_in(sum, at.place))
+        :carry(other, done)
+          if done < place and other == line and found.largest_carry(line, done) > 0 =>
+            some(draft.carry(line, done))
+        else => old @written_at(unknown)
+      }
+    }
+
     spot = line.spot(grid.totals, place)
-    if @puzzle.stone.is_worn(spot) { @written[spot.number()] = grid.digit_of(sum, place) }
+    if @puzzle.stone.is_worn(spot) { _ = @write(:digit(spot), grid.digit_of(sum, place)) }
     if @puzzle.stone.largest_carry(line, place) > 0 {
-      @written[Unknown.carry(line, place).number()] = draft.carry(line, place)
+      _ = @write(:carry(line, place), draft.carry(line, place))
     }
   }
 
   true
+}
+
+spec fn Work.has_right_numerals(self, line: Line) -> Bool {
+  every along in 0..3 {
+    every place: Place {
+      @digit(line.spot(along, place)) == @puzzle.original.digit(line.spot(along, place))
+    }
+  }
 }
 
 // What has been written for an unknown, or else anything that the stone allows.
