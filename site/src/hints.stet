@@ -70,6 +70,8 @@ pub fn next_hint(work: Work) -> Hint? {
   (options, most_open) = (work.pencilled_options(), work.puzzle.most_open)
   useful = options.deductions(most_open).filter(step => is_useful(options, step.unknown))
   proof has_a_step(work)
+
+  // The filter keeps just the kind of step that the lemma has shown there to be.
   prove every step: Deduction {
     useful.has(step) == (options.offer(step, most_open) and options.bears_on_a_digit(step.unknown))
   }

@@ -193,7 +193,6 @@ pub fn Work.digit(self, spot: Spot) -> Digit? {
 pub fn Work.missing_spots(self) -> List<Spot> {
   claim every spot: Spot { result.has(spot) == (@digit(spot) is none) }
 
-  prove every spot: Spot { all_spots[spot.number()] == spot }
   all_spots.filter(spot => @digit(spot) is none)
 }
 
@@ -370,6 +369,8 @@ pub fn Work.add_up(edit self, line: Line) -> Bool {
   if not @offers_adding(line) { return false }
   if @puzzle.stone.misfit(line, sum) is some(:too_large | :ruled_out(_, _)) { return false }
   draft = @draft()
+
+  // The digits fit, and so does any carry of these numerals. So no write below is refused.
   prove every place: Place {
     if found.largest_carry(line, place) > 0 {
       can_write(found, :carry(line, place), draft.carry(line, place))

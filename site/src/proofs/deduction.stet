@@ -81,7 +81,6 @@ proof fn is_offered_too(
   claim if other.is_open(step.unknown) { other.offer(step, most_open) }
 
   sum = step.sum
-  allows_the_truth(solver, table, sum)
   allows_the_truth(other, table, sum)
   prove every term in 1..5 {
     if other.is_open(sum.term(term)) { solver.is_open(sum.term(term)) }
