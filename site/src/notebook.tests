@@ -3,6 +3,7 @@ import ./playing {
   add_it_up, carries, carve, carve_all_but_the_last, face, offered, pencil, press_each, reading,
   two_digits,
 }
+import ./setter
 
 with test_tabs
 
@@ -252,4 +253,24 @@ test "a refused sum ends a half-typed number" {
   expect misfits(tab).size == 1
   tab.press("0")
   expect two_digits(tab, "Heron total") == "0 8"
+}
+
+test "once its entries are carved, a Stela is restored by adding up alone" {
+  tab = open_tab("/?stone=stela-1")
+  puzzle = setter.set(:stela, 1)
+  for spot in puzzle.stone.worn_spots() {
+    if spot.row != totals and spot.column != totals {
+      carve(tab, names.spot(spot), puzzle.original.digit(spot))
+    }
+  }
+
+  for name in ["Heron jade, ones", "Turtle cacao, ones", "Rabbit plumes, ones"] {
+    tab.click(face(name))
+    press_each(tab, "shift+r shift+c")
+  }
+
+  tab.click(face("Grand total, four-hundreds"))
+  expect tab.is_visible("24 of 25 recarved")
+  add_it_up(tab, "Totals row")
+  expect tab.is_visible("The stone speaks again")
 }
