@@ -86,6 +86,13 @@ about calls that return.
   such candidate can be marked until the digit is recarved. Marking changes no digit or carry, and
   carving changes no mark.
 - **Marks never change a tick, a cross or which digits are missing, and never win a stone.**
+- **Adding up is offered just when** the numerals have all their digits, the total has a worn one,
+  and the line isn't ticked. It then carves the sum of the numerals as they stand on the total's
+  worn digits, and notes their carries, unless the sum is too tall or the stone rules out one of
+  those digits. In those cases it changes nothing.
+- **Adding up changes nothing but that line's total and carries,** and no pencil mark.
+- **Right numerals give the true total and the true carries,** and are never refused, whatever is
+  wrong elsewhere on the stone.
 - **There's always a hint, until the stone is restored,** whatever is pencilled. If any digit or
   carry is wrong, the hint points to one that is. Next it points to marks that leave out the true
   digit, and never to any that include it or lie under a carving. Next it gives a digit's lone mark,
@@ -100,7 +107,7 @@ Two more are proved of the whole page, by Stet's experimental model of one.
   loading a stone's saved work onto it. That it asks just when something is written, what its
   question says, and that no other move rubs out more than it should, are only tested.
 - **A move is never saved without first reading what other tabs have saved,** the pencil's moves
-  included. That the move is then made on what was read is only tested.
+  and adding up included. That the move is then made on what was read is only tested.
 
 ## Where the proofs stop, and what's only tested
 
@@ -113,6 +120,8 @@ answers, is only tested. So are these:
   change nothing when it's refused, but taking back the 1 of a typed 15 is only tested.
 - That the switch decides between marking and carving, that Erase takes the carving before the
   marks, and that marks come back from a save.
+- That adding up is one move, that its buttons and keys act on the right line, and what the notebook
+  says of a sum that doesn't fit. Adding up is also compared with a plain model, on every grade.
 - That following the hints finishes a stone, from a fresh start, from work begun in any order, or
   from any marks. So are a hint's words, the digit that it selects, and that the easiest step comes
   first.
@@ -147,6 +156,10 @@ Twenty of the smaller stones are also checked against a search of every possible
   since erasing wouldn't help. For any other, or "Pencil all", the chisel says to erase first.
 - A face with marks is drawn smaller, under a slip that holds them, so they cover nothing. The
   notebook's row grows to hold a long list of marks.
+- "Add it up" shows even when its sum will be refused, so that pressing it can say why. A refusal
+  isn't a move. The reason stays above that sum until the next move, or until another is refused.
+- Adding up notes a carry of 0 too. A line that's already ticked has no button, even if its carries
+  are blank or wrong.
 - A step's conclusion says "with your pencil marks" whenever another digit in its place has some,
   whether or not the step needs them.
 - Start over asks first if there's a digit, a carry or a mark, in any tab, and otherwise does
