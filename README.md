@@ -57,26 +57,26 @@ selected digit's row, and `Shift+C` for its column.
 
 ## The rules, and what's proved
 
-These are proved for every stone, and for anything that a player could write or pencil on it. The
-setter, the solver and the hints are also proved to finish without a panic. The other claims are
-about calls that return.
+These are proved for every stone, and for anything that a player could write or pencil on it.
+Setting a stone and finding a hint are also proved never to hang or crash. That nothing else does is
+only tested.
 
 - **Every digit lies between 0 and 19,** whether the setter carved it or the player did.
 - **Every sum is exact** in the table that's carved, along the rows and down the columns.
 - **A candidate is allowed just when its carving agrees with all the surviving stone.** A face is
   a grid of seven patches by four. Each is either lost, or shows a dot, a bar, a shell or bare
   stone, and bare stone counts as much as the others. Each carving reads as its own digit.
-- **The setter stops in time.** A stone has exactly one answer, and never needs a guess. While a
-  digit is in doubt, whatever has been rightly found so far, some one place of one sum forces
-  another digit or carry, and has no more doubtful digits than the grade allows. The setter checks
-  each chip with a solver, which is proved to accept just the stones of which that's true.
-- **Every stone can be set.** The setter always finishes, carves nothing outside the grade's rows,
-  columns and places, and leaves every worn digit in doubt.
+- **A stone has exactly one answer, and never needs a guess.** The setter, which makes the stones,
+  stops chipping in time. Until every digit is found, right work always has a next step: one place
+  of one sum, such as a row's twenties, that settles another digit or carry. That place has no more
+  doubtful digits than the grade allows.
+- **Every stone fits its grade's rows, columns and places,** and each worn digit has at least two
+  candidates.
 - **A line is ticked just when its digits are all in and add up,** and crossed just when they're
   all in and don't.
 - **A place is ticked just when its digits are in, its carries in and out are noted, and they add
-  up.** A place is crossed just when its digits are in and can't add up with the carries that are
-  noted, or could be.
+  up.** It's crossed just when its digits are in and can't add up, however its blank carries are
+  filled in.
 - **The true carry can always be noted.** One is asked for in each place that the line's total
   reaches, apart from the ones, and nowhere else. It can be 2 only in a sum of three numerals.
 - **Good work is never marked wrong.** While all the digits and carries are right, no line or place
@@ -93,26 +93,30 @@ about calls that return.
 - **Adding up changes nothing but that line's total and carries,** and no pencil mark.
 - **Right numerals give the true total and the true carries,** and are never refused, whatever is
   wrong elsewhere on the stone.
-- **There's always a hint, until the stone is restored,** whatever is pencilled. If any digit or
-  carry is wrong, the hint points to one that is. Next it points to marks that leave out the true
-  digit, and never to any that include it or lie under a carving. Next it gives a digit's lone mark,
-  which is then right. Otherwise it gives the right value for a blank, and names a place that forces
-  it, given the marks, which has no more doubtful digits than the grade allows.
+- **There's always a hint until the stone is restored, and it's never wrong.** It's the first of
+  these that there is:
+  1. A wrong digit or carry.
+  2. Pencil marks that leave out the true digit. Marks under a carving don't count.
+  3. A digit that has just one mark.
+  4. The value of a blank digit or carry, with a place that settles it, given the marks. That place
+     has no more doubtful digits than the grade allows.
 - **From any worn digit, the arrows reach every other.** Some arrow always leads nearer to it. Which
   digit each arrow stops at is only tested, for Left and Right against where the digits are drawn.
 
 Two more are proved of the whole page, by Stet's experimental model of one.
 
-- **Start over clears a stone only after a yes,** and nothing else makes a blank one, apart from
-  loading a stone's saved work onto it. That it asks just when something is written, what its
-  question says, and that no other move rubs out more than it should, are only tested.
-- **A move is never saved without first reading what other tabs have saved,** the pencil's moves
-  and adding up included. That the move is then made on what was read is only tested.
+- **Start over clears a stone only after a yes.** It isn't proved that this is the stone on which
+  Start over was pressed, and Back or Forward can turn the question on another (see REVIEWS.md).
+  That it asks just when something is written, what its question says, and that no other move rubs
+  out more than it should, are only tested.
+- **Every move checks for other tabs' work before it's saved,** the pencil's moves and adding up
+  included. Only that the check is made is proved. That it finds their work, and that the move keeps
+  it, are only tested. Two tabs that save at the same moment can still lose a move.
 
 ## Where the proofs stop, and what's only tested
 
-The other proofs are about the rules' functions. That the page calls those rightly, and shows their
-answers, is only tested. So are these:
+Apart from those two, the proofs are about the rules, and not the page. That the page uses the rules
+rightly, and shows their answers, is only tested. So are these:
 
 - That a line is made of the spots in its own row or column. The claims and the code share
   `Line.spot`, so read it as part of the claims.
