@@ -57,3 +57,53 @@ All of it was in Chromium, on the built site, with no real phone or screen reade
   stones.
 - Caps Lock, shifted figures as on a French keyboard, the number pad, keys after the focused button
   is disabled, double clicks, odd addresses and forced colors.
+
+## 2027-01-09, a second review, of commit 5003bc4
+
+**No new bug was found.** The code hasn't changed since the review above, so its bug is still open.
+
+### For the owner to decide
+
+All of these were seen, and none is in the list above.
+
+- **A scrap of bar can pass for a centered dot.** On Step 18, Heron total, ones, all that's left of
+  the bar is a speck of a dot's size and color, in the very middle. The lesson says that a dot there
+  means 1 or 3, but the chisel rightly allows 5–10. About one Step in fourteen, and three Stelas in
+  ten, have a face whose only mark is such a speck, though not always in the middle.
+- **A held H gives the answer away.** On a fresh Step 1, the key's first repeat goes on from where
+  to look, to "only 5 works". A held figure, Backspace or P counts once.
+- **Undo keeps only 200 moves, which README.md doesn't say.** Clear a stone and make 199 moves, and
+  Undo can still bring it back. After 200 it can't.
+- **A save that can't be read is dropped without a word.** With the saved text cut short by hand,
+  the game opened as for a newcomer. The text is kept under `worn-number-stone.unread`, but nothing
+  says so. No way was found for play to damage a save.
+- **On a small laptop, the list of keys opens scrolled to its foot.** At 1366 by 650, that hides the
+  one sentence on typing a number to carve it.
+- **After a click on a grade, Left and Right change the grade.** That's tested, and usual for tabs.
+  But typing and hints still work on the stone, so an arrow that's meant for the next digit opens
+  another stone, and Undo is empty on coming back.
+- **Some keys that a player might expect do nothing.** They're Delete, Ctrl+Y, and on a Russian
+  layout, R, P and H. Ctrl+Z works there.
+- **A few harder stones need only a Step's reasoning,** since grades have no floor. 157 Lintels and
+  5 Altars never need a step with two doubtful digits.
+
+### What else was tried, and held
+
+All of it was in Chromium, on the built site, with no real phone or screen reader.
+
+- All 31,996 stones, this time in the browser, with their faces read back from the drawings. A
+  separate solver finished each one without a guess, within its grade's limit. README.md's figures
+  for the least worn stones and the easier Stelas are right. None took much over half a second to
+  set.
+- The words of 10,730 hints, on 400 stones, many with wrong digits, carries and marks put in first.
+  Each working, taken as it's printed, forces the value that it gives. The notebook opened at the
+  right sum, no hint changed another digit, and each ending read out the right numbers.
+- The pixels of 6,765 worn faces. No scar hides a surviving dot, bar or bare patch altogether.
+- About 4,000 random clicks, taps and keys in two tabs, mixed with dialogs, Back, Forward and
+  reloads. The address, the stone, the focus and the save always agreed, and no move changed another
+  stone's save.
+- The lesson in light and dark, and keys pressed in it after its focused button is disabled.
+- Blocked storage, hosting in a subfolder, leaving the site and coming back with the pencil on, a
+  double tap on Start over, the browser's own shortcuts, and a processor six times slower.
+- Sixteen sizes of window, from 280 wide to 3,840, and larger default fonts. Every button could be
+  reached. With 24-pixel text on a phone, a Stela's page was 6 pixels too wide.
