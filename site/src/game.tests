@@ -2,7 +2,8 @@ import random { Rng }
 import test_tabs { BrowserTab, css, open_tab, wait }
 import ./carving { Digit }
 import ./playing {
-  add_it_up, carve, carve_all_but_the_last, face, marked, pencil, press_each, reading,
+  add_it_up, carve, carve_all_but_the_last, face, marked, open_in_chromium, pencil, press_each,
+  reading,
 }
 
 with test_tabs
@@ -128,6 +129,45 @@ test "going Back takes the question away, so that its answer can't clear another
   expect tab.count(css("dialog")) == 0 and reading(tab, "Heron total, ones") == "6"
   tab.forward()
   expect tab.is_visible("Step 2") and tab.is_visible("1 of 6 recarved")
+}
+
+// The simulated browser doesn't order the events of Back and Forward as Chromium does.
+fn restore_and_go_on() -> BrowserTab {
+  tab = open_in_chromium("/")
+  carve_all_but_the_last(tab)
+  tab.click("Carve 2")
+  tab.click("On to Step 2")
+  tab
+}
+
+fn expect_no_question(tab: BrowserTab, title: Str, count: Str) {
+  expect tab.count(css("dialog")) == 0 and tab.is_visible(title) and tab.is_visible(count)
+}
+
+test "going Back to a restored stone doesn't turn the question on it" {
+  set_time_limit(120s)
+  tab = restore_and_go_on()
+  tab.press("2")
+  tab.click("Start over")
+  tab.back()
+  expect_no_question(tab, "Step 1", "6 of 6 recarved")
+  expect tab.is_visible("gentle · 1 done")
+  tab.forward()
+  expect_no_question(tab, "Step 2", "1 of 6 recarved")
+}
+
+test "going Forward from a restored stone takes the question away, and it can be asked again" {
+  set_time_limit(120s)
+  tab = restore_and_go_on()
+  tab.back()
+  tab.click("Start over")
+  tab.forward()
+  expect_no_question(tab, "Step 2", "0 of 6 recarved")
+  tab.back()
+  expect_no_question(tab, "Step 1", "6 of 6 recarved")
+  tab.click("Start over")
+  tab.click("Clear the stone")
+  expect_no_question(tab, "Step 1", "0 of 6 recarved")
 }
 
 test "the question gains its warning if another tab restores the stone meanwhile" {

@@ -4,7 +4,14 @@
 //     Heron        14   +   11   = [1][5]     25
 //     Turtle       12   +   [9]  =  1  1      21
 //     totals      1 6   + [1] 0  = [2][6]     26 + 20 = 46
-import test_tabs { BrowserTab, css }
+import test_tabs { BrowserTab, css, open_tab }
+
+// The simulated browser has no layout, so measuring anything moves a test to Chromium.
+pub fn open_in_chromium(address: Str) -> BrowserTab {
+  tab = open_tab(address)
+  _ = tab.bounding_box(css("html"))
+  tab
+}
 
 pub fn face(name: Str) -> Text { css(".monument [aria-label^='{name}:']") }
 
