@@ -19,7 +19,7 @@ import ./work { Work }
 const config = site.Config { base: "./" }
 
 // Nothing puts a blank stone in place of the player's work, unless they've said yes.
-claim before game.clear_stone() { dialog.confirm returned true }
+claim before game.clear_stone(_) { dialog.confirm returned true }
 claim never uses Work.new except [game.clear_stone, progress.Progress.resume]
 
 // Every move that's saved, the pencil's too, has first read what other tabs saved.

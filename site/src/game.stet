@@ -60,7 +60,10 @@ pub var last_added: Line? = none
 pub var hint: Hint? = none
 pub var is_hint_explained = false
 
-var is_asking_to_clear = false
+// The stone on which Start over was pressed, until its question is answered.
+var stone_to_clear: StoneName? = none
+
+tested claim @stone_to_clear is none or @stone_to_clear == @name
 
 pub live is_restored = @work.is_restored()
 pub live grade = @name.grade
@@ -236,27 +239,31 @@ pub fn add_up(line: Line) {
 
 pub fn start_over() {
   hear_other_tabs()
-  @is_asking_to_clear = not @work.is_blank()
+  if not @work.is_blank() { @stone_to_clear = @name }
 }
 
 // If another tab restores the stone meanwhile, the question is put again, to say what's at stake.
 task ask_to_clear {
-  run while @is_asking_to_clear
+  run while @stone_to_clear is some(asked)
   restart on @is_restored
 
   is_agreed = await dialog.confirm(
-    "Start {@name.title()} over?",
+    "Start {asked.title()} over?",
     detail: wording.clearing(@is_restored),
     accept: "Clear the stone",
     decline: "Keep my work",
     is_destructive: true,
   )
 
-  if is_agreed { clear_stone() }
-  @is_asking_to_clear = false
+  if is_agreed { clear_stone(asked) }
+  @stone_to_clear = none
 }
 
-fn clear_stone() {
+fn clear_stone(asked: StoneName) {
+  if asked != @name {
+    panic("a yes should clear only the stone that was asked about")
+  }
+
   hear_other_tabs()
   commit(Work(@work.puzzle))
 }

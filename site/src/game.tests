@@ -1,3 +1,4 @@
+import json
 import random { Rng }
 import test_tabs { BrowserTab, css, open_tab, wait }
 import ./carving { Digit }
@@ -5,6 +6,7 @@ import ./playing {
   add_it_up, carve, carve_all_but_the_last, face, marked, open_in_chromium, pencil, press_each,
   reading,
 }
+import ./setter
 
 with test_tabs
 
@@ -168,6 +170,38 @@ test "going Forward from a restored stone takes the question away, and it can be
   tab.click("Start over")
   tab.click("Clear the stone")
   expect_no_question(tab, "Step 1", "0 of 6 recarved")
+}
+
+// A save in which Steps 1 and 2 have this many of their six worn digits recarved, rightly.
+fn save_of_two_steps(counts: [Int; 2]) -> Text {
+  var save = Progress {}
+  for index, count in counts {
+    var begun = Work(setter.set(:step, index + 1))
+    for spot in begun.missing_spots()[..count] {
+      expect begun.write(:digit(spot), begun.puzzle.original.digit(spot))
+    }
+
+    save.keep(StoneName { grade: :step, number: index + 1 }, begun)
+  }
+
+  json.encode(save)
+}
+
+test "leaving a stone keeps its work and the next one's, however far along each is" {
+  set_time_limit(120s)
+  (left, reached, is_forward) = (each(1, 6), each(0, 2, 6), each(false, true))
+  tab = open_in_chromium("/")
+  counts = if is_forward { [left, reached] } else { [reached, left] }
+  tab.store(:local, "worn-number-stone", save_of_two_steps(counts))
+  tab.click("Next stone")
+  if is_forward { tab.back() }
+  tab.click("Start over")
+  expect tab.count(css("dialog")) == 1
+  if is_forward { tab.forward() } else { tab.back() }
+  expect tab.count(css("dialog")) == 0 and tab.is_visible("{reached} of 6 recarved")
+  expect tab.is_focused("Start over")
+  if is_forward { tab.back() } else { tab.forward() }
+  expect tab.count(css("dialog")) == 0 and tab.is_visible("{left} of 6 recarved")
 }
 
 test "the question gains its warning if another tab restores the stone meanwhile" {
