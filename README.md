@@ -105,9 +105,9 @@ only tested.
 
 Two more are proved of the whole page, by Stet's experimental model of one.
 
-- **Start over clears a stone only after a yes.** It isn't proved that this is the stone on which
-  Start over was pressed, and Back or Forward can turn the question on another (see REVIEWS.md).
-  That it asks just when something is written, what its question says, and that no other move rubs
+- **Start over clears a stone only after a yes.** That it's the stone on which Start over was
+  pressed isn't proved, but is checked on every call. That leaving a stone takes the question away,
+  that it asks just when something is written, what its question says, and that no other move rubs
   out more than it should, are only tested.
 - **Every move checks for other tabs' work before it's saved,** the pencil's moves and adding up
   included. Only that the check is made is proved. That it finds their work, and that the move keeps
@@ -167,8 +167,9 @@ Twenty of the smaller stones are also checked against a search of every possible
 - A step's conclusion says "with your pencil marks" whenever another digit in its place has some,
   whether or not the step needs them.
 - Start over asks first if there's a digit, a carry or a mark, in any tab, and otherwise does
-  nothing. Undo brings back a cleared stone, until the player reloads or goes to another. The
-  browser's Back and Forward answer the question as "Keep my work" does.
+  nothing. Undo brings back a cleared stone, until the player reloads or goes to another. Leaving
+  the stone, by the browser's Back or Forward or for another site, answers the question as "Keep my
+  work" does.
 - The stone is one Tab stop, at the selected digit, and a worn digit that has the focus is always
   the selected one. Figures and Backspace change that digit alone. Undo and Redo act on the last
   move, wherever it was made, and leave the selection where it is.

@@ -91,6 +91,7 @@ fn open(wanted: StoneName) {
   @history.clear()
   @cursor = first_to_restore(@work)
   @is_pencil_on = false
+  @stone_to_clear = none
   dismiss_messages()
 }
 
@@ -256,6 +257,14 @@ task ask_to_clear {
   )
 
   if is_agreed { clear_stone(asked) }
+  @stone_to_clear = none
+}
+
+// A browser may keep the page as it is while the player's at another site, question and all.
+task keep_work_on_leaving {
+  run while @stone_to_clear is not none
+
+  await Window.wait_for(["pagehide"])
   @stone_to_clear = none
 }
 

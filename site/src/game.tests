@@ -204,6 +204,16 @@ test "leaving a stone keeps its work and the next one's, however far along each 
   expect tab.count(css("dialog")) == 0 and tab.is_visible("{left} of 6 recarved")
 }
 
+test "leaving for another site takes the question away too" {
+  tab = open_tab("/")
+  tab.press("5")
+  tab.click("Start over")
+
+  // No test's browser keeps a page to come back to, so this is the event that one would send.
+  tab.fire_event(css("dialog"), "pagehide")
+  expect_no_question(tab, "Step 1", "1 of 6 recarved")
+}
+
 test "the question gains its warning if another tab restores the stone meanwhile" {
   (one, other) = (open_tab("/"), open_tab("/"))
   carve_all_but_the_last(other)
