@@ -273,6 +273,33 @@ test "a pencilled number of two figures is one move, and leaves the mark for 1 a
   expect tab.has_text(css(".refusal"), "15 needs") and marked(tab) == "1"
 }
 
+test "1 and then 3 are two marks, and two moves, where the stone rules out 13" {
+  tab = open_tab("/")
+  press_each(tab, "up p 1 3")
+  expect marked(tab) == "1 3" and tab.count(css(".refusal")) == 0
+  tab.click("Undo")
+  expect marked(tab) == "1"
+  tab.click("Undo")
+  expect marked(tab) == "" and tab.is_disabled("Undo")
+  press_each(tab, "1 0")
+  expect marked(tab) == "10"
+  press_each(tab, "backspace 1 1 0")
+  expect marked(tab) == "1 10"
+}
+
+test "a 1 and a figure are one number if it's allowed, if either isn't, or with the pencil off" {
+  tab = open_tab("/?stone=lintel-1")
+  tab.click(face("Turtle total, twenties"))
+  press_each(tab, "p 1 3")
+  expect marked(tab) == "13"
+  tab.visit("/?stone=step-1")
+  press_each(tab, "p 1 5")
+  expect tab.has_text(css(".refusal"), "15 needs") and marked(tab) == ""
+  press_each(tab, "p up 1 3")
+  expect tab.has_text(css(".refusal"), "13 needs")
+  expect reading(tab, "Heron total, twenties") == "worn"
+}
+
 test "switching the pencil ends a half-typed number" {
   tab = open_tab("/")
   press_each(tab, "up p 1 p 0")
