@@ -300,6 +300,73 @@ test "a 1 and a figure are one number if it's allowed, if either isn't, or with 
   expect reading(tab, "Heron total, twenties") == "worn"
 }
 
+// A worn digit, and what the stone allows there.
+data Sample { slug: Text, label: Text, allowed: List<Int> }
+
+fn up_to(highest: Int) -> List<Int> { List.filled_by(highest + 1, digit => digit) }
+
+const samples: List<Sample> = [
+  Sample { slug: "lintel-1", label: "Heron total, ones", allowed: [1, 3] },
+  Sample { slug: "lintel-1", label: "Turtle jade, ones", allowed: [10, 11, 12, 13] },
+  Sample { slug: "lintel-1", label: "Turtle total, twenties", allowed: up_to(15) },
+  Sample { slug: "step-1", label: "Heron total, ones", allowed: [5, 6, 7, 8] },
+  Sample { slug: "step-1", label: "Heron total, twenties", allowed: up_to(10) },
+]
+
+fn Sample.open_with_pencil(self) -> BrowserTab {
+  tab = open_tab("/?stone={@slug}")
+  tab.click(face(@label))
+  tab.press("p")
+  tab
+}
+
+test "the pencil never refuses figures that are each allowed, however soon one follows a 1" {
+  set_time_limit(120s)
+  with_one = samples.filter(sample => sample.allowed.has(1))
+  sample = with_one[each(0..with_one.size)]
+  tab = sample.open_with_pencil()
+  for figure in sample.allowed.filter(digit => digit <= 9) {
+    press_each(tab, "backspace 1 {figure}")
+    expect tab.count(css(".refusal")) == 0 and reading(tab, sample.label).starts_with("worn")
+  }
+}
+
+// A plain model of the numbers that the pencil reads in a run of figures.
+fn numbers_in(figures: [Int], allowed: [Int]) -> List<Int> {
+  match figures {
+    [] => []
+    [1, next, ..] if not (allowed.has(1) and allowed.has(next) and not allowed.has(10 + next)) =>
+      [10 + next] + numbers_in(figures[2..], allowed)
+    [first, ..] => [first] + numbers_in(figures[1..], allowed)
+  }
+}
+
+test "any run of pencilled figures agrees with a plain model, and so does undoing it" {
+  set_time_limit(120s)
+  sample = samples[each(0..samples.size)]
+  allowed = sample.allowed
+
+  // Each gap is short enough to join two figures, though two of the longer ones aren't.
+  (gap, seed) = each((0ms, 1), (1500ms, 2))
+  var rng = random.new(seed)
+  figures = List.filled_by(40, _ => [1, 1, 1, 0, 3, rng.below(10)][rng.below(6)])
+  tab = sample.open_with_pencil()
+  for figure in figures {
+    wait(gap)
+    tab.press("{figure}")
+  }
+
+  var moves = numbers_in(figures, allowed).filter(number => allowed.has(number))
+  loop {
+    marks = allowed.filter(digit => moves.count(number => number == digit) % 2 == 1)
+    expect marked(tab) == marks.map(mark => "{mark}").join(" ")
+    expect reading(tab, sample.label).starts_with("worn")
+    expect tab.is_disabled("Undo") == moves.is_empty()
+    if moves.pop() is none { break }
+    tab.click("Undo")
+  }
+}
+
 test "switching the pencil ends a half-typed number" {
   tab = open_tab("/")
   press_each(tab, "up p 1 p 0")
