@@ -29,6 +29,12 @@ selection moves, and is off whenever a stone opens.
 
 - The pencil never carves, and marks only what the surviving stone allows. Marks never change a
   tick, a cross or the count, and never win a stone.
+- A typed 1 and the figure after it are two numbers when the stone allows each of them on that
+  digit, and rules out the number that they'd make together. Each then acts as if typed alone, and
+  is its own move. Otherwise they're one number, as they are with the pencil off. So where 0–10 is
+  allowed, `1 3` marks 1 and 3, `1 0` marks 10, and `1 1 0` marks 1 and 10.
+- To mark 1 and 3 where 13 is allowed too, type the 3 first, or wait two seconds after the 1, or
+  press their carvings.
 - Any candidate can be carved, marked or not. The marks stay under the carving, hidden and counting
   for nothing, and a recarved digit takes no pencil. Erase takes off the carving if there is one,
   and otherwise all the marks.
@@ -124,6 +130,8 @@ rightly, and shows their answers, is only tested. So are these:
   change nothing when it's refused, but taking back the 1 of a typed 15 is only tested.
 - That the switch decides between marking and carving, that Erase takes the carving before the
   marks, and that marks come back from a save.
+- Whether the pencil takes a 1 and the next figure as one number or two, which is compared with a
+  plain model on five kinds of digit.
 - That adding up is one move, that its buttons and keys act on the right line, and what the notebook
   says of a sum that doesn't fit. Adding up is also compared with a plain model, on every grade.
 - That following the hints finishes a stone, from a fresh start, from work begun in any order, or
@@ -152,7 +160,7 @@ Twenty of the smaller stones are also checked against a search of every possible
   ceilings, and grades have no floor. The least worn Step, Lintel, Altar and Stela have 5, 8, 14 and
   19 worn digits, and one Stela in eight never needs a step with three doubtful digits.
 - A line is marked right or wrong only once all its digits are in, and so is a place.
-- A typed 1 is carved or pencilled at once, and is taken back if another figure follows within two
+- A typed 1 is carved or pencilled at once, and is taken back if another figure joins it within two
   seconds, so 10 to 19 are each one move. After that it stands, so someone who types more slowly
   needs the chisel for those. A 1 that restores the stone wins at once, even if it was the start of
   15. A held figure, Backspace or P counts once.

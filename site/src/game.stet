@@ -155,17 +155,26 @@ fn refuse(refusal: Refusal) {
 
 pub fn type_figure(figure: Int) {
   hear_other_tabs()
-  if @selected is none { return }
-  if @before_one.take() is some(before) {
+  spot = @selected else return
+  if @before_one.take() is some(before) and not is_apart_from_one(spot, figure) {
     go_back_to(before)
     choose(10 + figure)
   } else if figure == 1 {
     before = Snapshot { work: @work, history: @history }
     choose(1)
     @before_one = before
+    let_one_stand.restart()  // A 1 that follows another gets the whole wait.
   } else {
     choose(figure)
   }
+}
+
+// A 1 and the figure after it are two marks, where the stone allows each but not the two as one.
+fn is_apart_from_one(spot: Spot, figure: Int) -> Bool {
+  @is_pencil_on
+    and @stone.allows(spot, 1)
+    and @stone.allows(spot, figure)
+    and not @stone.allows(spot, 10 + figure)
 }
 
 fn go_back_to(before: Snapshot) {

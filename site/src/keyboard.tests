@@ -269,8 +269,8 @@ test "a pencilled number of two figures is one move, and leaves the mark for 1 a
   expect marked(tab) == "1 2 3 4 5 6 7 8 9"
   tab.click(face("Jade total, twenties"))
   tab.click("Pencil 1")
-  press_each(tab, "1 5")
-  expect tab.has_text(css(".refusal"), "15 needs") and marked(tab) == "1"
+  press_each(tab, "1 9")
+  expect tab.has_text(css(".refusal"), "19 needs") and marked(tab) == "1"
 }
 
 test "1 and then 3 are two marks, and two moves, where the stone rules out 13" {
@@ -298,6 +298,17 @@ test "a 1 and a figure are one number if it's allowed, if either isn't, or with 
   press_each(tab, "p up 1 3")
   expect tab.has_text(css(".refusal"), "13 needs")
   expect reading(tab, "Heron total, twenties") == "worn"
+}
+
+test "where 13 is allowed too, 1 and 3 are marked the other way round, or with a pause" {
+  tab = open_tab("/?stone=lintel-1")
+  tab.click(face("Turtle total, twenties"))
+  press_each(tab, "p 3 1")
+  expect marked(tab) == "1 3"
+  press_each(tab, "backspace 1")
+  wait(2100ms)
+  tab.press("3")
+  expect marked(tab) == "1 3"
 }
 
 // A worn digit, and what the stone allows there.
