@@ -24,6 +24,26 @@ test "worn digits have scars, and don't say what they were" {
   expect reading(tab, "Grand total, twenties") == "worn"
 }
 
+test "a scrap of bar is long and lies over its scar, on the stone and in the close-up" {
+  set_time_limit(120s)
+  tab = open_tab("/")
+  tab.resize(each(1280, 390), 800)
+  for (slug, name, allowed, mark) in [
+    ("step-18", "Heron total, ones", "5–10", "bar"),
+    ("stela-1", "Heron total, twenties", "5–11 or 13", "bar"),
+    ("lintel-1", "Heron total, ones", "1 or 3", "dot"),
+  ] {
+    tab.visit("/?stone={slug}")
+    tab.click(face(name))
+    expect tab.is_visible("What survives allows {allowed}.")
+    for picture in [".close-up", ".worn[aria-pressed=true]"] {
+      expect tab.count(css("{picture} .bar, {picture} .dot")) == 1
+      box = tab.bounding_box(css("{picture} .scar ~ g .{mark}"))
+      expect if mark == "bar" { box.width > 2.4 * box.height } else { box.width < 1.1 * box.height }
+    }
+  }
+}
+
 test "the rows, columns and places are labeled" {
   tab = open_tab("/?stone=stela-1")
   expect tab.texts(css(".town")) == ["Heron", "Turtle", "Rabbit", "Totals"]
