@@ -44,6 +44,22 @@ test "a scrap of bar is long and lies over its scar, on the stone and in the clo
   }
 }
 
+test "on every grade, no scar covers a bar or a dot, and every bar is much longer than a dot" {
+  set_time_limit(120s)
+  tab = open_tab("/")
+  tab.resize(390, 800)
+  grade = each("step", "lintel", "altar", "stela")
+  for number in 1..=4 {
+    tab.visit("/?stone={grade}-{number}")
+    scarred = ".monument .glyph:has(.scar)"
+    marks = tab.count(css("{scarred} .bar, {scarred} .dot"))
+    expect marks > 0
+      and tab.count(css(".monument .scar ~ g .bar, .monument .scar ~ g .dot")) == marks
+    dot = tab.bounding_boxes(css(".monument .dot"))[0]
+    expect tab.bounding_boxes(css(".monument .bar")).all(bar => bar.width > 1.7 * dot.width)
+  }
+}
+
 test "the rows, columns and places are labeled" {
   tab = open_tab("/?stone=stela-1")
   expect tab.texts(css(".town")) == ["Heron", "Turtle", "Rabbit", "Totals"]

@@ -33,6 +33,24 @@ test "a worn face is drawn with just the marks that survive" (digit: Digit, lost
   expect scar(face, 1).bytes.count(byte => byte == 'M') == Set.of(lost).size
 }
 
+test "any piece of bar is much longer than a dot, and lies only where every candidate has bar" {
+  // This is each way to chip a tier, at each height.
+  (tier, kept) = (each(0..3), each(0..128))
+  face = Face.carved(15).without(all_patches.filter(patch => {
+    patch / patches_per_tier != tier or (kept >> (patch % patches_per_tier)) & 1 == 0
+  }))
+
+  expect bars(face).is_empty() == (kept == 0)
+  for piece in bars(face) {
+    expect piece.width > 1.7 * (2.0 * dot_radius)
+    for digit in face.candidates() {
+      expect bars(Face.carved(digit)).any(whole => {
+        whole.y == piece.y and whole.x <= piece.x and piece.x + piece.width <= whole.x + whole.width
+      })
+    }
+  }
+}
+
 test "a scar's edge stays close to the patches that are lost" (lost: List<Patch>, seed: u16) {
   face = Face.carved(19).without(lost)
   for across in 1..patches_per_tier {
