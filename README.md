@@ -139,8 +139,9 @@ rightly, and shows their answers, is only tested. So are these:
   first.
 - That the setter wears a good share of each stone, and that a stone's name always gives the same
   one. Twenty stones are pinned patch by patch.
-- That the dots, bars and shell lie where a carver would put them, and that the drawings match the
-  faces.
+- That the dots, bars and shell lie where a carver would put them, that the drawings match the
+  faces, and that any scrap of bar is much longer than a dot. That it looks like bar was judged by
+  eye.
 - All that the page shows and says, including the lesson, and its layout at nine sizes of screen,
   four of them phones held sideways.
 - That the focus stays with the selected digit, and that no key reaches the stone from a dialog.
@@ -152,6 +153,9 @@ Twenty of the smaller stones are also checked against a search of every possible
 ## Choices that the brief left open
 
 - Dots rest on the bars, so a surviving dot also tells how many bars were under it.
+- A piece of bar has a jagged end where it broke, which juts a little into the scar. So the shortest
+  scrap is still about twice as long as it's high, and a dot is round. That tells nothing new, since
+  any digit that has part of a bar has all of it.
 - Leading zeros aren't carved. A smooth space at the top of a numeral counts for nothing.
 - A worn top digit is still offered 0 where a shell agrees with what survives. It's never the answer,
   but the solver and the hints don't use that.

@@ -18,12 +18,12 @@ pub view Relief(face: Face, seed: Int, recarved: Digit? = none) {
         <g class="surviving"><Marks face={face}/></g>
       </g>
     } else {
-      <g class="surviving" filter="url(#raised)"><Bars face={face}/></g>
+      <g class="surviving" filter="url(#raised)"><Shell face={face}/></g>
       if face.is_worn() {
         <path class="scar" d={outlines.scar(face, seed)} filter="url(#hollow)"/>
       }
-      // A dot is whole or lost, so the scar's ragged edge mustn't cover any of one.
-      <g class="surviving" filter="url(#raised)"><Dots face={face}/></g>
+      // Dots and bars are told apart by their shapes, so the scar's ragged edge mustn't cover them.
+      <g class="surviving" filter="url(#raised)"><BarsAndDots face={face}/></g>
     }
   </svg>
 }
@@ -42,22 +42,19 @@ pub view Clashes(face: Face, digit: Digit) {
 }
 
 view Marks(face: Face) {
-  <Bars face={face}/>
-  <Dots face={face}/>
+  <Shell face={face}/>
+  <BarsAndDots face={face}/>
 }
 
-// The shell is drawn here too, since a chip can break it as it does a bar.
-view Bars(face: Face) {
-  for i, bar in outlines.bars(face) key i {
-    <rect class="bar" x={bar.x} y={bar.y} width={bar.width} height={outlines.bar_height} rx="3.5"/>
-  }
+view Shell(face: Face) {
   if outlines.has_shell(face) {
     <path class="shell-mark" d="M16 45C20 27 78 27 82 45C78 63 20 63 16 45Z"/>
     <path class="shell-ribs" d="M17 45Q49 51 81 45M36 33Q33 40 36 47M49 32V48M62 33Q65 40 62 47"/>
   }
 }
 
-view Dots(face: Face) {
+view BarsAndDots(face: Face) {
+  for i, bar in outlines.bars(face) key i { <path class="bar" d={bar.path()}/> }
   for i, dot in outlines.dots(face) key i {
     <circle class="dot" cx={dot.x} cy={dot.y} r={outlines.dot_radius}/>
   }

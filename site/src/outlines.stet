@@ -5,6 +5,7 @@ import ./carving { Face, Mark, all_patches, patches_per_tier, tiers }
 
 const patch_width = 14.0
 const patch_height = 15.0
+const face_width = F64(patches_per_tier) * patch_width
 
 pub data Point { x: F64, y: F64 }
 pub data Bar { x: F64, y: F64, width: F64 }
@@ -31,7 +32,11 @@ pub fn dots(face: Face) -> List<Point> {
 
 pub fn has_shell(face: Face) -> Bool { face.marks.any(mark => mark == :shell) }
 
-// Each unbroken length of bar. A broken end runs on a little, to be hidden under the chip's edge.
+// One patch of bar is no longer than a dot is wide. So a broken end juts this far into the scar,
+// which is short of the lost patch's middle.
+const broken_end = 6.5
+
+// Each unbroken length of bar.
 pub fn bars(face: Face) -> List<Bar> {
   var found = List<Bar>()
   for tier in 0..tiers {
@@ -39,13 +44,10 @@ pub fn bars(face: Face) -> List<Bar> {
     for end in 0..=patches_per_tier {
       if end < patches_per_tier and mark(face, end, tier) == :bar { continue }
       if end > start {
-        left = point(F64(start) - if start == 0 { 0.0 } else { 0.25 }, F64(tier) + 0.5)
-        right = F64(end) + if end == patches_per_tier { 0.0 } else { 0.25 }
-        found.push(Bar {
-          x: left.x,
-          y: left.y - bar_height / 2.0,
-          width: right * patch_width - left.x,
-        })
+        middle = point(F64(start), F64(tier) + 0.5)
+        left = middle.x - if start == 0 { 0.0 } else { broken_end }
+        right = F64(end) * patch_width + if end == patches_per_tier { 0.0 } else { broken_end }
+        found.push(Bar { x: left, y: middle.y - bar_height / 2.0, width: right - left })
       }
 
       start = end + 1
@@ -53,6 +55,26 @@ pub fn bars(face: Face) -> List<Bar> {
   }
 
   found
+}
+
+// A bar as an SVG path. An end that the carver made is rounded, and a broken one is jagged.
+pub fn Bar.path(self) -> Text {
+  (left, right) = (@x, @x + @width)
+
+  // Each end is drawn bar_height tall, in the bar's last 3.5 units.
+  down = if right == face_width {
+    "q3.5 0 3.5 3.5v3.5q0 3.5 -3.5 3.5"
+  } else {
+    "h3.5l-3.5 4l2.5 2.5l-1 4h-1.5"
+  }
+
+  up = if left == 0.0 {
+    "q-3.5 0 -3.5 -3.5v-3.5q0 -3.5 3.5 -3.5"
+  } else {
+    "h-3.5l3.5 -4l-2.5 -2.5l1 -4h1.5"
+  }
+
+  "M{left + 3.5} {@y}H{right - 3.5}{down}H{left + 3.5}{up}Z"
 }
 
 // The lost stone, as an SVG path with a piece for each patch. Neighbors share their corners, so the

@@ -12,7 +12,7 @@ test "a whole face is drawn with its own dots and bars" {
 test "a chip breaks a bar in two, and takes a dot" {
   face = Face.carved(7).without([2, 9])
   expect dots(face) == [Point { x: 63.0, y: 37.5 }]
-  expect bars(face).map(bar => (bar.x, bar.width)) == [(0.0, 31.5), (38.5, 59.5)]
+  expect bars(face).map(bar => (bar.x, bar.width)) == [(0.0, 34.5), (35.5, 62.5)]
   expect scar(face, 1).split('M').list().size - 1 == 2
 }
 
