@@ -100,9 +100,13 @@ test "with the pencil on a recarved digit, no second figure is asked for, and a 
   press_each(tab, "p 1")
   expect says(tab) == "To pencil this digit, erase it first."
   tab.press("5")
-  expect says(tab).starts_with("15 needs") and reading(tab, "Heron total, twenties") == "3"
+  expect says(tab) == "To pencil this digit, erase it first."
+  expect reading(tab, "Heron total, twenties") == "3"
   press_each(tab, "4 p")
   expect says(tab) == "What survives allows 0–10."
+  carve(tab, "Heron total, ones", 6)
+  press_each(tab, "p 1 5")
+  expect says(tab).starts_with("15 needs") and reading(tab, "Heron total, ones") == "6"
 }
 
 test "a screen reader hears the chisel's marks, with the pencil on or off" {
