@@ -62,6 +62,37 @@ fn Screen.shows(self, tab: BrowserTab, target: Str) -> Bool {
   })
 }
 
+// Nothing at the dialog's top has been scrolled out of it, or is out of the window.
+fn expect_dialog_at_top(tab: BrowserTab, screen: Screen) {
+  first = css("dialog > :first-child")
+  expect tab.bounding_box(first).y > tab.bounding_box(css("dialog")).y
+  expect screen.shows(tab, first) and screen.shows(tab, css("dialog h2"))
+}
+
+// Goes through the lesson by Next, and returns by Back. Reaching a button scrolls down to it.
+fn expect_lesson_pages_at_top(tab: BrowserTab, screen: Screen, press: fn(Str)) {
+  for turn, page in [2, 3, 4, 5, 4, 3, 2, 1] {
+    tab.scroll_by(css("dialog"), 0.0, 2000.0)
+    press(if turn < 4 { "Next" } else { "Back" })
+    expect tab.is_visible("Lesson, {page} of 5")
+    expect_dialog_at_top(tab, screen)
+  }
+}
+
+test "each page of the lesson opens at its top on a phone held sideways, by press or by key"
+    with test_tabs {
+  set_time_limit(120s)
+  screen = Screen { width: 667, height: 375 }
+  key: Str? = each(none, "enter", "space")
+  tab = open_tab("/")
+  tab.resize(screen.width, screen.height)
+  tab.click("New here? Take the lesson")
+  expect_dialog_at_top(tab, screen)
+  expect_lesson_pages_at_top(tab, screen, button => {
+    if key is some(name) { tab.press_in(button, name) } else { tab.click(button) }
+  })
+}
+
 const heron_row = ".headings + .tier"
 
 // This part of the page and all twenty carvings are in view, and the chisel covers nothing.
