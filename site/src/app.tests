@@ -1,5 +1,5 @@
 import test_tabs { BrowserTab, css, open_blank_tab, open_tab }
-import ./playing { add_it_up, carve, carve_all_but_the_last, face, press_each }
+import ./playing { add_it_up, carve, carve_all_but_the_last, face, press_each, reading }
 
 test "the page has its name" with test_tabs {
   expect open_tab("/").texts(css("h1")) == ["The Worn Number Stone"]
@@ -91,6 +91,30 @@ test "each page of the lesson opens at its top on a phone held sideways, by pres
   expect_lesson_pages_at_top(tab, screen, button => {
     if key is some(name) { tab.press_in(button, name) } else { tab.click(button) }
   })
+}
+
+test "every dialog opens at its top in any window, each time, and its keys work" with test_tabs {
+  set_time_limit(120s)
+
+  // The first two are a laptop at 400% and at 300% zoom.
+  (width, height) = each((320, 170), (455, 230), (320, 568), (1366, 650))
+  screen = Screen { width, height }
+  tab = open_tab("/")
+  tab.resize(width, height)
+  tab.press("5")
+  for opener in ["Lesson", "Start over", "Keys"] {
+    for closer in ["enter", "escape"] {
+      if opener == "Keys" { tab.press("?") } else { tab.press_in(opener, "enter") }
+      expect_dialog_at_top(tab, screen)
+      if opener == "Lesson" and closer == "escape" {
+        expect_lesson_pages_at_top(tab, screen, button => tab.press_in(button, "enter"))
+      }
+
+      tab.scroll_by(css("dialog"), 0.0, 2000.0)
+      press_each(tab, "7 {closer}")
+      expect tab.count(css("dialog")) == 0 and reading(tab, "Heron total, ones") == "5"
+    }
+  }
 }
 
 const heron_row = ".headings + .tier"
