@@ -143,7 +143,7 @@ rightly, and shows their answers, is only tested. So are these:
   faces, and that any scrap of bar is much longer than a dot. That it looks like bar was judged by
   eye.
 - All that the page shows and says, including the lesson, and its layout at nine sizes of screen,
-  four of them phones held sideways.
+  four of them phones held sideways. That dialogs open at their top is tested at four sizes.
 - That the focus stays with the selected digit, and that no key reaches the stone from a dialog.
 - The keys, the pencil, Undo and saving, which are compared with a plain model on one digit, and two
   tabs at once, including one that missed the other's save.
@@ -187,6 +187,8 @@ Twenty of the smaller stones are also checked against a search of every possible
   move, wherever it was made, and leave the selection where it is.
 - Left and Right stop in the next column that has a worn digit, at the one that's drawn nearest in
   height, or the upper of two. Up and Down keep to their column where they can.
+- Every dialog, and each page of the lesson, opens at its top. The focus stays on its button even if
+  that's then out of sight, so Enter still turns the page or closes the list of keys.
 - A window that's 480 to 1,055 pixels wide and under 480 high counts as a phone held sideways. There
   the chisel stays beside the stone, the notebook is below it, the line under the title is left out,
   and each stone opens at its top.

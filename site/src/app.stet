@@ -1,3 +1,4 @@
+import browser
 import icons { Icon }
 import site
 import widgets/dialog
@@ -24,6 +25,14 @@ claim never uses Work.new except [game.clear_stone, progress.Progress.resume]
 
 // Every move that's saved, the pencil's too, has first read what other tabs saved.
 claim before progress.Progress.keep(_, _, _) { game.hear_other_tabs called }
+
+// The browser scrolls a new dialog to the control that takes the focus, which may be at its foot.
+task open_dialogs_at_top {
+  loop {
+    await Window.wait_for_match("dialog[open]")
+    for opened in document.query_selector_all("dialog") { opened.scroll_top = 0 }
+  }
+}
 
 view Page() {
   <div class="page dark" on.keydown={keyboard.press(event)}>

@@ -15,7 +15,14 @@ pub view Lesson(on.close) {
   live topic = Topic.all[@page]
   live is_last = @page == Topic.all.size - 1
 
-  <dialog.Dialog class="lesson paper light" aria-label="Lesson" on.close={on.close()}>
+  // Next and Back are at the foot, so a short window has been scrolled down to them.
+  task open_page_at_top {
+    restart on @page
+
+    Window.scroll("lesson", 0, 0)
+  }
+
+  <dialog.Dialog id="lesson" class="lesson paper light" aria-label="Lesson" on.close={on.close()}>
     <header>
       <hgroup><p>"Lesson, {@page + 1} of {Topic.all.size}"</p><h2>{@topic.title}</h2></hgroup>
       <button class="ghost" on.click={on.close()}>"Close"</button>
