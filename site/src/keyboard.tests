@@ -401,6 +401,38 @@ test "a held P switches the pencil once, and a held Backspace spares the marks u
   expect tab.is_checked("Pencil") and marked(tab) == "6 7"
 }
 
+// Holds down a key such as "h" or "control+z", through this many repeats.
+fn hold(tab: BrowserTab, keys: Str, repeats: Int) {
+  held = keys.split('+').list()
+  for key in held { tab.key_down(key) }
+  for _ in 0..repeats { tab.key_repeat(held[held.size - 1]) }
+  for key in held.reversed() { tab.key_up(key) }
+}
+
+test "a held H says where to look, and gives the answer only when it's pressed again" {
+  tab = open_tab("/")
+  hold(tab, "h", 4)
+  expect tab.has_text(css(".advice"), "Look at the ones of the Heron row")
+  expect tab.is_visible("Show me") and not tab.has_text(css(".advice"), "only 5 works")
+  tab.press("h")
+  expect tab.has_text(css(".advice"), "only 5 works")
+}
+
+test "a held R notes one carry, but a held arrow, Undo or Redo goes on" {
+  tab = open_tab("/")
+  hold(tab, "r", 2)
+  expect carries(tab, "Heron row") == ["0"]
+  tab.click("Undo")
+  expect carries(tab, "Heron row") == [""] and tab.is_disabled("Undo")
+  press_each(tab, "5 6 7 8")
+  hold(tab, "control+z", 2)
+  expect reading(tab, "Heron total, ones") == "5"
+  hold(tab, "control+shift+z", 1)
+  expect reading(tab, "Heron total, ones") == "7"
+  hold(tab, "down", 1)
+  expect tab.texts(css(".chisel h2")) == ["Grand total, ones"]
+}
+
 test "the keys still work once the focus has been on the switch, or on Pencil all" {
   tab = open_tab("/")
   tab.press_in("Pencil", "space")
