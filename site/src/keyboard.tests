@@ -433,6 +433,47 @@ test "a held R notes one carry, but a held arrow, Undo or Redo goes on" {
   expect tab.texts(css(".chisel h2")) == ["Grand total, ones"]
 }
 
+test "any other key does the same when it's held as when it's pressed once" {
+  set_time_limit(120s)
+  (holding, pressing) = (open_tab("/"), open_tab("/", browser: "other"))
+  (modifier, is_pencilling) = each(("", false), ("", true), ("shift+", false))
+  if is_pencilling {
+    for tab in [holding, pressing] { tab.press("p") }
+  }
+
+  keys = "1 0 2 3 4 5 backspace 6 7 8 9 a b c d e f g h i j k l m n o p q r s t u v w x y z ?"
+  for key in keys.split(' ') {
+    if modifier != "" and not "a" <= key <= "z" { continue }
+    hold(holding, "{modifier}{key}", 1)
+    pressing.press("{modifier}{key}")
+    expect holding.screen() == pressing.screen()
+  }
+}
+
+// A browser would press again at each repeat, but Stet's runtime stops that.
+test "a held Enter presses a button once, and not whatever then has the focus" {
+  set_time_limit(120s)
+  (before, button) = each(
+    ("", "Hint"),
+    ("", "Carry into the twenties of the Heron row: not noted"),
+    ("Pencil", "Pencil 5"),
+    ("", "Next stone"),
+    ("Carve 5", "Start over"),
+    ("Carve 5", "Lesson"),
+    ("New here? Take the lesson", "Next"),
+  )
+
+  (holding, pressing) = (open_tab("/"), open_tab("/", browser: "other"))
+  for tab in [holding, pressing] {
+    if before != "" { tab.click(before) }
+    tab.focus(button)
+  }
+
+  hold(holding, "enter", 1)
+  pressing.press("enter")
+  expect holding.screen() == pressing.screen()
+}
+
 test "the keys still work once the focus has been on the switch, or on Pencil all" {
   tab = open_tab("/")
   tab.press_in("Pencil", "space")
