@@ -144,7 +144,8 @@ rightly, and shows their answers, is only tested. So are these:
   eye.
 - All that the page shows and says, including the lesson, and its layout at nine sizes of screen,
   four of them phones held sideways. That dialogs open at their top is tested at four sizes.
-- That the focus stays with the selected digit, and that no key reaches the stone from a dialog.
+- That the focus stays with the selected digit, that no key reaches the stone from a dialog, and
+  which keys repeat when held.
 - The keys, the pencil, Undo and saving, which are compared with a plain model on one digit, and two
   tabs at once, including one that missed the other's save.
 
@@ -166,8 +167,10 @@ Twenty of the smaller stones are also checked against a search of every possible
 - A line is marked right or wrong only once all its digits are in, and so is a place.
 - A typed 1 is carved or pencilled at once, and is taken back if another figure joins it within two
   seconds, so 10 to 19 are each one move. After that it stands, so someone who types more slowly
-  needs the chisel for those. A 1 that restores the stone wins at once, even if it was the start of
-  15. A held figure, Backspace or P counts once.
+  needs the chisel for those. A 1 that restores the stone wins at once, even if it was the start
+  of 15.
+- Only the arrows, Undo and Redo repeat when held. Any other key counts once, as does Enter on a
+  button. Tab, and the keys that scroll, are left to the browser.
 - With the pencil on a recarved digit, a number that the stone rules out is explained as usual,
   since erasing wouldn't help. For any other, or "Pencil all", the chisel says to erase first.
 - A face with marks is drawn smaller, under a slip that holds them, so they cover nothing. The

@@ -56,8 +56,8 @@ pub fn press(event: KeyEvent) {
 
   action = @listener.press(event, @commands) else return
 
-  // Nor may a held Backspace go on to the marks under a carving, or a held P flick the switch.
-  if not (event.repeat and action is :erase | :pencil) { run(action) }
+  // Only the arrows, Undo and Redo go on while they're held.
+  if not event.repeat or action is :move(_) | :undo | :redo { run(action) }
 }
 
 fn run(action: Action) {

@@ -421,7 +421,7 @@ test "a held H says where to look, and gives the answer only when it's pressed a
 test "a held R notes one carry, but a held arrow, Undo or Redo goes on" {
   tab = open_tab("/")
   hold(tab, "r", 2)
-  expect carries(tab, "Heron row") == ["0"]
+  expect carries(tab, "Heron row") == ["+0"]
   tab.click("Undo")
   expect carries(tab, "Heron row") == [""] and tab.is_disabled("Undo")
   press_each(tab, "5 6 7 8")
