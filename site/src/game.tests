@@ -419,6 +419,16 @@ fn Model.enter(edit self, digit: Int) {
   @put(Cell { marks: if @now.marks.has(digit) { others } else { (others + [digit]).sorted() } })
 }
 
+// Of the numbers with two figures only 10 is allowed here, so the pencil takes any other as two.
+fn Model.type_in(edit self, number: Int) {
+  if @is_pencil_on and number > 10 {
+    @enter(1)
+    @enter(number - 10)
+  } else {
+    @enter(number)
+  }
+}
+
 type Deed =
   | type_number(Digit)
   | press(Digit)
@@ -461,7 +471,7 @@ test "keys, presses, Undo and reloads agree with a plain model" {
     match random_deed(edit rng) {
       :type_number(digit) => {
         for figure in "{digit}".chars { tab.press("{figure}") }
-        model.enter(digit)
+        model.type_in(digit)
       }
       :press(digit) => {
         tab.click(css(".candidate", text: "{digit}"))
