@@ -185,6 +185,7 @@ Twenty of the smaller stones are also checked against a search of every possible
   nothing. Undo brings back a cleared stone, until the player reloads or goes to another. Leaving
   the stone, by the browser's Back or Forward or for another site, answers the question as "Keep my
   work" does.
+- Undo keeps the last 200 moves. Another tab's move on the same stone empties it.
 - The stone is one Tab stop, at the selected digit, and a worn digit that has the focus is always
   the selected one. Figures and Backspace change that digit alone. Undo and Redo act on the last
   move, wherever it was made, and leave the selection where it is.
@@ -196,8 +197,7 @@ Twenty of the smaller stones are also checked against a search of every possible
   the chisel stays beside the stone, the notebook is below it, the line under the title is left out,
   and each stone opens at its top.
 - All progress is one saved value. So two tabs that save within a few milliseconds can lose a move,
-  and a browser that's killed can lose its last minute. A tab that's still running a version from
-  before the pencil drops all the marks when it saves.
+  and a browser that's killed can lose its last minute.
 - Changing the setter changes the stones behind people's links and saved games.
 
 ## The code
