@@ -129,3 +129,14 @@ test "a hint's working shows another digit's marks in place of the stone's list"
   tab.click("Write it in")
   expect reading(tab, "Turtle total, ones") == "14"
 }
+
+test "H goes as far as a hint's answer, and never writes it in or rubs anything out" {
+  tab = open_tab("/")
+  press_each(tab, "h h h h")
+  expect tab.has_text(css(".advice"), "only 5 works")
+  expect tab.is_visible("Write it in") and tab.is_visible("0 of 6 recarved")
+  carve(tab, "Turtle jade, ones", 7)
+  press_each(tab, "h h h")
+  expect tab.has_text(css(".advice"), "Look again at the ones digit of Turtle jade.")
+  expect tab.is_visible("Rub it out") and reading(tab, "Turtle jade, ones") == "7"
+}

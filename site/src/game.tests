@@ -555,3 +555,27 @@ test "a move that couldn't be saved is kept, and is saved once there's room" {
   tab.reload()
   expect reading(tab, "Heron total, ones") == "5"
 }
+
+test "Undo keeps the last 200 moves" {
+  set_time_limit(120s)
+  tab = open_tab("/")
+  for move in 0..201 {
+    tab.press(if move % 2 == 0 { "6" } else { "7" })
+  }
+
+  for _ in 0..200 {
+    expect tab.is_enabled("Undo")
+    tab.press("control+z")
+  }
+
+  expect tab.is_disabled("Undo") and reading(tab, "Heron total, ones") == "6"
+}
+
+test "a save that can't be read is set aside, and the game opens as for a newcomer" {
+  tab = open_tab("/?stone=lintel-2")
+  tab.store(:local, "worn-number-stone", "not JSON")
+  tab.visit("/")
+  expect tab.is_visible("Step 1") and tab.is_visible("0 of 6 recarved")
+  expect tab.is_visible("New here? Take the lesson")
+  expect tab.stored(:local, "worn-number-stone.unread") == "not JSON"
+}

@@ -57,3 +57,11 @@ test "a stone with three columns and three places is read out in full" {
     "So 1,272 loads were laid before this stone, and not one went uncounted.",
   ]
 }
+
+test "a grade's last stone leads on only to the next grade, and the last of all leads nowhere" {
+  set_time_limit(120s)
+  (slug, buttons) = each<(Text, List<Text>)>(("step-7999", ["On to Lintel 1"]), ("stela-7999", []))
+  tab = open_tab("/?stone={slug}")
+  while not tab.is_visible(heading) { tab.click(css(".advice button")) }
+  expect tab.texts(css(".inscription button")) == buttons
+}

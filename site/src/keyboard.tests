@@ -533,3 +533,37 @@ test "the list of keys has those for adding up" {
   tab.press("escape")
   expect tab.is_visible("0 of 6 recarved")
 }
+
+test "a 1 that's ruled out is refused only once it can't be the start of a number that fits" {
+  reason = "1 needs bare stone where a bar survives."
+  tab = open_tab("/?stone=lintel-1")
+  tab.click(face("Turtle jade, ones"))
+  tab.press("1")
+  expect tab.is_visible("Type a second figure for 10 to 19.") and tab.count(css(".clash")) == 0
+  wait(2100ms)
+  expect tab.texts(css(".refusal")) == [reason] and tab.count(css(".clash")) > 0
+  expect reading(tab, "Turtle jade, ones") == "worn" and tab.is_disabled("Undo")
+  press_each(tab, "1 2")
+  expect reading(tab, "Turtle jade, ones") == "12"
+  tab.click(face("Heron cacao, ones"))
+  expect tab.is_visible("What survives allows 7 or 9.")
+  tab.press("1")
+  expect tab.texts(css(".refusal")) == [reason] and tab.count(css(".clash")) > 0
+}
+
+test "R and C do nothing where there's no carry to note" {
+  tab = open_tab("/?stone=step-23")
+  tab.click(face("Heron jade, ones"))
+  expect carries(tab, "Heron row") == []
+  expect_nothing_from(tab, "r")
+  tab.visit("/?stone=step-1")
+  tab.click(face("Heron total, twenties"))
+  for key in ["r", "c"] { expect_nothing_from(tab, key) }
+}
+
+fn expect_nothing_from(tab: BrowserTab, key: Str) {
+  (shown, stored) = (tab.screen(), tab.stored(:local, "worn-number-stone"))
+  tab.press(key)
+  expect tab.screen() == shown and tab.stored(:local, "worn-number-stone") == stored
+  expect tab.is_disabled("Undo")
+}

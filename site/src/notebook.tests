@@ -274,3 +274,26 @@ test "once its entries are carved, a Stela is restored by adding up alone" {
   add_it_up(tab, "Totals row")
   expect tab.is_visible("The stone speaks again")
 }
+
+test "a sum that's shorter than its total is carved with a leading 0" {
+  tab = open_tab("/?stone=step-38")
+  carve(tab, "Cacao total, ones", 10)
+  carve(tab, "Jade total, twenties", 0)
+  carve(tab, "Jade total, ones", 0)
+  tab.click(face("Grand total, twenties"))
+  add_it_up(tab, "Totals row")
+  expect two_digits(tab, "Grand total") == "0 10" and carries(tab, "Totals row") == ["+0"]
+  expect seal(tab, "Totals row") == "The Totals row adds up"
+  expect misfits(tab) == [] and tab.is_visible("4 of 6 recarved")
+}
+
+test "the stone's list is a question mark if it's long, but is heard in full, and shown if pencilled" {
+  tab = open_tab("/?stone=lintel-21")
+  tab.click(face("Turtle total, ones"))
+  in_both_sums = css(".figure[aria-pressed=true]")
+  expect tab.is_visible("What survives allows 5–10, 12 or 14.")
+  expect tab.texts(in_both_sums) == ["?", "?"]
+  expect tab.count("Go to Turtle total, ones: 5–10, 12 or 14") == 2
+  press_each(tab, "p a")
+  expect tab.texts(in_both_sums) == ["5–10, 12, 14", "5–10, 12, 14"]
+}
