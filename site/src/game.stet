@@ -129,14 +129,13 @@ pub fn switch_pencil() {
 pub fn choose(digit: Digit) {
   hear_other_tabs()
   spot = @selected else return
-  var changed = copy @work
   is_taken = if @is_pencil_on {
-    changed.set_mark(spot, digit, not @work.has_mark(spot, digit))
+    try_move(it => it.set_mark(spot, digit, not it.has_mark(spot, digit)))
   } else {
-    changed.write(:digit(spot), digit)
+    try_move(it => it.write(:digit(spot), digit))
   }
 
-  if is_taken { return commit(changed) }
+  if is_taken { return }
   refuse(if @stone.allows(spot, digit) { :recarved } else { :ruled_out(digit) })
 }
 
@@ -144,8 +143,7 @@ pub fn pencil_all() {
   if not @is_pencil_on { return }
   hear_other_tabs()
   spot = @selected else return
-  var changed = copy @work
-  if changed.mark_all(spot) { commit(changed) } else { refuse(:recarved) }
+  if not try_move(it => it.mark_all(spot)) { refuse(:recarved) }
 }
 
 fn refuse(refusal: Refusal) {
@@ -188,19 +186,11 @@ fn go_back_to(before: Snapshot) {
 pub fn erase() {
   hear_other_tabs()
   spot = @selected else return
-  if @work.digit(spot) is none { rub_out_marks(spot) } else { rub_out(:digit(spot)) }
-}
-
-fn rub_out_marks(spot: Spot) {
-  var changed = copy @work
-  changed.erase_marks(spot)
-  commit(changed)
-}
-
-fn rub_out(unknown: Unknown) {
-  var changed = copy @work
-  changed.erase(unknown)
-  commit(changed)
+  make_move(it => if it.digit(spot) is none {
+    it.erase_marks(spot)
+  } else {
+    it.erase(:digit(spot))
+  })
 }
 
 pub fn ask_for_hint() {
@@ -212,17 +202,15 @@ pub fn follow_hint() {
   hear_other_tabs()
   given = @hint else return
   match given {
-    :mistake(unknown) => rub_out(unknown)
-    :wrong_marks(spot) => rub_out_marks(spot)
+    :mistake(unknown) => make_move(it => it.erase(unknown))
+    :wrong_marks(spot) => make_move(it => it.erase_marks(spot))
     :lone_mark(spot, digit) => write_in(:digit(spot), digit)
     :step(step) => write_in(step.unknown, step.value)
   }
 }
 
 fn write_in(unknown: Unknown, value: Digit) {
-  var changed = copy @work
-  if not changed.write(unknown, value) { panic("a hint should agree with its stone") }
-  commit(changed)
+  if not try_move(it => it.write(unknown, value)) { panic("a hint should agree with its stone") }
 }
 
 // Steps a carry's note through each value that it could have, and then back to blank.
@@ -230,20 +218,17 @@ pub fn cycle_carry(line: Line, place: Place) {
   hear_other_tabs()
   if @stone.largest_carry(line, place) == 0 { return }
   carry = Unknown.carry(line, place)
-  var changed = copy @work
   next = @work.written_at(carry).map(noted => noted + 1) else 0
-  if not changed.write(carry, next) { changed.erase(carry) }
-  commit(changed)
+  make_move(it => if not it.write(carry, next) { it.erase(carry) })
 }
 
 pub fn add_up(line: Line) {
   hear_other_tabs()
   spot = @selected else return
   if not @work.offers_adding(line) { return }
-  var changed = copy @work
 
   // A sum that's refused still ends a half-typed number, and an earlier refusal.
-  if changed.add_up(line) { commit(changed) } else { select(spot) }
+  if not try_move(it => it.add_up(line)) { select(spot) }
   @last_added = line
 }
 
@@ -283,12 +268,24 @@ fn clear_stone(asked: StoneName) {
   }
 
   hear_other_tabs()
-  commit(Work(@work.puzzle))
+  make_move(it => it = Work(it.puzzle))
 }
 
-fn commit(take changed: Work) {
+// Makes a change as one move, which is saved and can be undone. If the change is refused, by
+// returning false, then so is the move, and everything stays as it was.
+fn try_move(change: fn(edit Work) -> Bool) -> Bool {
+  var changed = copy @work
+  if not change(edit changed) { return false }
   if changed != @work { @history.record(replace(edit @work, changed)) }
   after_change()
+  true
+}
+
+fn make_move(change: fn(edit Work)) {
+  _ = try_move(it => {
+    change(edit it)
+    true
+  })
 }
 
 pub fn step_back() {
