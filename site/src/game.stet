@@ -6,7 +6,7 @@ import widgets/dialog
 import ./carving { Digit }
 import ./deduction { Unknown }
 import ./grid { Line, Place, Spot }
-import ./hints { Hint }
+import ./hinting
 import ./progress { Progress, StoneName }
 import ./wording
 import ./work { Work }
@@ -56,10 +56,6 @@ pub var refused: Refusal? = none
 // Until the work next changes, the notebook says why this line's sum didn't fit, if it didn't.
 pub var last_added: Line? = none
 
-// A hint first says where to look, and gives its answer away only if it's asked again.
-pub var hint: Hint? = none
-pub var is_hint_explained = false
-
 // The stone on which Start over was pressed, until its question is answered.
 var stone_to_clear: StoneName? = none
 
@@ -106,7 +102,7 @@ fn catch_up() {
 
 // A tab that was frozen has missed what the others saved. So every move begins with this, or it
 // would be made on old work, and saved over the new.
-fn hear_other_tabs() { @saved.read_again() }
+pub fn hear_other_tabs() { @saved.read_again() }
 
 // A sum is worked from the ones upward, so that's where to begin.
 fn first_to_restore(work: Work) -> Spot? {
@@ -193,26 +189,6 @@ pub fn erase() {
   })
 }
 
-pub fn ask_for_hint() {
-  if @hint is none { @hint = hints.next_hint(@work) } else { @is_hint_explained = true }
-  if @hint is some(hint) and hint.spot_to_show(@stone) is some(spot) { select(spot) }
-}
-
-pub fn follow_hint() {
-  hear_other_tabs()
-  given = @hint else return
-  match given {
-    :mistake(unknown) => make_move(it => it.erase(unknown))
-    :wrong_marks(spot) => make_move(it => it.erase_marks(spot))
-    :lone_mark(spot, digit) => write_in(:digit(spot), digit)
-    :step(step) => write_in(step.unknown, step.value)
-  }
-}
-
-fn write_in(unknown: Unknown, value: Digit) {
-  if not try_move(it => it.write(unknown, value)) { panic("a hint should agree with its stone") }
-}
-
 // Steps a carry's note through each value that it could have, and then back to blank.
 pub fn cycle_carry(line: Line, place: Place) {
   hear_other_tabs()
@@ -273,7 +249,7 @@ fn clear_stone(asked: StoneName) {
 
 // Makes a change as one move, which is saved and can be undone. If the change is refused, by
 // returning false, then so is the move, and everything stays as it was.
-fn try_move(change: fn(edit Work) -> Bool) -> Bool {
+pub fn try_move(change: fn(edit Work) -> Bool) -> Bool {
   var changed = copy @work
   if not change(edit changed) { return false }
   if changed != @work { @history.record(replace(edit @work, changed)) }
@@ -281,7 +257,7 @@ fn try_move(change: fn(edit Work) -> Bool) -> Bool {
   true
 }
 
-fn make_move(change: fn(edit Work)) {
+pub fn make_move(change: fn(edit Work)) {
   _ = try_move(it => {
     change(edit it)
     true
@@ -308,6 +284,5 @@ fn dismiss_messages() {
   @refused = none
   @before_one = none
   @last_added = none
-  @hint = none
-  @is_hint_explained = false
+  hinting.dismiss()
 }

@@ -4,6 +4,7 @@ import widgets/shortcuts { Command }
 import ./cursor { Direction }
 import ./game
 import ./grid { Line, Place, Spot }
+import ./hinting
 import ./monument
 
 type Action =
@@ -70,7 +71,7 @@ fn run(action: Action) {
     :carry_down => if game.selected is some(spot) { cycle_carry_above(spot, :column(spot.column)) }
     :add_across => if game.selected is some(spot) { game.add_up(:row(spot.row)) }
     :add_down => if game.selected is some(spot) { game.add_up(:column(spot.column)) }
-    :hint => game.ask_for_hint()
+    :hint => hinting.ask()
     :undo => game.step_back()
     :redo => game.step_forward()
     :help => show_help()

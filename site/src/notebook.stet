@@ -4,6 +4,7 @@ import ./advice { Advice }
 import ./deduction { PlaceSum, Unknown }
 import ./game
 import ./grid { Index, Line, Spot, totals }
+import ./hinting
 import ./names
 import ./wording
 import ./work { Verdict }
@@ -58,7 +59,7 @@ view Addition(line: Line) {
 }
 
 view PlaceRow(sum: PlaceSum, indexes: List<Index>) {
-  live is_hinted = game.hint is some(:step(step)) and step.sum == sum
+  live is_hinted = hinting.hint is some(:step(step)) and step.sum == sum
 
   <div class="figures" class.current={game.selected?.place == sum.place} class.hinted={@is_hinted}>
     <span class="caption">"×{grid.place_values[sum.place]}"</span>
