@@ -14,14 +14,15 @@ import ./monument { Monument }
 import ./notebook { Notebook }
 import ./picker { GradeTabs, StonePicker }
 import ./progress
+import ./start_over
 import ./tool { Tool }
 import ./work { Work }
 
 const config = site.Config { base: "./" }
 
 // Nothing puts a blank stone in place of the player's work, unless they've said yes.
-claim before game.clear_stone(_) { dialog.confirm returned true }
-claim never uses Work.new except [game.clear_stone, progress.Progress.resume]
+claim before start_over.clear_stone(_) { dialog.confirm returned true }
+claim never uses Work.new except [start_over.clear_stone, progress.Progress.resume]
 
 // Every move that's saved, the pencil's too, has first read what other tabs saved.
 claim before progress.Progress.keep(_, _, _) { game.hear_other_tabs called }
@@ -83,7 +84,7 @@ view Toolbar() {
       disabled={not game.can_redo}
       on.click={game.step_forward()}
     />
-    <Tool label="Start over" icon={icons.rotate_ccw} on.click={game.start_over()}/>
+    <Tool label="Start over" icon={icons.rotate_ccw} on.click={start_over.ask()}/>
     <Tool label="Keys" icon={icons.keyboard} class="wide-only" on.click={keyboard.show_help()}/>
   </div>
 }

@@ -2,13 +2,12 @@
 import router
 import storage
 import extra/undo
-import widgets/dialog
 import ./carving { Digit }
 import ./deduction { Unknown }
 import ./grid { Line, Place, Spot }
 import ./hinting
 import ./progress { Progress, StoneName }
-import ./wording
+import ./start_over
 import ./work { Work }
 
 live saved = storage.slot("worn-number-stone", Progress {}, on.outside_change: catch_up())
@@ -56,11 +55,6 @@ pub var refused: Refusal? = none
 // Until the work next changes, the notebook says why this line's sum didn't fit, if it didn't.
 pub var last_added: Line? = none
 
-// The stone on which Start over was pressed, until its question is answered.
-var stone_to_clear: StoneName? = none
-
-tested claim @stone_to_clear is none or @stone_to_clear == @name
-
 pub live is_restored = @work.is_restored()
 pub live grade = @name.grade
 pub live stone = @work.puzzle.stone
@@ -87,7 +81,7 @@ fn open(wanted: StoneName) {
   @history.clear()
   @cursor = first_to_restore(@work)
   @is_pencil_on = false
-  @stone_to_clear = none
+  start_over.drop_question()
   dismiss_messages()
 }
 
@@ -206,45 +200,6 @@ pub fn add_up(line: Line) {
   // A sum that's refused still ends a half-typed number, and an earlier refusal.
   if not try_move(it => it.add_up(line)) { select(spot) }
   @last_added = line
-}
-
-pub fn start_over() {
-  hear_other_tabs()
-  if not @work.is_blank() { @stone_to_clear = @name }
-}
-
-// If another tab restores the stone meanwhile, the question is put again, to say what's at stake.
-task ask_to_clear {
-  run while @stone_to_clear is some(asked)
-  restart on @is_restored
-
-  is_agreed = await dialog.confirm(
-    "Start {asked.title()} over?",
-    detail: wording.clearing(@is_restored),
-    accept: "Clear the stone",
-    decline: "Keep my work",
-    is_destructive: true,
-  )
-
-  if is_agreed { clear_stone(asked) }
-  @stone_to_clear = none
-}
-
-// A browser may keep the page as it is while the player's at another site, question and all.
-task keep_work_on_leaving {
-  run while @stone_to_clear is not none
-
-  await Window.wait_for(["pagehide"])
-  @stone_to_clear = none
-}
-
-fn clear_stone(asked: StoneName) {
-  if asked != @name {
-    panic("a yes should clear only the stone that was asked about")
-  }
-
-  hear_other_tabs()
-  make_move(it => it = Work(it.puzzle))
 }
 
 // Makes a change as one move, which is saved and can be undone. If the change is refused, by
