@@ -1,7 +1,8 @@
 // The selected digit close up, and the twenty carvings that it could be given.
 import icons { Icon }
 import ./carving { Digit, Face, all_digits }
-import ./game { Refusal }
+import ./choosing { Reply }
+import ./game
 import ./glyph { Clashes, Glyph, Relief }
 import ./grid { Spot }
 import ./names
@@ -11,39 +12,21 @@ import ./wording
 pub view Chisel(spot: Spot, face: Face) {
   live recarved = game.work.digit(spot)
   live marks = game.work.marks(spot)
-  live must_erase = game.is_pencil_on and @recarved is not none
-
-  // A 1 that's refused is no mistake yet, if it could be the start of a number that fits.
-  live is_half_typed = game.has_typed_one and face.candidates().any(digit => digit >= 10)
-  live refused: Refusal? = if not @is_half_typed {
-    game.refused
-  } else if @must_erase {
-    :recarved
-  } else {
-    none
-  }
+  live ruled_out: Digit? = if choosing.reply is some(:ruled_out(digit)) { digit } else { none }
 
   <section class="chisel paper light" class.pencilling={game.is_pencil_on} aria-label="Chisel">
     <div class="close-up">
       <Relief
         face={face}
         seed={spot.number()}
-        recarved={if @refused is some(:ruled_out(_)) { none } else { @recarved }}
+        recarved={if @ruled_out is none { @recarved } else { none }}
       />
-      if @refused is some(:ruled_out(digit)) { <Clashes face={face} digit={digit}/> }
+      if @ruled_out is some(digit) { <Clashes face={face} digit={digit}/> }
     </div>
     <div class="caption">
       <h2>{names.spot(spot)}</h2>
-      <p role="status" class.refusal={@refused is not none}>
-        if @refused is some(:ruled_out(digit)) {
-          {wording.objection(face, digit) else panic("a refused digit should clash with its face")}
-        } else if @refused is some(:recarved) {
-          "To pencil this digit, erase it first."
-        } else if @is_half_typed {
-          "Type a second figure for 10 to 19."
-        } else {
-          "What survives allows {wording.choices(face.candidates().map(digit => Int(digit)))}."
-        }
+      <p role="status" class.refusal={choosing.reply is some(:ruled_out(_) | :erase_first)}>
+        {status(face, choosing.reply)}
       </p>
       <p class="prompt">
         if game.is_pencil_on {
@@ -73,6 +56,16 @@ pub view Chisel(spot: Spot, face: Face) {
   </section>
 }
 
+fn status(face: Face, reply: Reply?) -> Text {
+  match reply {
+    none => "What survives allows {wording.choices(face.candidates().map(digit => Int(digit)))}."
+    some(:half_typed) => "Type a second figure for 10 to 19."
+    some(:erase_first) => "To pencil this digit, erase it first."
+    some(:ruled_out(digit)) =>
+      wording.objection(face, digit) else panic("a refused digit should clash with its face")
+  }
+}
+
 view Pencil(marks: List<Digit>) {
   <div class="pencil">
     <label>
@@ -84,7 +77,7 @@ view Pencil(marks: List<Digit>) {
       />
       "Pencil"
     </label>
-    <button class="small" disabled={not game.is_pencil_on} on.click={game.pencil_all()}>
+    <button class="small" disabled={not game.is_pencil_on} on.click={choosing.pencil_all()}>
       "Pencil all"
     </button>
     // The keys work wherever the focus is, so a screen reader is told here what they did.
@@ -116,7 +109,7 @@ view Candidate(digit: Digit, is_allowed: Bool, is_chosen: Bool, is_marked: Bool)
     class.marked={is_marked}
     aria-label={@label}
     aria-pressed={if is_allowed { @is_pressed }}
-    on.click={game.choose(digit)}
+    on.click={choosing.choose(digit)}
   >
     <Glyph digit={digit}/>
     <span>"{digit}"</span>

@@ -3,6 +3,7 @@ import router
 import storage
 import extra/undo
 import ./carving { Digit }
+import ./choosing
 import ./deduction { Unknown }
 import ./grid { Line, Place, Spot }
 import ./hinting
@@ -29,28 +30,6 @@ pub live selected: Spot? = if @is_restored { none } else { @cursor }
 
 // While the pencil is on, a digit that's pressed or typed is marked, and not carved.
 pub var is_pencil_on = false
-
-data Snapshot { work: Work, history: undo.History<Work> }
-
-// A typed 1 counts at once, but another figure may follow it to make a number from 10 to 19.
-// Until that's known, this is how things stood before it.
-var before_one: Snapshot? = none
-pub live has_typed_one = @before_one is not none
-
-const wait_for_second_figure = 2s
-
-// After that wait the 1 stands, and the next figure begins a new number.
-task let_one_stand {
-  run while @has_typed_one
-
-  await sleep(wait_for_second_figure)
-  @before_one = none
-}
-
-pub type Refusal = ruled_out(Digit) | recarved
-
-// Why what was last tried on the selected spot was refused, if it was.
-pub var refused: Refusal? = none
 
 // Until the work next changes, the notebook says why this line's sum didn't fit, if it didn't.
 pub var last_added: Line? = none
@@ -82,7 +61,7 @@ fn open(wanted: StoneName) {
   @cursor = first_to_restore(@work)
   @is_pencil_on = false
   start_over.drop_question()
-  dismiss_messages()
+  forget_what_was_tried()
 }
 
 // If another tab has worked on this stone, its work replaces this, and Undo mustn't erase it.
@@ -91,7 +70,7 @@ fn catch_up() {
   if theirs == @work { return }
   @work = theirs
   @history.clear()
-  dismiss_messages()
+  forget_what_was_tried()
 }
 
 // A tab that was frozen has missed what the others saved. So every move begins with this, or it
@@ -105,71 +84,13 @@ fn first_to_restore(work: Work) -> Spot? {
 
 pub fn select(spot: Spot) {
   @cursor = spot
-  @refused = none
-  @before_one = none
+  choosing.end_attempt()
 }
 
 pub fn switch_pencil() {
-  spot = @selected else return
+  if @selected is none { return }
   @is_pencil_on = not @is_pencil_on
-  select(spot)  // This ends a half-typed number, and a refusal.
-}
-
-// Carves the digit, or with the pencil, puts its mark on or takes it off.
-pub fn choose(digit: Digit) {
-  hear_other_tabs()
-  spot = @selected else return
-  is_taken = if @is_pencil_on {
-    try_move(it => it.set_mark(spot, digit, not it.has_mark(spot, digit)))
-  } else {
-    try_move(it => it.write(:digit(spot), digit))
-  }
-
-  if is_taken { return }
-  refuse(if @stone.allows(spot, digit) { :recarved } else { :ruled_out(digit) })
-}
-
-pub fn pencil_all() {
-  if not @is_pencil_on { return }
-  hear_other_tabs()
-  spot = @selected else return
-  if not try_move(it => it.mark_all(spot)) { refuse(:recarved) }
-}
-
-fn refuse(refusal: Refusal) {
-  @refused = refusal
-  @before_one = none
-}
-
-pub fn type_figure(figure: Int) {
-  hear_other_tabs()
-  spot = @selected else return
-  if @before_one.take() is some(before) and not is_apart_from_one(spot, figure) {
-    go_back_to(before)
-    choose(10 + figure)
-  } else if figure == 1 {
-    before = Snapshot { work: @work, history: @history }
-    choose(1)
-    @before_one = before
-    let_one_stand.restart()  // A 1 that follows another gets the whole wait.
-  } else {
-    choose(figure)
-  }
-}
-
-// A 1 and the figure after it are two marks, where the stone allows each but not the two as one.
-fn is_apart_from_one(spot: Spot, figure: Int) -> Bool {
-  @is_pencil_on
-    and @stone.allows(spot, 1)
-    and @stone.allows(spot, figure)
-    and not @stone.allows(spot, 10 + figure)
-}
-
-fn go_back_to(before: Snapshot) {
-  if before.work == @work { return }
-  @work = before.work
-  @history = before.history
-  after_change()
+  choosing.end_attempt()
 }
 
 // Takes off the carving, or if there's none, the pencil marks.
@@ -194,11 +115,8 @@ pub fn cycle_carry(line: Line, place: Place) {
 
 pub fn add_up(line: Line) {
   hear_other_tabs()
-  spot = @selected else return
-  if not @work.offers_adding(line) { return }
-
-  // A sum that's refused still ends a half-typed number, and an earlier refusal.
-  if not try_move(it => it.add_up(line)) { select(spot) }
+  if @selected is none or not @work.offers_adding(line) { return }
+  if not try_move(it => it.add_up(line)) { choosing.end_attempt() }
   @last_added = line
 }
 
@@ -229,15 +147,27 @@ pub fn step_forward() {
   if @history.redo(edit @work) { after_change() }
 }
 
+// The work and its history at one moment, to go back to as if nothing had been done since.
+pub type Snapshot { work: Work, history: undo.History<Work> }
+
+pub fn snapshot() -> Snapshot { Snapshot { work: @work, history: @history } }
+
+pub fn go_back_to(before: Snapshot) {
+  if before.work == @work { return }
+  @work = before.work
+  @history = before.history
+  after_change()
+}
+
 fn after_change() {
   (current, latest) = (copy @name, copy @work)
   @saved.change(it => it.keep(current, latest))
-  dismiss_messages()
+  forget_what_was_tried()
 }
 
-fn dismiss_messages() {
-  @refused = none
-  @before_one = none
-  @last_added = none
+// A half-typed number, a refusal and a hint are all about the work as it was.
+fn forget_what_was_tried() {
+  choosing.end_attempt()
   hinting.dismiss()
+  @last_added = none
 }

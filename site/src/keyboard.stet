@@ -1,6 +1,7 @@
 // Playing by the keys.
 import widgets/dialog
 import widgets/shortcuts { Command }
+import ./choosing
 import ./cursor { Direction }
 import ./game
 import ./grid { Line, Place, Spot }
@@ -52,7 +53,7 @@ pub fn show_help() { @is_help_open = true }
 pub fn press(event: KeyEvent) {
   // A key that's held down repeats, and a held 1 mustn't become 11.
   if @figure_listener.press(event, figure_keys) is some(figure) and not event.repeat {
-    game.type_figure(figure)
+    choosing.type_figure(figure)
   }
 
   action = @listener.press(event, @commands) else return
@@ -66,7 +67,7 @@ fn run(action: Action) {
     :move(direction) => move(direction)
     :erase => game.erase()
     :pencil => game.switch_pencil()
-    :pencil_all => game.pencil_all()
+    :pencil_all => choosing.pencil_all()
     :carry_across => if game.selected is some(spot) { cycle_carry_above(spot, :row(spot.row)) }
     :carry_down => if game.selected is some(spot) { cycle_carry_above(spot, :column(spot.column)) }
     :add_across => if game.selected is some(spot) { game.add_up(:row(spot.row)) }
