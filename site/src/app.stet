@@ -14,6 +14,7 @@ import ./monument { Monument }
 import ./notebook { Notebook }
 import ./picker { GradeTabs, StonePicker }
 import ./progress
+import ./saving
 import ./start_over
 import ./tool { Tool }
 import ./work { Work }
@@ -25,7 +26,7 @@ claim before start_over.clear_stone(_) { dialog.confirm returned true }
 claim never uses Work.new except [start_over.clear_stone, progress.Progress.resume]
 
 // Every move that's saved, the pencil's too, has first read what other tabs saved.
-claim before progress.Progress.keep(_, _, _) { game.hear_other_tabs called }
+claim before progress.Progress.keep(_, _, _) { saving.hear_other_tabs called }
 
 // The browser scrolls a new dialog to the control that takes the focus, which may be at its foot.
 task open_dialogs_at_top {
@@ -92,7 +93,7 @@ view Toolbar() {
 view LessonButton() {
   var is_open = false
   var has_been_opened = false
-  live is_newcomer = game.progress.stones.is_empty() and not @has_been_opened
+  live is_newcomer = saving.progress.stones.is_empty() and not @has_been_opened
 
   <button
     class={if @is_newcomer { "invitation" } else { "ghost" }}

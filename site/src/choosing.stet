@@ -3,6 +3,7 @@
 import ./carving { Digit }
 import ./game { Snapshot }
 import ./grid { Spot }
+import ./saving
 
 // What the chisel has to say about a number, if it isn't simply taken.
 pub type Reply = ruled_out(Digit) | erase_first | half_typed
@@ -21,8 +22,12 @@ live has_typed_one = @attempt.before_one is not none
 
 // A 1 that's refused is no mistake yet, if it could be the start of a number that fits.
 pub live reply: Reply? = match game.selected {
-  some(spot) if @has_typed_one and allows_two_figures(spot) =>
-    if game.is_pencil_on and game.work.digit(spot) is not none { :erase_first } else { :half_typed }
+  some(spot) if @has_typed_one and allows_two_figures(spot) => if game.is_pencil_on
+      and game.work.digit(spot) is not none {
+    :erase_first
+  } else {
+    :half_typed
+  }
   else => @attempt.refusal
 }
 
@@ -43,7 +48,7 @@ task let_one_stand {
 
 // Carves the digit, or with the pencil, puts its mark on or takes it off.
 pub fn choose(digit: Digit) {
-  game.hear_other_tabs()
+  saving.hear_other_tabs()
   spot = game.selected else return
   is_taken = if game.is_pencil_on {
     game.try_move(it => it.set_mark(spot, digit, not it.has_mark(spot, digit)))
@@ -58,13 +63,13 @@ pub fn choose(digit: Digit) {
 
 pub fn pencil_all() {
   if not game.is_pencil_on { return }
-  game.hear_other_tabs()
+  saving.hear_other_tabs()
   spot = game.selected else return
   if not game.try_move(it => it.mark_all(spot)) { @attempt = Attempt { refusal: :erase_first } }
 }
 
 pub fn type_figure(figure: Int) {
-  game.hear_other_tabs()
+  saving.hear_other_tabs()
   spot = game.selected else return
   if @attempt.before_one.take() is some(before) and not is_apart_from_one(spot, figure) {
     game.go_back_to(before)

@@ -1,27 +1,24 @@
-// The stone that's being restored, and everything that the player can do to it.
-import router
-import storage
+// The stone that's open, the selection on it, and the moves that change it. Choosing a number,
+// hints and Start over have modules of their own, which make their moves through this one.
 import extra/undo
-import ./carving { Digit }
+import ./address
 import ./choosing
 import ./deduction { Unknown }
 import ./grid { Line, Place, Spot }
 import ./hinting
-import ./progress { Progress, StoneName }
+import ./progress { StoneName }
+import ./saving
 import ./start_over
 import ./work { Work }
 
-live saved = storage.slot("worn-number-stone", Progress {}, on.outside_change: catch_up())
-pub live progress = @saved.value
+const moves_to_undo = 200
 
-live addressed = router.query("stone").map(slug => StoneName.read(slug)) else none
-
-pub var name: StoneName = @addressed
-  else StoneName.read(@progress.last_opened)
+pub var name: StoneName = address.named
+  else StoneName.read(saving.progress.last_opened)
   else StoneName { grade: :step, number: 1 }
 
-pub var work = @progress.resume(@name)
-var history = undo.History<Work>.new(max_steps: 200)
+pub var work = saving.progress.resume(@name)
+var history = undo.History<Work>.new(max_steps: moves_to_undo)
 
 var cursor: Spot? = first_to_restore(@work)
 
@@ -40,42 +37,20 @@ pub live stone = @work.puzzle.stone
 pub live can_undo = @history.can_undo()
 pub live can_redo = @history.can_redo()
 
-// The address always names the stone, so that it can be shared, and so that Back returns to it.
-task follow_address {
-  restart on @addressed
-
-  if @addressed is some(wanted) and wanted != @name { open(wanted) }
-  slug = @name.slug()
-  if @addressed is none { router.replace("?stone={slug}") }
-  @saved.change(it => it.last_opened = copy slug)
-}
-
-pub fn go_to(wanted: StoneName) {
-  if wanted != @name { router.step("?stone={wanted.slug()}") }
-}
-
-fn open(wanted: StoneName) {
+pub fn open(wanted: StoneName) {
   @name = wanted
-  @work = @progress.resume(wanted)
-  @history.clear()
+  take_up(saving.progress.resume(wanted))
   @cursor = first_to_restore(@work)
   @is_pencil_on = false
   start_over.drop_question()
-  forget_what_was_tried()
 }
 
-// If another tab has worked on this stone, its work replaces this, and Undo mustn't erase it.
-fn catch_up() {
-  theirs = @progress.resume(@name)
-  if theirs == @work { return }
-  @work = theirs
+// Goes on from work that was saved. That's no move, and Undo can't go back past it.
+pub fn take_up(take saved: Work) {
+  @work = saved
   @history.clear()
   forget_what_was_tried()
 }
-
-// A tab that was frozen has missed what the others saved. So every move begins with this, or it
-// would be made on old work, and saved over the new.
-pub fn hear_other_tabs() { @saved.read_again() }
 
 // A sum is worked from the ones upward, so that's where to begin.
 fn first_to_restore(work: Work) -> Spot? {
@@ -95,18 +70,18 @@ pub fn switch_pencil() {
 
 // Takes off the carving, or if there's none, the pencil marks.
 pub fn erase() {
-  hear_other_tabs()
+  saving.hear_other_tabs()
   spot = @selected else return
-  make_move(it => if it.digit(spot) is none {
-    it.erase_marks(spot)
+  if @work.digit(spot) is none {
+    make_move(it => it.erase_marks(spot))
   } else {
-    it.erase(:digit(spot))
-  })
+    make_move(it => it.erase(:digit(spot)))
+  }
 }
 
 // Steps a carry's note through each value that it could have, and then back to blank.
 pub fn cycle_carry(line: Line, place: Place) {
-  hear_other_tabs()
+  saving.hear_other_tabs()
   if @stone.largest_carry(line, place) == 0 { return }
   carry = Unknown.carry(line, place)
   next = @work.written_at(carry).map(noted => noted + 1) else 0
@@ -114,7 +89,7 @@ pub fn cycle_carry(line: Line, place: Place) {
 }
 
 pub fn add_up(line: Line) {
-  hear_other_tabs()
+  saving.hear_other_tabs()
   if @selected is none or not @work.offers_adding(line) { return }
   if not try_move(it => it.add_up(line)) { choosing.end_attempt() }
   @last_added = line
@@ -138,12 +113,12 @@ pub fn make_move(change: fn(edit Work)) {
 }
 
 pub fn step_back() {
-  hear_other_tabs()
+  saving.hear_other_tabs()
   if @history.undo(edit @work) { after_change() }
 }
 
 pub fn step_forward() {
-  hear_other_tabs()
+  saving.hear_other_tabs()
   if @history.redo(edit @work) { after_change() }
 }
 
@@ -160,8 +135,7 @@ pub fn go_back_to(before: Snapshot) {
 }
 
 fn after_change() {
-  (current, latest) = (copy @name, copy @work)
-  @saved.change(it => it.keep(current, latest))
+  saving.save_work()
   forget_what_was_tried()
 }
 

@@ -3,6 +3,7 @@ import ./carving { Digit }
 import ./deduction { Deduction, Unknown }
 import ./game
 import ./hints { Hint }
+import ./saving
 
 // A step begins by pointing to where to look, and gives its answer away only if it's asked for
 // again. Any other hint has no working to hold back, so it's told at once.
@@ -33,7 +34,7 @@ fn first_stage(hint: Hint) -> Stage {
 
 // Makes the move that a hint calls for, once it has been told.
 pub fn follow() {
-  game.hear_other_tabs()
+  saving.hear_other_tabs()
   :told(told) = @stage else return
   match told {
     :mistake(unknown) => game.make_move(it => it.erase(unknown))

@@ -1,13 +1,15 @@
 // What a restored stone says, and where to go next.
+import ./address
 import ./game
 import ./grid { Index, Table, totals }
 import ./names
 import ./progress { StoneName }
+import ./saving
 import ./setter { Grade }
 
 pub view Inscription() {
   live original = game.work.puzzle.original
-  live next = game.progress.unrestored_from(game.name)
+  live next = saving.progress.unrestored_from(game.name)
 
   <section class="inscription paper light" role="status">
     <h2>"The stone speaks again"</h2>
@@ -24,14 +26,14 @@ pub view Inscription() {
     <div class="row">
       if @next != game.name { <Onward class="primary" name={@next}/> }
       if Grade.all.get(Int(game.grade) + 1) is some(grade) {
-        <Onward name={game.progress.unrestored_from(StoneName { grade, number: 1 })}/>
+        <Onward name={saving.progress.unrestored_from(StoneName { grade, number: 1 })}/>
       }
     </div>
   </section>
 }
 
 view Onward(name: StoneName, ...button) {
-  <button on.click={game.go_to(name)} ...>"On to {name.title()}"</button>
+  <button on.click={address.go_to(name)} ...>"On to {name.title()}"</button>
 }
 
 // Reads a row out, as in "14 loads of cacao and 11 of jade, 25 in all".

@@ -1,8 +1,10 @@
 // Choosing a stone: first its grade, and then its number.
 import icons
 import widgets/tabs
+import ./address
 import ./game
 import ./progress { StoneName }
+import ./saving
 import ./setter { Grade }
 import ./tool { Tool }
 
@@ -15,7 +17,7 @@ table difficulty(grade: Grade) -> Str {
 
 fn choose(grade: Grade) {
   if grade != game.grade {
-    game.go_to(game.progress.unrestored_from(StoneName { grade, number: 1 }))
+    address.go_to(saving.progress.unrestored_from(StoneName { grade, number: 1 }))
   }
 }
 
@@ -29,7 +31,7 @@ pub view GradeTabs() {
     on.select={choose(value)}
   >
     view label(grade) {
-      restored = game.progress.restored_count(grade)
+      restored = saving.progress.restored_count(grade)
       <strong>{grade.title}</strong>
       <small>
         {difficulty(grade)} if restored > 0 { " · {restored} done" }
@@ -51,6 +53,6 @@ view Neighbor(label: Str, icon: icons.Drawing, name: StoneName?) {
     label={label}
     icon={icon}
     disabled={name is none}
-    on.click={if name is some(other) { game.go_to(other) }}
+    on.click={if name is some(other) { address.go_to(other) }}
   />
 }

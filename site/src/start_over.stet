@@ -2,6 +2,7 @@
 import widgets/dialog
 import ./game
 import ./progress { StoneName }
+import ./saving
 import ./wording
 import ./work { Work }
 
@@ -11,7 +12,7 @@ var stone_to_clear: StoneName? = none
 tested claim @stone_to_clear is none or @stone_to_clear == game.name
 
 pub fn ask() {
-  game.hear_other_tabs()
+  saving.hear_other_tabs()
   if not game.work.is_blank() { @stone_to_clear = game.name }
 }
 
@@ -48,6 +49,6 @@ fn clear_stone(asked: StoneName) {
     panic("a yes should clear only the stone that was asked about")
   }
 
-  game.hear_other_tabs()
+  saving.hear_other_tabs()
   game.make_move(it => it = Work(it.puzzle))
 }
