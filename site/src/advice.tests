@@ -1,5 +1,5 @@
 import test_tabs { css, open_tab }
-import ./playing { carve, carve_all_but_the_last, face, pencil, press_each, reading }
+import ./playing { carve, carve_all_but_the_last, face, pencil, press_each, reading, selected_name }
 
 with test_tabs
 
@@ -9,7 +9,7 @@ test "a hint says where to look, then why, and only then writes the answer" {
   tab.click("Hint")
   expect tab.texts(css(".advice p"))
     == ["Look at the ones of the Heron row. They settle a digit of Heron total."]
-  expect tab.texts(css(".chisel h2")) == ["Heron total, ones"]
+  expect selected_name(tab) == "Heron total, ones"
   expect tab.texts(css(".hinted .figure")) == ["14", "11", "5–8"]
   tab.click("Show me")
   expect tab.texts(css(".advice p"))
@@ -80,7 +80,7 @@ test "after a wrong digit, a hint points out wrong marks, and doesn't say what t
   tab.click("Hint")
   expect tab.texts(css(".advice p"))
     == ["Look again at your pencil marks on the ones digit of Heron total. It's none of those."]
-  expect tab.texts(css(".chisel h2")) == ["Heron total, ones"]
+  expect selected_name(tab) == "Heron total, ones"
   tab.click("Rub it out")
   expect reading(tab, "Heron total, ones") == "worn"
   tab.click("Undo")

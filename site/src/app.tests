@@ -1,5 +1,7 @@
 import test_tabs { BrowserTab, css, open_blank_tab, open_tab }
-import ./playing { add_it_up, carve, carve_all_but_the_last, face, press_each, reading }
+import ./playing {
+  add_it_up, carve, carve_all_but_the_last, face, press_each, reading, restore_step_1,
+}
 
 test "the page has its name" with test_tabs {
   expect open_tab("/").texts(css("h1")) == ["The Worn Number Stone"]
@@ -46,8 +48,7 @@ test "no page of the lesson, and no ending, is wider than its screen" with test_
     tab.click(if page < 5 { "Next" } else { "Start carving" })
   }
 
-  carve_all_but_the_last(tab)
-  tab.click("Carve 2")
+  restore_step_1(tab)
   expect tab.is_visible("On to Step 2") and not tab.overflows_horizontally(css("html"))
 }
 
@@ -165,8 +166,7 @@ test "on a phone held sideways, a stone opens at its top however it's reached" w
   screen = Screen { width: 667, height: 375 }
   tab = open_tab("/")
   tab.resize(screen.width, screen.height)
-  carve_all_but_the_last(tab)
-  tab.click("Carve 2")
+  restore_step_1(tab)
   expect screen.shows(tab, css(".inscription h2")) and not tab.overflows_horizontally(css("html"))
   tab.click("On to Lintel 1")
   expect_beside_chisel(tab, screen, heron_row)

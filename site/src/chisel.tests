@@ -1,11 +1,11 @@
 import test_tabs { BrowserTab, css, open_tab }
-import ./playing { carve, face, marked, pencil, press_each, reading }
+import ./playing { carve, face, marked, pencil, press_each, reading, selected_name }
 
 with test_tabs
 
 test "the chisel offers just the digits that agree with the selected face" {
   tab = open_tab("/")
-  expect tab.texts(css(".chisel h2")) == ["Heron total, ones"]
+  expect selected_name(tab) == "Heron total, ones"
   expect tab.texts(css(".candidate.allowed")) == ["5", "6", "7", "8"]
   tab.click(face("Turtle jade, ones"))
   expect tab.texts(css(".candidate.allowed")) == ["7", "9"]

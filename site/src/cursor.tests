@@ -1,6 +1,6 @@
-import test_tabs { BoundingBox, css, open_tab }
+import test_tabs { BoundingBox, open_tab }
 import ./names
-import ./playing { face }
+import ./playing { face, selected_name }
 import ./setter { Grade }
 
 // Where Left or Right should lead, going only by where the worn digits are on the screen.
@@ -29,7 +29,7 @@ test "Left and Right stop in the next column, at the digit that looks nearest in
   for from, name in worn {
     for (key, way) in [("left", -1.0), ("right", 1.0)] {
       tab.press_in(face(name), key)
-      expect tab.texts(css(".chisel h2")) == [worn[seen_beside(boxes, from, way)]]
+      expect selected_name(tab) == worn[seen_beside(boxes, from, way)]
     }
   }
 }

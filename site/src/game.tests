@@ -2,8 +2,7 @@ import random { Rng }
 import test_tabs { BrowserTab, css, open_tab, wait }
 import ./carving { Digit }
 import ./playing {
-  add_it_up, carve, carve_all_but_the_last, face, marked, open_in_chromium, pencil, press_each,
-  reading,
+  add_it_up, carve, carve_all_but_the_last, face, marked, pencil, press_each, reading,
 }
 import ./wording
 
@@ -84,7 +83,7 @@ test "a tab that missed another's work doesn't save over it" {
   tab = open_tab("/")
 
   // These leave something to erase, undo and redo, and a hint to write in.
-  for key in ["5", "6", "control+z", "h", "h"] { tab.press(key) }
+  press_each(tab, "5 6 control+z h h")
   tab.click(face("Heron total, ones"))
   save_unheard(tab, "step-1", `[{"unknown":15,"value":9}]`)
   if each(true, false) {
@@ -164,7 +163,7 @@ test "a tab that missed another's work on the next stone doesn't save over it" {
 
 test "half a typed number isn't taken back over another tab's work" {
   tab = open_tab("/")
-  for key in ["up", "1"] { tab.press(key) }
+  press_each(tab, "up 1")
   save_unheard(tab, "step-1", `[{"unknown":15,"value":9}]`)
   tab.press("0")
   tab.reload()

@@ -1,9 +1,13 @@
-import test_tabs { css, open_tab }
-import ./playing { carve_all_but_the_last }
+import test_tabs { BrowserTab, css, open_tab }
+import ./playing { carve_all_but_the_last, restore_step_1 }
 
 with test_tabs
 
 const heading = "The stone speaks again"
+
+fn restore_by_hints(tab: BrowserTab) {
+  while not tab.is_visible(heading) { tab.click(css(".advice button")) }
+}
 
 test "a full stone isn't restored until its sums are exact, and then it's read out" {
   tab = open_tab("/")
@@ -22,8 +26,7 @@ test "a full stone isn't restored until its sums are exact, and then it's read o
 
 test "a restored stone is counted once, and leads on to the next" {
   tab = open_tab("/")
-  carve_all_but_the_last(tab)
-  tab.click("Carve 2")
+  restore_step_1(tab)
   tab.click("Undo")
   expect tab.texts(css("[role=tab] small"))[0] == "gentle"
   tab.click("Redo")
@@ -50,7 +53,7 @@ test "the largest stone can be finished by hints alone" {
 
 test "a stone with three columns and three places is read out in full" {
   tab = open_tab("/?stone=altar-1")
-  while not tab.is_visible(heading) { tab.click(css(".advice button")) }
+  restore_by_hints(tab)
   expect tab.texts(css("blockquote p")) == [
     "The town of the Heron sent 179 loads of cacao, 191 of jade and 294 of plumes, 664 in all.",
     "The town of the Turtle sent 367 loads of cacao, 32 of jade and 209 of plumes, 608 in all.",
@@ -62,6 +65,6 @@ test "a grade's last stone leads on only to the next grade, and the last of all 
   set_time_limit(120s)
   (slug, buttons) = each<(Text, List<Text>)>(("step-7999", ["On to Lintel 1"]), ("stela-7999", []))
   tab = open_tab("/?stone={slug}")
-  while not tab.is_visible(heading) { tab.click(css(".advice button")) }
+  restore_by_hints(tab)
   expect tab.texts(css(".inscription button")) == buttons
 }

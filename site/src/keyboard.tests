@@ -2,8 +2,8 @@ import random
 import test_tabs { BrowserTab, css, open_tab, wait }
 import ./names
 import ./playing {
-  carries, carve, carve_all_but_the_last, face, marked, offered, pencil, press_each, reading,
-  two_digits,
+  carries, carve, carve_all_but_the_last, face, hold, marked, offered, pencil, press_each, reading,
+  selected_name, two_digits,
 }
 import ./setter
 
@@ -12,7 +12,7 @@ with test_tabs
 fn expect_moves(tab: BrowserTab, moves: [(Str, Str)]) {
   for (key, reached) in moves {
     tab.press(key)
-    expect tab.texts(css(".chisel h2")) == [reached] and tab.is_focused(face(reached))
+    expect selected_name(tab) == reached and tab.is_focused(face(reached))
   }
 }
 
@@ -29,7 +29,7 @@ test "the arrows move among the worn digits, and stop at the edge" {
 
 test "Left and Right don't jump a column that has a worn digit" {
   tab = open_tab("/?stone=step-439")
-  expect tab.texts(css(".chisel h2")) == ["Heron cacao, ones"]
+  expect selected_name(tab) == "Heron cacao, ones"
   expect_moves(tab, [
     ("right", "Turtle jade, ones"),
     ("right", "Heron total, ones"),
@@ -38,7 +38,7 @@ test "Left and Right don't jump a column that has a worn digit" {
   ])
 
   tab.visit("/?stone=step-392")
-  expect tab.texts(css(".chisel h2")) == ["Heron cacao, ones"]
+  expect selected_name(tab) == "Heron cacao, ones"
   expect_moves(tab, [("right", "Turtle jade, ones"), ("down", "Jade total, twenties")])
 }
 
@@ -48,8 +48,7 @@ test "Tab leaves the stone, and goes on to the chisel for the same digit" {
   tab = open_tab("/")
   tab.click(face("Heron total, ones"))
   tab.press("tab")
-  expect tab.count(css(focused_digit)) == 0
-    and tab.texts(css(".chisel h2")) == ["Heron total, ones"]
+  expect tab.count(css(focused_digit)) == 0 and selected_name(tab) == "Heron total, ones"
   tab.press("shift+tab")
   expect tab.is_focused(face("Heron total, ones"))
   for _ in 0..20 {
@@ -64,7 +63,7 @@ test "the focus follows a hint from one digit to another" {
   tab = open_tab("/")
   tab.click(face(each("Heron total, ones", "Turtle jade, ones", "Grand total, twenties")))
   tab.press("h")
-  expect tab.texts(css(".chisel h2")) == ["Heron total, ones"]
+  expect selected_name(tab) == "Heron total, ones"
   expect tab.is_focused(face("Heron total, ones"))
 }
 
@@ -72,13 +71,13 @@ test "a hint leaves the focus alone if it's off the stone" {
   tab = open_tab("/")
   tab.click(face("Grand total, twenties"))
   tab.press_in("Hint", "enter")
-  expect tab.texts(css(".chisel h2")) == ["Heron total, ones"] and tab.is_focused("Show me")
+  expect selected_name(tab) == "Heron total, ones" and tab.is_focused("Show me")
 }
 
 test "the stone is one Tab stop, at the selected digit" {
   tab = open_tab("/?stone=lintel-{each(1, 2)}")
   tab.press(each("down", "right"))
-  selected = face(tab.texts(css(".chisel h2"))[0])
+  selected = face(selected_name(tab))
   tab.press_in(css("[role=tab][aria-selected=true]"), "tab")
   expect tab.is_focused(selected)
   tab.press("tab")
@@ -97,7 +96,7 @@ test "however the focus and the selection move, a key changes only the digit tha
 
     // A screen reader, or a press that slides off a digit, gives it the focus with no click.
     if rng.below(4) == 0 { tab.focus(face(worn[rng.below(worn.size)])) }
-    selected = tab.texts(css(".chisel h2"))[0]
+    selected = selected_name(tab)
     expect tab.count(css(focused_digit)) == 0 or tab.is_focused(face(selected))
 
     others = worn.filter(name => name != selected)
@@ -105,7 +104,7 @@ test "however the focus and the selection move, a key changes only the digit tha
     key = keys[rng.below(keys.size)]
     tab.press(key)
     expect others.map(name => reading(tab, name)) == before
-    if key.ends_with("tab") { expect tab.texts(css(".chisel h2")) == [selected] }
+    if key.ends_with("tab") { expect selected_name(tab) == selected }
   }
 }
 
@@ -149,13 +148,11 @@ test "the page asks for a second figure for just as long as it would take one" {
   expect tab.is_visible("What survives allows 0–10.")
 }
 
-// Types a number, and then stops to think. A key that's held down repeats.
-fn type_number(tab: BrowserTab, number: Int, between_keys: Duration, is_held: Bool) {
+// Types a number, and then stops to think.
+fn type_number(tab: BrowserTab, number: Int, between_keys: Duration, repeats: Int) {
   for figure in "{number}".chars {
     wait(between_keys)
-    tab.key_down("{figure}")
-    if is_held { tab.key_repeat("{figure}") }
-    tab.key_up("{figure}")
+    hold(tab, "{figure}", repeats)
   }
 
   wait(3s)
@@ -164,14 +161,14 @@ fn type_number(tab: BrowserTab, number: Int, between_keys: Duration, is_held: Bo
 test "each number means what was typed, whatever was typed a while before it" {
   set_time_limit(120s)
   (label, lowest, highest) = each(("Heron total, twenties", 0, 10), ("Heron total, ones", 5, 8))
-  (between_keys, is_held) = (each(0ms, 1500ms), each(false, true))
+  (between_keys, repeats) = (each(0ms, 1500ms), each(0, 1))
   tab = open_tab("/")
   tab.click(face(label))
   var carved = "worn"
   for earlier in [1, 5, 10, 11] {
     for later in 0..20 {
       for number in [earlier, later] {
-        type_number(tab, number, between_keys, is_held)
+        type_number(tab, number, between_keys, repeats)
         if lowest <= number <= highest {
           carved = "{number}"
           expect tab.count(css(".refusal")) == 0
@@ -392,21 +389,8 @@ test "a held P switches the pencil once, and a held Backspace spares the marks u
   tab = open_tab("/")
   pencil(tab, "Heron total, ones", "6 7")
   tab.press("5")
-  for key in ["p", "backspace"] {
-    tab.key_down(key)
-    tab.key_repeat(key)
-    tab.key_up(key)
-  }
-
+  for key in ["p", "backspace"] { hold(tab, key, 1) }
   expect tab.is_checked("Pencil") and marked(tab) == "6 7"
-}
-
-// Holds down a key such as "h" or "control+z", through this many repeats.
-fn hold(tab: BrowserTab, keys: Str, repeats: Int) {
-  held = keys.split('+').list()
-  for key in held { tab.key_down(key) }
-  for _ in 0..repeats { tab.key_repeat(held[held.size - 1]) }
-  for key in held.reversed() { tab.key_up(key) }
 }
 
 test "a held H says where to look, and gives the answer only when it's pressed again" {
@@ -430,7 +414,7 @@ test "a held R notes one carry, but a held arrow, Undo or Redo goes on" {
   hold(tab, "control+shift+z", 1)
   expect reading(tab, "Heron total, ones") == "7"
   hold(tab, "down", 1)
-  expect tab.texts(css(".chisel h2")) == ["Grand total, ones"]
+  expect selected_name(tab) == "Grand total, ones"
 }
 
 test "any other key does the same when it's held as when it's pressed once" {

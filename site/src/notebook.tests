@@ -1,7 +1,7 @@
 import test_tabs { BrowserTab, css, open_tab }
 import ./playing {
   add_it_up, carries, carve, carve_all_but_the_last, face, offered, pencil, press_each, reading,
-  two_digits,
+  selected_name, two_digits,
 }
 import ./setter
 
@@ -29,7 +29,7 @@ test "the notebook shows the selected digit's row and column, top place first" {
   expect tab.texts(css(".addition h2")) == ["Turtle row", "Jade column"]
   expect figures(tab, "Jade column") == ["·", "·", "0–8", "11", "7, 9", "0"]
   tab.click("Go to Jade total, twenties: 0–8")
-  expect tab.texts(css(".chisel h2")) == ["Jade total, twenties"]
+  expect selected_name(tab) == "Jade total, twenties"
 }
 
 test "whole numerals are worked out once their digits are in" {
@@ -117,7 +117,7 @@ test "adding up a row is one move, which is saved, and leaves the selection wher
   add_it_up(tab, "Heron row")
   expect two_digits(tab, "Heron total") == "1 5" and carries(tab, "Heron row") == ["+1"]
   expect tab.is_visible("2 of 6 recarved") and seal(tab, "Heron row") == "The Heron row adds up"
-  expect offered(tab) == ["Totals column"] and tab.texts(css(".chisel h2")) == ["Heron total, ones"]
+  expect offered(tab) == ["Totals column"] and selected_name(tab) == "Heron total, ones"
   tab.click("Undo")
   expect tab.is_visible("0 of 6 recarved") and carries(tab, "Heron row") == [""]
   expect tab.is_disabled("Undo")

@@ -21,6 +21,12 @@ pub fn reading(tab: BrowserTab, name: Str) -> Text {
   label[name.size + 2..]
 }
 
+// The digit that the chisel is on, such as "Heron total, ones".
+pub fn selected_name(tab: BrowserTab) -> Text {
+  [name] = tab.texts(css(".chisel h2")) else panic("just one digit should be selected")
+  name
+}
+
 pub fn carve(tab: BrowserTab, name: Str, digit: Int) {
   tab.click(face(name))
   tab.click("Carve {digit}")
@@ -35,8 +41,21 @@ pub fn carve_all_but_the_last(tab: BrowserTab) {
   tab.click(face("Grand total, twenties"))
 }
 
+pub fn restore_step_1(tab: BrowserTab) {
+  carve_all_but_the_last(tab)
+  tab.click("Carve 2")
+}
+
 pub fn press_each(tab: BrowserTab, keys: Str) {
   for key in keys.split(' ') { tab.press(key) }
+}
+
+// Holds down a key such as "h" or "control+z", through this many repeats.
+pub fn hold(tab: BrowserTab, keys: Str, repeats: Int) {
+  held = keys.split('+').list()
+  for key in held { tab.key_down(key) }
+  for _ in 0..repeats { tab.key_repeat(held[held.size - 1]) }
+  for key in held.reversed() { tab.key_up(key) }
 }
 
 // Types these with the pencil, which is off before and after.

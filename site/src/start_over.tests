@@ -1,6 +1,9 @@
 import json
 import test_tabs { BrowserTab, css, open_tab, wait }
-import ./playing { carve, carve_all_but_the_last, open_in_chromium, reading }
+import ./playing {
+  carve, carve_all_but_the_last, open_in_chromium, press_each, reading, restore_step_1,
+  selected_name,
+}
 import ./progress { Progress }
 import ./setter
 
@@ -19,8 +22,7 @@ test "starting over clears the stone, and can be undone" {
 
 test "one slip on Start over doesn't lose a restored stone" {
   tab = open_tab("/")
-  carve_all_but_the_last(tab)
-  tab.click("Carve 2")
+  restore_step_1(tab)
   tab.click("Start over")
   tab.reload()
   expect tab.is_visible("6 of 6 recarved") and tab.is_visible("gentle · 1 done")
@@ -34,11 +36,11 @@ test "Start over names the stone, and keeps the work and the keys from it unless
   tab.click("Start over")
   expect tab.is_visible("Start Step 1 over?") and not tab.has_text(css("dialog"), warning)
   expect tab.is_focused("Keep my work")
-  for key in ["7", "backspace", "control+z", "r", "up"] { tab.press(key) }
+  press_each(tab, "7 backspace control+z r up")
   if each(true, false) { tab.press(each("escape", "enter")) } else { tab.click("Keep my work") }
   expect tab.count(css("dialog")) == 0 and tab.is_focused("Start over")
   expect reading(tab, "Heron total, ones") == "6"
-  expect tab.texts(css(".chisel h2")) == ["Heron total, ones"] and tab.count(css(".noted")) == 0
+  expect selected_name(tab) == "Heron total, ones" and tab.count(css(".noted")) == 0
   tab.reload()
   expect reading(tab, "Heron total, ones") == "6"
 }
@@ -61,8 +63,7 @@ test "keys don't reach the stone after a press beside the question's buttons, or
 
 test "clearing a restored stone warns that it won't count as done, and Undo brings that back" {
   tab = open_tab("/")
-  carve_all_but_the_last(tab)
-  tab.click("Carve 2")
+  restore_step_1(tab)
   tab.click("Start over")
   expect tab.has_text(css("dialog"), warning)
   tab.click("Clear the stone")
@@ -101,8 +102,7 @@ test "going Back takes the question away, so that its answer can't clear another
 // The simulated browser doesn't order the events of Back and Forward as Chromium does.
 fn restore_and_go_on() -> BrowserTab {
   tab = open_in_chromium("/")
-  carve_all_but_the_last(tab)
-  tab.click("Carve 2")
+  restore_step_1(tab)
   tab.click("On to Step 2")
   tab
 }
