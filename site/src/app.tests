@@ -2,6 +2,8 @@ import test_tabs { BrowserTab, css, open_blank_tab, open_tab }
 import ./playing {
   add_it_up, carve, carve_all_but_the_last, face, press_each, reading, restore_step_1,
 }
+import ./progress { Record }
+import ./saves { forge_save }
 
 test "the page has its name" with test_tabs {
   expect open_tab("/").texts(css("h1")) == ["The Worn Number Stone"]
@@ -188,14 +190,14 @@ test "a finger's larger buttons, and stones done in every grade, still fit a pho
   tab = open_blank_tab()
   tab.add_touch_screen()
   tab.resize(screen.width, screen.height)
-  var done = List<Text>()
+  var done = List<(Text, Record)>()
   for grade in ["step", "lintel", "altar", "stela"] {
     for number in 10..22 {
-      done.push(`"SLUG":{"is_restored":true}`.replace("SLUG", "{grade}-{number}"))
+      done.push(("{grade}-{number}", Record { is_restored: true }))
     }
   }
 
-  tab.store(:local, "worn-number-stone", `{"stones":{DONE}}`.replace("DONE", done.join(",")))
+  forge_save(tab, done)
   tab.visit("/?stone=stela-1")
   expect tab.is_visible("fiendish · 12 done") and screen.shows(tab, css("[role=tab]"))
   expect_beside_chisel(tab, screen, heron_row)

@@ -4,6 +4,7 @@ import ./carving { Digit }
 import ./playing {
   add_it_up, carve, carve_all_but_the_last, face, marked, pencil, press_each, reading,
 }
+import ./saves { forge_save, save_key, with_carving, with_mark }
 import ./wording
 
 with test_tabs
@@ -70,13 +71,9 @@ test "P does nothing on a restored stone, where the switch can't be seen" {
   expect not tab.is_checked("Pencil")
 }
 
-fn saved_game(slug: Str, notes: Str) -> Text {
-  `{"stones":{"SLUG":{"notes":NOTES}}}`.replace("SLUG", slug).replace("NOTES", notes)
-}
-
-// A tab that's frozen, or in the back/forward cache, isn't told what the others save.
-fn save_unheard(tab: BrowserTab, slug: Str, notes: Str) {
-  tab.store(:local, "worn-number-stone", saved_game(slug, notes), is_heard: false)
+// Another tab carves the Turtle's jade as 9, and this one isn't told.
+fn miss_a_carving(tab: BrowserTab, slug: Str = "step-1") {
+  forge_save(tab, [(slug, with_carving("Turtle jade, ones", 9))], is_heard: false)
 }
 
 test "a tab that missed another's work doesn't save over it" {
@@ -85,7 +82,7 @@ test "a tab that missed another's work doesn't save over it" {
   // These leave something to erase, undo and redo, and a hint to write in.
   press_each(tab, "5 6 control+z h h")
   tab.click(face("Heron total, ones"))
-  save_unheard(tab, "step-1", `[{"unknown":15,"value":9}]`)
+  miss_a_carving(tab)
   if each(true, false) {
     tab.click(each("Carve 6", "Erase", "Undo", "Redo", "Write it in", "Add it up: Heron row"))
   } else {
@@ -99,8 +96,7 @@ test "a tab that missed another's work doesn't save over it" {
 test "a tab that missed another's marks doesn't save over them" {
   tab = open_tab("/")
   press_each(tab, "p 5 h")
-  theirs = `{"stones":{"step-1":{"pencilled":[{"spot":15,"digits":[9]}]}}}`
-  tab.store(:local, "worn-number-stone", theirs, is_heard: false)
+  forge_save(tab, [("step-1", with_mark("Turtle jade, ones", 9))], is_heard: false)
   if each(true, false) {
     tab.click(each("Pencil 6", "Pencil all", "Erase", "Undo", "Write it in"))
   } else {
@@ -116,7 +112,7 @@ test "a tab that missed another's work adds up the numerals as they were saved" 
   carve(tab, "Turtle jade, ones", 9)
 
   // The other tab has erased that digit, so there's nothing to add.
-  save_unheard(tab, "step-1", `[{"unknown":9,"value":6}]`)
+  forge_save(tab, [("step-1", with_carving("Heron total, ones", 6))], is_heard: false)
   add_it_up(tab, "Jade column")
   tab.reload()
   expect reading(tab, "Jade total, twenties") == "worn" and reading(tab, "Heron total, ones") == "6"
@@ -133,7 +129,7 @@ test "two tabs each add up a line, and keep the other's" {
 
 test "starting over in a tab that missed another's work can bring that work back" {
   tab = open_tab("/")
-  save_unheard(tab, "step-1", `[{"unknown":15,"value":9}]`)
+  miss_a_carving(tab)
   tab.click("Start over")
   tab.click("Clear the stone")
   tab.click("Undo")
@@ -145,7 +141,7 @@ test "clearing can be undone to work that was saved, unheard, while the question
   tab = open_tab("/")
   carve(tab, "Heron total, ones", 6)
   tab.click("Start over")
-  save_unheard(tab, "step-1", `[{"unknown":15,"value":9}]`)
+  miss_a_carving(tab)
   tab.click("Clear the stone")
   expect tab.is_visible("0 of 6 recarved")
   tab.click("Undo")
@@ -154,7 +150,7 @@ test "clearing can be undone to work that was saved, unheard, while the question
 
 test "a tab that missed another's work on the next stone doesn't save over it" {
   tab = open_tab("/?stone=step-2")
-  save_unheard(tab, "step-1", `[{"unknown":15,"value":9}]`)
+  miss_a_carving(tab)
   tab.click("Previous stone")
   carve(tab, "Heron total, ones", 5)
   tab.reload()
@@ -164,7 +160,7 @@ test "a tab that missed another's work on the next stone doesn't save over it" {
 test "half a typed number isn't taken back over another tab's work" {
   tab = open_tab("/")
   press_each(tab, "up 1")
-  save_unheard(tab, "step-1", `[{"unknown":15,"value":9}]`)
+  miss_a_carving(tab)
   tab.press("0")
   tab.reload()
   expect reading(tab, "Turtle jade, ones") == "9"
@@ -172,7 +168,7 @@ test "half a typed number isn't taken back over another tab's work" {
 
 test "a move stays on the stone, though the tab had missed a save" {
   tab = open_tab("/")
-  save_unheard(tab, each("step-1", "step-2"), `[{"unknown":15,"value":9}]`)
+  miss_a_carving(tab, slug: each("step-1", "step-2"))
   carve(tab, "Heron total, ones", 5)
   expect reading(tab, "Heron total, ones") == "5"
   tab.reload()
@@ -319,8 +315,10 @@ test "keys, presses, Undo and reloads agree with a plain model" {
 
 test "a game that was saved by the first release still opens" {
   tab = open_tab("/")
-  notes = `[{"unknown":9,"value":6},{"unknown":49,"value":0},{"unknown":70,"value":1}]`
-  tab.store(:local, "worn-number-stone", saved_game("step-1", notes))
+
+  // This stays just as it was written. It has a digit, a row's carry and a column's.
+  text = `{"stones":{"step-1":{"notes":[{"unknown":9,"value":6},{"unknown":49,"value":0},{"unknown":70,"value":1}]}}}`
+  tab.store(:local, save_key, text)
   tab.reload()
   expect reading(tab, "Heron total, ones") == "6" and tab.is_visible("1 of 6 recarved")
   tab.click(face("Heron total, ones"))
@@ -330,7 +328,7 @@ test "a game that was saved by the first release still opens" {
 
 test "the game goes on when nothing can be saved, or what was saved can't be read" {
   tab = open_tab("/")
-  tab.store(:local, "worn-number-stone", "not JSON")
+  tab.store(:local, save_key, "not JSON")
   tab.reload()
   tab.set_storage_full(true)
   carve(tab, "Heron total, ones", 5)
@@ -366,9 +364,9 @@ test "Undo keeps the last 200 moves" {
 
 test "a save that can't be read is set aside, and the game opens as for a newcomer" {
   tab = open_tab("/?stone=lintel-2")
-  tab.store(:local, "worn-number-stone", "not JSON")
+  tab.store(:local, save_key, "not JSON")
   tab.visit("/")
   expect tab.is_visible("Step 1") and tab.is_visible("0 of 6 recarved")
   expect tab.is_visible("New here? Take the lesson")
-  expect tab.stored(:local, "worn-number-stone.unread") == "not JSON"
+  expect tab.stored(:local, "{save_key}.unread") == "not JSON"
 }

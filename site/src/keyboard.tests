@@ -5,6 +5,7 @@ import ./playing {
   carries, carve, carve_all_but_the_last, face, hold, marked, offered, pencil, press_each, reading,
   selected_name, two_digits,
 }
+import ./saves { saved_text }
 import ./setter
 
 with test_tabs
@@ -482,10 +483,10 @@ test "Shift+R and Shift+C add up only a line that has the button, and a mark isn
   tab = open_tab("/")
   tab.click(face("Turtle jade, ones"))
   press_each(tab, "p 9 h")
-  (shown, stored) = (tab.screen(), tab.stored(:local, "worn-number-stone"))
+  (shown, stored) = (tab.screen(), saved_text(tab))
   press_each(tab, "shift+r shift+c")
   expect offered(tab) == [] and tab.screen() == shown
-  expect tab.stored(:local, "worn-number-stone") == stored
+  expect saved_text(tab) == stored
   press_each(tab, "p 9")
   expect offered(tab) == ["Jade column"]
   press_each(tab, "shift+r shift+c")
@@ -546,8 +547,8 @@ test "R and C do nothing where there's no carry to note" {
 }
 
 fn expect_nothing_from(tab: BrowserTab, key: Str) {
-  (shown, stored) = (tab.screen(), tab.stored(:local, "worn-number-stone"))
+  (shown, stored) = (tab.screen(), saved_text(tab))
   tab.press(key)
-  expect tab.screen() == shown and tab.stored(:local, "worn-number-stone") == stored
+  expect tab.screen() == shown and saved_text(tab) == stored
   expect tab.is_disabled("Undo")
 }

@@ -3,6 +3,7 @@ import ./playing {
   add_it_up, carries, carve, carve_all_but_the_last, face, offered, pencil, press_each, reading,
   selected_name, two_digits,
 }
+import ./saves { saved_text }
 import ./setter
 
 with test_tabs
@@ -202,7 +203,7 @@ test "a sum that the stone rules out is refused whole, and the notebook says why
   // 45 + 21 = 66, which is written 3, 6. The 6 would fit, but the twenties are 2 or 4.
   tab = open_tab("/")
   press_each(tab, "up 2 down 5 c c 6 control+z")
-  stored = tab.stored(:local, "worn-number-stone")
+  stored = saved_text(tab)
   expect misfits(tab) == []
   if each(true, false) { add_it_up(tab, "Totals column") } else { tab.press("shift+c") }
   expect misfits(tab) == [
@@ -210,7 +211,7 @@ test "a sum that the stone rules out is refused whole, and the notebook says why
   ]
 
   expect two_digits(tab, "Grand total") == "worn worn" and carries(tab, "Totals column") == ["+1"]
-  expect tab.stored(:local, "worn-number-stone") == stored and not tab.is_disabled("Redo")
+  expect saved_text(tab) == stored and not tab.is_disabled("Redo")
 
   // It stays while the player looks for the slip, and goes with the next move.
   tab.press("up")

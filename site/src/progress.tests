@@ -79,3 +79,14 @@ test "restored stones are counted by grade, and passed over" {
   expect Grade.all.map(grade => progress.restored_count(grade)) == [3, 0, 1, 0]
   expect progress.unrestored_from(first_step).number == 3
 }
+
+// The page's tests forge their saves from these types, so only this would notice a change of name.
+test "a save is written with the names that people's browsers already hold" {
+  var progress = Progress { last_opened: "step-1" }
+  var work = progress.resume(first_step)
+  expect work.write(:digit(ones(0, 3)), 6) and work.set_mark(ones(1, 1), 9, true)
+  progress.keep(first_step, work)
+  text = `{"stones":{"step-1":{"notes":[{"unknown":9,"value":6}],"is_restored":false,"pencilled":[{"spot":15,"digits":[9]}]}},"last_opened":"step-1"}`
+  expect json.encode(progress) == text and json.decode<Progress>(text) == progress
+  expect json.decode<Record>("\{}") == Record {}
+}

@@ -1,11 +1,9 @@
-import json
 import test_tabs { BrowserTab, css, open_tab, wait }
 import ./playing {
   carve, carve_all_but_the_last, open_in_chromium, press_each, reading, restore_step_1,
   selected_name,
 }
-import ./progress { Progress }
-import ./setter
+import ./saves { forge_save, saved_text, with_right_digits }
 
 with test_tabs
 
@@ -76,9 +74,9 @@ test "clearing a restored stone warns that it won't count as done, and Undo brin
 test "Start over does nothing on a blank stone, but asks about a lone carry of 0" {
   tab = open_tab("/")
   tab.click("Hint")
-  (shown, stored) = (tab.screen(), tab.stored(:local, "worn-number-stone"))
+  (shown, stored) = (tab.screen(), saved_text(tab))
   tab.click("Start over")
-  expect tab.screen() == shown and tab.stored(:local, "worn-number-stone") == stored
+  expect tab.screen() == shown and saved_text(tab) == stored
   expect tab.is_disabled("Undo")
   tab.click("Carry into the twenties of the Heron row: not noted")
   tab.click("Start over")
@@ -137,27 +135,16 @@ test "going Forward from a restored stone takes the question away, and it can be
   expect_no_question(tab, "Step 1", "0 of 6 recarved")
 }
 
-// A save in which Steps 1 and 2 have this many of their six worn digits recarved, rightly.
-fn save_of_two_steps(counts: [Int; 2]) -> Text {
-  var save = Progress {}
-  for index, count in counts {
-    var begun = Work(setter.set(:step, index + 1))
-    for spot in begun.missing_spots()[..count] {
-      expect begun.write(:digit(spot), begun.puzzle.original.digit(spot))
-    }
-
-    save.keep(StoneName { grade: :step, number: index + 1 }, begun)
-  }
-
-  json.encode(save)
-}
-
 test "leaving a stone keeps its work and the next one's, however far along each is" {
   set_time_limit(120s)
   (left, reached, is_forward) = (each(1, 6), each(0, 2, 6), each(false, true))
   tab = open_in_chromium("/")
-  counts = if is_forward { [left, reached] } else { [reached, left] }
-  tab.store(:local, "worn-number-stone", save_of_two_steps(counts))
+  (first, second) = if is_forward { (left, reached) } else { (reached, left) }
+  forge_save(tab, [
+    ("step-1", with_right_digits(:step, 1, first)),
+    ("step-2", with_right_digits(:step, 2, second)),
+  ])
+
   tab.click("Next stone")
   if is_forward { tab.back() }
   tab.click("Start over")
