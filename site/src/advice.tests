@@ -1,5 +1,5 @@
 import test_tabs { css, open_tab }
-import ./playing { carve, carve_all_but_the_last, face, pencil, press_each, reading, selected_name }
+import ./playing { carve, face, press_each, reading, selected_name }
 
 with test_tabs
 
@@ -60,74 +60,6 @@ test "a hint goes as soon as it could be out of date" {
   tab.click("Show me")
   tab.click(each("Carve 6", "Undo", "Next stone"))
   expect tab.is_visible("Hint") and tab.count(css(".hinted")) == 0
-}
-
-test "wrong marks under a right carving are no mistake" {
-  tab = open_tab("/")
-  pencil(tab, "Heron total, ones", "6 7")
-  tab.click("Carve 5")
-  tab.click("Hint")
-  expect tab.is_visible("Show me") and tab.count(css(".slip, .marked, .pencilled")) == 0
-}
-
-test "after a wrong digit, a hint points out wrong marks, and doesn't say what they lack" {
-  tab = open_tab("/")
-  pencil(tab, "Heron total, ones", "6 7")
-  carve(tab, "Turtle jade, ones", 7)
-  tab.click("Hint")
-  expect tab.has_text(css(".advice"), "Look again at the ones digit of Turtle jade.")
-  tab.click("Rub it out")
-  tab.click("Hint")
-  expect tab.texts(css(".advice p"))
-    == ["Look again at your pencil marks on the ones digit of Heron total. It's none of those."]
-  expect selected_name(tab) == "Heron total, ones"
-  tab.click("Rub it out")
-  expect reading(tab, "Heron total, ones") == "worn"
-  tab.click("Undo")
-  expect reading(tab, "Heron total, ones") == "worn, pencilled 6 or 7"
-}
-
-test "rubbing out a wrong digit leaves the marks that were under it" {
-  tab = open_tab("/")
-  pencil(tab, "Heron total, ones", "5 7")
-  press_each(tab, "6 h")
-  tab.click("Rub it out")
-  expect reading(tab, "Heron total, ones") == "worn, pencilled 5 or 7"
-}
-
-test "a hint offers to carve a lone mark, even while the pencil is on" {
-  tab = open_tab("/")
-  carve_all_but_the_last(tab)
-  press_each(tab, "p 2")
-  tab.click("Hint")
-  expect tab.texts(css(".advice p"))
-    == ["Your pencilled 2 is the only one left for the twenties digit of Grand total."]
-  expect tab.is_visible("5 of 6 recarved") and tab.is_checked("Pencil")
-  tab.click("Write it in")
-  expect reading(tab, "Grand total, twenties") == "2" and tab.is_visible("The stone speaks again")
-}
-
-test "a hint's working says that the pencil narrowed a digit, and not the stone" {
-  tab = open_tab("/")
-  press_each(tab, "p 5 6 h")
-  expect tab.has_text(css(".advice"), "Look at the ones of the Heron row.")
-  tab.click("Show me")
-  expect tab.texts(css(".advice p"))
-    == ["14 + 11 → write ?, carry (0 or 1)", "Of the 5 or 6 that you've pencilled, only 5 works."]
-  tab.click("Write it in")
-  expect reading(tab, "Heron total, ones") == "5"
-}
-
-test "a hint's working shows another digit's marks in place of the stone's list" {
-  tab = open_tab("/?stone=lintel-206")
-  press_each(tab, "h h")
-  expect tab.texts(css(".working")) == ["11 + ? → write (5–8), carry (0 or 1)"]
-  pencil(tab, "Grand total, ones", "5 6")
-  press_each(tab, "h h")
-  expect tab.texts(css(".working")) == ["11 + ? → write (5 or 6), carry (0 or 1)"]
-  expect tab.has_text(css(".advice"), "only 14 works with your pencil marks.")
-  tab.click("Write it in")
-  expect reading(tab, "Turtle total, ones") == "14"
 }
 
 test "H goes as far as a hint's answer, and never writes it in or rubs anything out" {

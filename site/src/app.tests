@@ -1,6 +1,6 @@
 import test_tabs { BrowserTab, css, open_blank_tab, open_tab }
 import ./playing {
-  add_it_up, carve, carve_all_but_the_last, face, press_each, reading, restore_step_1,
+  Screen, add_it_up, carve, carve_all_but_the_last, face, press_each, reading, restore_step_1,
 }
 import ./progress { Record }
 import ./saves { forge_save }
@@ -52,17 +52,6 @@ test "no page of the lesson, and no ending, is wider than its screen" with test_
 
   restore_step_1(tab)
   expect tab.is_visible("On to Step 2") and not tab.overflows_horizontally(css("html"))
-}
-
-data Screen { width: Int, height: Int }
-
-fn Screen.shows(self, tab: BrowserTab, target: Str) -> Bool {
-  tab.bounding_boxes(target).all(box => {
-    box.x >= 0.0
-      and box.y >= 0.0
-      and box.x + box.width <= F64(@width)
-      and box.y + box.height <= F64(@height)
-  })
 }
 
 // Nothing at the dialog's top has been scrolled out of it, or is out of the window.
@@ -201,27 +190,6 @@ test "a finger's larger buttons, and stones done in every grade, still fit a pho
   tab.visit("/?stone=stela-1")
   expect tab.is_visible("fiendish · 12 done") and screen.shows(tab, css("[role=tab]"))
   expect_beside_chisel(tab, screen, heron_row)
-}
-
-test "the pencil's switch and Pencil all are in view with the carvings, on any phone"
-    with test_tabs {
-  set_time_limit(120s)
-  tab = open_blank_tab()
-  if each(false, true) { tab.add_touch_screen() }
-  for (width, height) in [(320, 568), (390, 800), (568, 320), (667, 375), (932, 430)] {
-    screen = Screen { width, height }
-    tab.resize(width, height)
-    tab.visit("/?stone=stela-1")
-
-    // The longest name and a refusal make the chisel as tall as it gets.
-    tab.click(face("Plumes total, four-hundreds"))
-    press_each(tab, "p a 1 9")
-    tab.scroll_by(css(".chisel"), 0.0, -2000.0)
-    parts = css(".pencil label, .pencil button, .candidate")
-    expect tab.count(parts) == 22 and tab.count(css(".refusal")) == 1 and screen.shows(tab, parts)
-    expect not tab.overflows_horizontally(css(".chisel"))
-    expect not tab.overflows_horizontally(css("html"))
-  }
 }
 
 test "Add it up fits beside its heading on any phone, and so does a refusal" with test_tabs {

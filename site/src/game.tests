@@ -1,10 +1,8 @@
 import random { Rng }
 import test_tabs { BrowserTab, css, open_tab, wait }
 import ./carving { Digit }
-import ./playing {
-  add_it_up, carve, carve_all_but_the_last, face, marked, pencil, press_each, reading,
-}
-import ./saves { forge_save, save_key, with_carving, with_mark }
+import ./playing { add_it_up, carve, face, marked, press_each, reading }
+import ./saves { forge_save, save_key, with_carving }
 import ./wording
 
 with test_tabs
@@ -32,45 +30,6 @@ test "two tabs share a stone, and Undo in one can't erase the other's work" {
   expect one.is_disabled("Undo")
 }
 
-test "two tabs share their marks, which Start over asks about and clears, and Undo brings back" {
-  (one, other) = (open_tab("/"), open_tab("/"))
-  names = ["Heron total, ones", "Turtle jade, ones"]
-  both: List<Text> = ["worn, pencilled 5", "worn, pencilled 9"]
-  pencil(one, names[0], "5")
-  wait(1s)
-  pencil(other, names[1], "9")
-  wait(1s)
-  expect names.map(name => reading(one, name)) == both and one.is_disabled("Undo")
-  expect names.map(name => reading(other, name)) == both
-  one.click("Start over")
-  expect one.has_text(css("dialog"), "pencil marks")
-  one.click("Clear the stone")
-  wait(1s)
-  expect one.count(css(".slip")) == 0 and other.count(css(".slip")) == 0
-  one.click("Undo")
-  wait(1s)
-  expect names.map(name => reading(one, name)) == both
-  expect names.map(name => reading(other, name)) == both
-}
-
-test "each stone keeps its own marks, and opens with the pencil off" {
-  tab = open_tab("/")
-  press_each(tab, "p 5")
-  tab.click("Next stone")
-  expect not tab.is_checked("Pencil") and tab.count(css(".slip")) == 0
-  tab.press("p")
-  expect tab.is_checked("Pencil")
-  tab.back()
-  expect not tab.is_checked("Pencil") and marked(tab) == "5"
-}
-
-test "P does nothing on a restored stone, where the switch can't be seen" {
-  tab = open_tab("/")
-  carve_all_but_the_last(tab)
-  press_each(tab, "2 p control+z")
-  expect not tab.is_checked("Pencil")
-}
-
 // Another tab carves the Turtle's jade as 9, and this one isn't told.
 fn miss_a_carving(tab: BrowserTab, slug: Str = "step-1") {
   forge_save(tab, [(slug, with_carving("Turtle jade, ones", 9))], is_heard: false)
@@ -91,20 +50,6 @@ test "a tab that missed another's work doesn't save over it" {
 
   tab.reload()
   expect reading(tab, "Turtle jade, ones") == "9"
-}
-
-test "a tab that missed another's marks doesn't save over them" {
-  tab = open_tab("/")
-  press_each(tab, "p 5 h")
-  forge_save(tab, [("step-1", with_mark("Turtle jade, ones", 9))], is_heard: false)
-  if each(true, false) {
-    tab.click(each("Pencil 6", "Pencil all", "Erase", "Undo", "Write it in"))
-  } else {
-    press_each(tab, each("7", "a", "p 7", "r", "backspace"))
-  }
-
-  tab.reload()
-  expect reading(tab, "Turtle jade, ones") == "worn, pencilled 9"
 }
 
 test "a tab that missed another's work adds up the numerals as they were saved" {

@@ -2,7 +2,7 @@ import random
 import test_tabs { BrowserTab, css, open_tab, wait }
 import ./names
 import ./playing {
-  carries, carve, carve_all_but_the_last, face, hold, marked, offered, pencil, press_each, reading,
+  carries, carve, carve_all_but_the_last, face, hold, marked, offered, press_each, reading,
   selected_name, two_digits,
 }
 import ./saves { saved_text }
@@ -386,14 +386,6 @@ test "switching the pencil ends a half-typed number" {
   expect reading(tab, "Heron total, twenties") == "1" and tab.has_text(css(".refusal"), "erase it")
 }
 
-test "a held P switches the pencil once, and a held Backspace spares the marks under a carving" {
-  tab = open_tab("/")
-  pencil(tab, "Heron total, ones", "6 7")
-  tab.press("5")
-  for key in ["p", "backspace"] { hold(tab, key, 1) }
-  expect tab.is_checked("Pencil") and marked(tab) == "6 7"
-}
-
 test "a held H says where to look, and gives the answer only when it's pressed again" {
   tab = open_tab("/")
   hold(tab, "h", 4)
@@ -457,26 +449,6 @@ test "a held Enter presses a button once, and not whatever then has the focus" {
   hold(holding, "enter", 1)
   pressing.press("enter")
   expect holding.screen() == pressing.screen()
-}
-
-test "the keys still work once the focus has been on the switch, or on Pencil all" {
-  tab = open_tab("/")
-  tab.press_in("Pencil", "space")
-  press_each(tab, "up 3 p")
-  expect marked(tab) == "3" and not tab.is_checked("Pencil")
-  tab.press("p")
-  tab.click("Pencil all")
-  press_each(tab, "p 4")
-  expect reading(tab, "Heron total, twenties") == "4"
-}
-
-test "the list of keys has the pencil's" {
-  tab = open_tab("/")
-  press_each(tab, "? p")
-  expect tab.is_visible("Switch the pencil on or off")
-  expect tab.is_visible("Pencil all, while the pencil is on")
-  tab.press("escape")
-  expect not tab.is_checked("Pencil")
 }
 
 test "Shift+R and Shift+C add up only a line that has the button, and a mark isn't a digit" {

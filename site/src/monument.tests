@@ -1,5 +1,5 @@
 import test_tabs { css, open_tab }
-import ./playing { carve, face, pencil, press_each, reading }
+import ./playing { face, reading }
 
 with test_tabs
 
@@ -65,39 +65,4 @@ test "the rows, columns and places are labeled" {
   expect tab.texts(css(".town")) == ["Heron", "Turtle", "Rabbit", "Totals"]
   expect tab.texts(css(".headings .label")) == ["Cacao", "Jade", "Plumes", "Totals"]
   expect tab.texts(css(".totals .place-values span")) == ["×400", "×20", "×1"]
-}
-
-test "the stone shows up to three marks in figures, a pencil sign for more, and none if carved" {
-  tab = open_tab("/")
-  pencil(tab, "Heron total, twenties", "7 1 0 0")
-  expect tab.texts(css(".slip")) == ["0,7,10"] and tab.count(css(".slip svg")) == 0
-  expect reading(tab, "Heron total, twenties") == "worn, pencilled 0, 7 or 10"
-  expect tab.count(css(".monument .scar")) == 6 and tab.count(css(".monument .recarved")) == 0
-  pencil(tab, "Heron total, twenties", "8")
-  expect tab.texts(css(".slip")) == [""] and tab.count(css(".slip svg")) == 1
-  expect reading(tab, "Heron total, twenties") == "worn, pencilled 0, 7, 8 or 10"
-  carve(tab, "Heron total, twenties", 1)
-  expect tab.count(css(".slip")) == 0 and reading(tab, "Heron total, twenties") == "1"
-  press_each(tab, "backspace p a")
-  expect tab.count(css(".slip svg")) == 1
-  expect reading(tab, "Heron total, twenties") == "worn, pencilled 0–10"
-}
-
-test "the widest marks stay within their face, and cover none of its patches" {
-  set_time_limit(120s)
-  name = "Heron plumes, twenties"
-  tab = open_tab("/?stone=stela-1")
-  pencil(tab, name, "1 0 1 6 1 8")
-  expect tab.texts(css(".slip")) == ["10,16,18"]
-  for (width, height) in [(320, 568), (568, 320), (390, 800), (1366, 768)] {
-    tab.resize(width, height)
-    (whole, slip) = (tab.bounding_box(face(name)), tab.bounding_box(css(".slip")))
-    expect slip.x >= whole.x and slip.x + slip.width <= whole.x + whole.width and slip.y >= whole.y
-
-    // The patches lie 7 of the drawing's 74 units in from its top and its bottom.
-    drawing = tab.bounding_box(css(".slip + .glyph"))
-    margin = drawing.height * 7.0 / 74.0
-    expect slip.y + slip.height <= drawing.y + margin
-    expect drawing.y + drawing.height - margin <= whole.y + whole.height
-  }
 }

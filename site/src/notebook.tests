@@ -1,7 +1,7 @@
 import test_tabs { BrowserTab, css, open_tab }
 import ./playing {
-  add_it_up, carries, carve, carve_all_but_the_last, face, offered, pencil, press_each, reading,
-  selected_name, two_digits,
+  add_it_up, carries, carve, face, figures, numerals, offered, press_each, reading, selected_name,
+  ticks, two_digits,
 }
 import ./saves { saved_text }
 import ./setter
@@ -9,18 +9,6 @@ import ./setter
 with test_tabs
 
 const heron_carry = "[aria-label^='Carry into the twenties of the Heron row']"
-
-fn figures(tab: BrowserTab, line: Str) -> List<Text> {
-  tab.texts(css("[aria-label='{line}'] .figure"))
-}
-
-fn numerals(tab: BrowserTab, line: Str) -> List<Text> {
-  tab.texts(css("[aria-label='{line}'] .whole > :not(.caption, .sign, .tick)"))
-}
-
-fn ticks(tab: BrowserTab, line: Str) -> (Int, Int) {
-  (tab.count(css("[aria-label='{line}'] .exact")), tab.count(css("[aria-label='{line}'] .wrong")))
-}
 
 test "the notebook shows the selected digit's row and column, top place first" {
   tab = open_tab("/")
@@ -77,34 +65,6 @@ test "three numerals can carry two, and a tall total is read in four-hundreds" {
   carve(tab, "Heron total, four-hundreds", 1)
   expect numerals(tab, "Heron row") == ["179", "191", "294", "664"]
   expect tab.count(css(".monument [aria-label='The Heron row adds up']")) == 1
-}
-
-test "the notebook shows a digit's marks in place of the stone's list, however many they are" {
-  tab = open_tab("/")
-  pencil(tab, "Heron total, ones", "5 7")
-  expect figures(tab, "Heron row") == ["·", "·", "0–10", "14", "11", "5, 7"]
-  expect tab.texts(css(".figure.pencilled")) == ["5, 7", "5, 7"]
-  expect tab.count("Go to Heron total, ones: pencilled 5 or 7") == 2
-  pencil(tab, "Heron total, twenties", "a 0")
-  expect figures(tab, "Heron row")[2] == "1–10"
-  pencil(tab, "Heron total, twenties", "3 6 9")
-  expect figures(tab, "Heron row")[2] == "1, 2, 4, 5, 7, 8, 10"
-  carve(tab, "Heron total, ones", 6)
-  tab.click(face("Heron total, twenties"))
-  tab.click("Erase")
-  expect figures(tab, "Heron row") == ["·", "·", "0–10", "14", "11", "6"]
-  expect tab.count(css(".figure.pencilled")) == 0
-}
-
-test "one mark on the last digit brings no tick or cross, and doesn't count" {
-  tab = open_tab("/")
-  carve_all_but_the_last(tab)
-  before = tab.count(css(".tick"))
-  pencil(tab, "Grand total, twenties", each("2", "4"))
-  expect tab.is_visible("5 of 6 recarved") and tab.count(css(".tick")) == before
-  expect ticks(tab, "Totals row") == (0, 0) and ticks(tab, "Totals column") == (0, 0)
-  expect tab.count(css(".monument [aria-label^='The Totals']")) == 0
-  expect numerals(tab, "Totals row") == ["26", "20", "?"]
 }
 
 fn seal(tab: BrowserTab, line: Str) -> Text? {

@@ -83,3 +83,31 @@ pub fn carries(tab: BrowserTab, line: Str) -> List<Text> {
 
 // The carvings that the chisel shows as marked.
 pub fn marked(tab: BrowserTab) -> Text { tab.texts(css(".candidate.marked")).join(" ") }
+
+pub fn chisel_says(tab: BrowserTab) -> Text { tab.texts(css(".caption [role=status]")).join("") }
+
+// The digits in one of the notebook's sums, a place at a time from the top.
+pub fn figures(tab: BrowserTab, line: Str) -> List<Text> {
+  tab.texts(css("[aria-label='{line}'] .figure"))
+}
+
+// The whole numerals under one of the notebook's sums.
+pub fn numerals(tab: BrowserTab, line: Str) -> List<Text> {
+  tab.texts(css("[aria-label='{line}'] .whole > :not(.caption, .sign, .tick)"))
+}
+
+// How many ticks one of the notebook's sums has, and how many crosses.
+pub fn ticks(tab: BrowserTab, line: Str) -> (Int, Int) {
+  (tab.count(css("[aria-label='{line}'] .exact")), tab.count(css("[aria-label='{line}'] .wrong")))
+}
+
+pub data Screen { width: Int, height: Int }
+
+pub fn Screen.shows(self, tab: BrowserTab, target: Str) -> Bool {
+  tab.bounding_boxes(target).all(box => {
+    box.x >= 0.0
+      and box.y >= 0.0
+      and box.x + box.width <= F64(@width)
+      and box.y + box.height <= F64(@height)
+  })
+}
