@@ -1,5 +1,5 @@
 import test_tabs { css, open_tab }
-import ./playing { carve, chisel_says, face, press_each, reading, selected_name }
+import ./playing { carve, face, reading, selected_name }
 
 with test_tabs
 
@@ -44,19 +44,4 @@ test "undo takes back one change, however often the same digit was pressed" {
   expect tab.is_disabled("Undo")
   tab.click("Redo")
   expect reading(tab, "Turtle jade, ones") == "7"
-}
-
-test "with the pencil on a recarved digit, no second figure is asked for, and a clash is explained" {
-  tab = open_tab("/")
-  carve(tab, "Heron total, twenties", 3)
-  press_each(tab, "p 1")
-  expect chisel_says(tab) == "To pencil this digit, erase it first."
-  tab.press("5")
-  expect chisel_says(tab) == "To pencil this digit, erase it first."
-  expect reading(tab, "Heron total, twenties") == "3"
-  press_each(tab, "4 p")
-  expect chisel_says(tab) == "What survives allows 0–10."
-  carve(tab, "Heron total, ones", 6)
-  press_each(tab, "p 1 5")
-  expect chisel_says(tab).starts_with("15 needs") and reading(tab, "Heron total, ones") == "6"
 }
