@@ -1,7 +1,5 @@
 import test_tabs { BrowserTab, css, open_blank_tab, open_tab }
-import ./playing {
-  Screen, add_it_up, carve, carve_all_but_the_last, face, press_each, reading, restore_step_1,
-}
+import ./playing { Screen, face, press_each, reading, restore_step_1 }
 import ./progress { Record }
 import ./saves { forge_save }
 
@@ -190,36 +188,4 @@ test "a finger's larger buttons, and stones done in every grade, still fit a pho
   tab.visit("/?stone=stela-1")
   expect tab.is_visible("fiendish · 12 done") and screen.shows(tab, css("[role=tab]"))
   expect_beside_chisel(tab, screen, heron_row)
-}
-
-test "Add it up fits beside its heading on any phone, and so does a refusal" with test_tabs {
-  set_time_limit(120s)
-  (width, height) = each((320, 568), (390, 800), (568, 320), (932, 430))
-  tab = open_blank_tab()
-  tab.add_touch_screen()
-  tab.resize(width, height)
-  tab.visit("/?stone=stela-1")
-
-  // This has the longest heading. 209 + 46 + 100 = 355, but the total can't be under 400.
-  carve(tab, "Heron plumes, twenties", 10)
-  carve(tab, "Rabbit plumes, twenties", 5)
-  carve(tab, "Rabbit plumes, ones", 0)
-  add_it_up(tab, "Plumes column")
-  button = tab.bounding_box("Add it up: Plumes column")
-  expect Screen { width, height }.shows(tab, "Add it up: Plumes column") and button.height >= 24.0
-  others = tab.bounding_boxes(css(".addition h2, .misfit, .figures, .chisel"))
-  expect not others.any(box => box.overlaps(button))
-  expect tab.has_text(css(".notebook"), "nothing was carved")
-  expect not tab.overflows_horizontally(css(".notebook"))
-  expect not tab.overflows_horizontally(css("html"))
-}
-
-test "a stone that's restored from the notebook shows its ending on a phone" with test_tabs {
-  set_time_limit(120s)
-  screen = each(Screen { width: 320, height: 568 }, Screen { width: 667, height: 375 })
-  tab = open_tab("/")
-  tab.resize(screen.width, screen.height)
-  carve_all_but_the_last(tab)
-  add_it_up(tab, "Totals column")
-  expect screen.shows(tab, css(".inscription h2"))
 }

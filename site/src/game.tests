@@ -1,7 +1,7 @@
 import random { Rng }
 import test_tabs { BrowserTab, css, open_tab, wait }
 import ./carving { Digit }
-import ./playing { add_it_up, carve, face, marked, press_each, reading }
+import ./playing { carve, face, marked, press_each, reading }
 import ./saves { forge_save, save_key, with_carving }
 import ./wording
 
@@ -50,26 +50,6 @@ test "a tab that missed another's work doesn't save over it" {
 
   tab.reload()
   expect reading(tab, "Turtle jade, ones") == "9"
-}
-
-test "a tab that missed another's work adds up the numerals as they were saved" {
-  tab = open_tab("/")
-  carve(tab, "Turtle jade, ones", 9)
-
-  // The other tab has erased that digit, so there's nothing to add.
-  forge_save(tab, [("step-1", with_carving("Heron total, ones", 6))], is_heard: false)
-  add_it_up(tab, "Jade column")
-  tab.reload()
-  expect reading(tab, "Jade total, twenties") == "worn" and reading(tab, "Heron total, ones") == "6"
-}
-
-test "two tabs each add up a line, and keep the other's" {
-  (one, other) = (open_tab("/"), open_tab("/"))
-  carve(other, "Turtle jade, ones", 9)
-  add_it_up(one, "Heron row")
-  add_it_up(other, "Jade column")
-  wait(1s)
-  expect one.is_visible("4 of 6 recarved") and other.is_visible("4 of 6 recarved")
 }
 
 test "starting over in a tab that missed another's work can bring that work back" {

@@ -1,10 +1,7 @@
 import random
 import test_tabs { BrowserTab, css, open_tab }
 import ./names
-import ./playing {
-  carries, carve_all_but_the_last, face, hold, marked, offered, press_each, reading, selected_name,
-  two_digits,
-}
+import ./playing { carries, carve_all_but_the_last, face, hold, press_each, reading, selected_name }
 import ./saves { saved_text }
 import ./setter
 
@@ -200,46 +197,6 @@ test "a held Enter presses a button once, and not whatever then has the focus" {
   hold(holding, "enter", 1)
   pressing.press("enter")
   expect holding.screen() == pressing.screen()
-}
-
-test "Shift+R and Shift+C add up only a line that has the button, and a mark isn't a digit" {
-  tab = open_tab("/")
-  tab.click(face("Turtle jade, ones"))
-  press_each(tab, "p 9 h")
-  (shown, stored) = (tab.screen(), saved_text(tab))
-  press_each(tab, "shift+r shift+c")
-  expect offered(tab) == [] and tab.screen() == shown
-  expect saved_text(tab) == stored
-  press_each(tab, "p 9")
-  expect offered(tab) == ["Jade column"]
-  press_each(tab, "shift+r shift+c")
-  expect reading(tab, "Jade total, twenties") == "1" and carries(tab, "Jade column") == ["+1"]
-  expect tab.is_visible("2 of 6 recarved") and carries(tab, "Turtle row") == [""]
-  expect tab.is_focused(face("Turtle jade, ones"))
-}
-
-test "adding up carves while the pencil is on, and the marks stay under the carving" {
-  tab = open_tab("/")
-  tab.click(face("Heron total, ones"))
-  press_each(tab, "p 6 7 shift+r")
-  expect two_digits(tab, "Heron total") == "1 5" and tab.is_checked("Pencil")
-  expect marked(tab) == "" and not offered(tab).has("Heron row")
-  tab.press("backspace")
-  expect marked(tab) == "6 7" and offered(tab) == ["Heron row"]
-}
-
-test "adding up ends a half-typed number, so the next figure can't take it back" {
-  tab = open_tab("/")
-  press_each(tab, "up 1 shift+r 0")
-  expect two_digits(tab, "Heron total") == "0 5" and carries(tab, "Heron row") == ["+1"]
-}
-
-test "the list of keys has those for adding up" {
-  tab = open_tab("/")
-  press_each(tab, "? shift+r")
-  expect tab.is_visible("Add up the row") and tab.is_visible("Add up the column")
-  tab.press("escape")
-  expect tab.is_visible("0 of 6 recarved")
 }
 
 test "R and C do nothing where there's no carry to note" {

@@ -66,16 +66,6 @@ pub fn pencil(tab: BrowserTab, name: Str, keys: Str) {
 
 pub fn add_it_up(tab: BrowserTab, line: Str) { tab.click("Add it up: {line}") }
 
-// The lines in the notebook that have an "Add it up" button.
-pub fn offered(tab: BrowserTab) -> List<Text> {
-  tab.texts(css(".addition h2")).filter(line => tab.is_visible("Add it up: {line}"))
-}
-
-// A total's digits, from the twenties down.
-pub fn two_digits(tab: BrowserTab, total: Str) -> Text {
-  "{reading(tab, "{total}, twenties")} {reading(tab, "{total}, ones")}"
-}
-
 // What the notebook shows in a line's circles, from the top place down.
 pub fn carries(tab: BrowserTab, line: Str) -> List<Text> {
   tab.texts(css("[aria-label='{line}'] .carry"))
@@ -110,4 +100,9 @@ pub fn Screen.shows(self, tab: BrowserTab, target: Str) -> Bool {
       and box.x + box.width <= F64(@width)
       and box.y + box.height <= F64(@height)
   })
+}
+
+// What the stone says beside a line's total, once the line has all its digits.
+pub fn seal(tab: BrowserTab, line: Str) -> Text? {
+  tab.attribute(css(".monument [aria-label^='The {line}']"), "aria-label")
 }
