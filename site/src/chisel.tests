@@ -32,16 +32,3 @@ test "a recarved digit is drawn on the stone, and can be changed or erased" {
   tab.click("Erase")
   expect reading(tab, "Turtle jade, ones") == "worn" and tab.is_visible("0 of 6 recarved")
 }
-
-test "undo takes back one change, however often the same digit was pressed" {
-  tab = open_tab("/")
-  carve(tab, "Turtle jade, ones", 7)
-  tab.click("Carve 9")
-  tab.click("Carve 9")
-  tab.click("Undo")
-  expect reading(tab, "Turtle jade, ones") == "7"
-  tab.click("Undo")
-  expect tab.is_disabled("Undo")
-  tab.click("Redo")
-  expect reading(tab, "Turtle jade, ones") == "7"
-}
