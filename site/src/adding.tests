@@ -1,12 +1,12 @@
 // Adding up a line on the page.
 import test_tabs { BrowserTab, css, open_blank_tab, open_tab, wait }
+import ./forged_saves { forge_save, saved_text, with_carving }
 import ./grid { totals }
 import ./names
 import ./playing {
-  Screen, add_it_up, carries, carve, carve_all_but_the_last, face, marked, press_each, reading,
-  seal, selected_name,
+  Screen, add_it_up, carries, carve, carve_all_but_the_last, expect_no_change, face, marked,
+  press_each, reading, seal, selected_name,
 }
-import ./saves { forge_save, saved_text, with_carving }
 import ./setter
 
 with test_tabs
@@ -196,10 +196,8 @@ test "Shift+R and Shift+C add up only a line that has the button, and a mark isn
   tab = open_tab("/")
   tab.click(face("Turtle jade, ones"))
   press_each(tab, "p 9 h")
-  (shown, stored) = (tab.screen(), saved_text(tab))
-  press_each(tab, "shift+r shift+c")
-  expect offered(tab) == [] and tab.screen() == shown
-  expect saved_text(tab) == stored
+  expect_no_change(tab, () => press_each(tab, "shift+r shift+c"))
+  expect offered(tab) == []
   press_each(tab, "p 9")
   expect offered(tab) == ["Jade column"]
   press_each(tab, "shift+r shift+c")

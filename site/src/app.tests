@@ -1,7 +1,7 @@
 import test_tabs { BrowserTab, css, open_blank_tab, open_tab }
+import ./forged_saves { forge_save }
 import ./playing { Screen, face, press_each, reading, restore_step_1 }
 import ./progress { Record }
-import ./saves { forge_save }
 
 test "the page has its name" with test_tabs {
   expect open_tab("/").texts(css("h1")) == ["The Worn Number Stone"]

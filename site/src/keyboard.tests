@@ -1,8 +1,9 @@
 import random
 import test_tabs { BrowserTab, css, open_tab }
 import ./names
-import ./playing { carries, carve_all_but_the_last, face, hold, press_each, reading, selected_name }
-import ./saves { saved_text }
+import ./playing {
+  carries, carve_all_but_the_last, expect_no_change, face, hold, press_each, reading, selected_name,
+}
 import ./setter
 
 with test_tabs
@@ -113,6 +114,18 @@ test "r and c note the carries out of the selected place" {
   expect tab.is_visible("Carry into the twenties of the Totals column: 0")
 }
 
+test "R and C do nothing where there's no carry to note" {
+  tab = open_tab("/?stone=step-23")
+  tab.click(face("Heron jade, ones"))
+  expect carries(tab, "Heron row") == []
+  expect_no_change(tab, () => tab.press("r"))
+  expect tab.is_disabled("Undo")
+  tab.visit("/?stone=step-1")
+  tab.click(face("Heron total, twenties"))
+  for key in ["r", "c"] { expect_no_change(tab, () => tab.press(key)) }
+  expect tab.is_disabled("Undo")
+}
+
 test "keys leave a restored stone alone" {
   tab = open_tab("/")
   carve_all_but_the_last(tab)
@@ -197,21 +210,4 @@ test "a held Enter presses a button once, and not whatever then has the focus" {
   hold(holding, "enter", 1)
   pressing.press("enter")
   expect holding.screen() == pressing.screen()
-}
-
-test "R and C do nothing where there's no carry to note" {
-  tab = open_tab("/?stone=step-23")
-  tab.click(face("Heron jade, ones"))
-  expect carries(tab, "Heron row") == []
-  expect_nothing_from(tab, "r")
-  tab.visit("/?stone=step-1")
-  tab.click(face("Heron total, twenties"))
-  for key in ["r", "c"] { expect_nothing_from(tab, key) }
-}
-
-fn expect_nothing_from(tab: BrowserTab, key: Str) {
-  (shown, stored) = (tab.screen(), saved_text(tab))
-  tab.press(key)
-  expect tab.screen() == shown and saved_text(tab) == stored
-  expect tab.is_disabled("Undo")
 }

@@ -1,10 +1,10 @@
 // The pencil on the page. How it reads a typed 1 is in pencil_typing.tests.
 import test_tabs { css, open_blank_tab, open_tab, wait }
+import ./forged_saves { forge_save, with_mark }
 import ./playing {
   Screen, carve, carve_all_but_the_last, chisel_says, face, figures, hold, marked, numerals, pencil,
   press_each, reading, selected_name, ticks,
 }
-import ./saves { forge_save, with_mark }
 
 with test_tabs
 

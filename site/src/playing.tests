@@ -5,6 +5,7 @@
 //     Turtle       12   +   [9]  =  1  1      21
 //     totals      1 6   + [1] 0  = [2][6]     26 + 20 = 46
 import test_tabs { BrowserTab, css, open_tab }
+import ./forged_saves { saved_text }
 
 // The simulated browser has no layout, so measuring anything moves a test to Chromium.
 pub fn open_in_chromium(address: Str) -> BrowserTab {
@@ -91,6 +92,18 @@ pub fn ticks(tab: BrowserTab, line: Str) -> (Int, Int) {
   (tab.count(css("[aria-label='{line}'] .exact")), tab.count(css("[aria-label='{line}'] .wrong")))
 }
 
+// What the stone says beside a line's total, once the line has all its digits.
+pub fn seal(tab: BrowserTab, line: Str) -> Text? {
+  tab.attribute(css(".monument [aria-label^='The {line}']"), "aria-label")
+}
+
+// These steps change neither what shows nor what's saved.
+pub fn expect_no_change(tab: BrowserTab, steps: fn()) {
+  (shown, stored) = (tab.screen(), saved_text(tab))
+  steps()
+  expect tab.screen() == shown and saved_text(tab) == stored
+}
+
 pub data Screen { width: Int, height: Int }
 
 pub fn Screen.shows(self, tab: BrowserTab, target: Str) -> Bool {
@@ -100,9 +113,4 @@ pub fn Screen.shows(self, tab: BrowserTab, target: Str) -> Bool {
       and box.x + box.width <= F64(@width)
       and box.y + box.height <= F64(@height)
   })
-}
-
-// What the stone says beside a line's total, once the line has all its digits.
-pub fn seal(tab: BrowserTab, line: Str) -> Text? {
-  tab.attribute(css(".monument [aria-label^='The {line}']"), "aria-label")
 }

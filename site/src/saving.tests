@@ -1,6 +1,6 @@
 import test_tabs { BrowserTab, open_tab, wait }
+import ./forged_saves { forge_save, save_key, with_carving }
 import ./playing { carve, face, press_each, reading }
-import ./saves { forge_save, save_key, with_carving }
 
 with test_tabs
 

@@ -1,9 +1,9 @@
 import test_tabs { BrowserTab, css, open_tab, wait }
+import ./forged_saves { forge_save, with_right_digits }
 import ./playing {
-  carve, carve_all_but_the_last, open_in_chromium, press_each, reading, restore_step_1,
-  selected_name,
+  carve, carve_all_but_the_last, expect_no_change, open_in_chromium, press_each, reading,
+  restore_step_1, selected_name,
 }
-import ./saves { forge_save, saved_text, with_right_digits }
 
 with test_tabs
 
@@ -74,9 +74,7 @@ test "clearing a restored stone warns that it won't count as done, and Undo brin
 test "Start over does nothing on a blank stone, but asks about a lone carry of 0" {
   tab = open_tab("/")
   tab.click("Hint")
-  (shown, stored) = (tab.screen(), saved_text(tab))
-  tab.click("Start over")
-  expect tab.screen() == shown and saved_text(tab) == stored
+  expect_no_change(tab, () => tab.click("Start over"))
   expect tab.is_disabled("Undo")
   tab.click("Carry into the twenties of the Heron row: not noted")
   tab.click("Start over")
