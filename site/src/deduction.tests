@@ -1,18 +1,13 @@
-import ./carving { Patch, all_patches }
-import ./grid { Index }
+import ./carving { all_patches }
+import ./samples { all_but, ones, small_entries }
 
-// 6 + 17 = 23 is over 8 + 5 = 13, so the columns come to 14 and 22, and the whole to 36.
-const whole = Stone.carved(Table.totaling([6, 17, 0, 8, 5, 0, 0, 0, 0]))
-
-fn ones(row: Index, column: Index) -> Spot { Spot { row, column, place: 0 } }
+const whole = Stone.carved(Table.totaling(small_entries))
 
 fn erased(stone: Stone, spots: [Spot]) -> Stone {
   var worn = stone
   for spot in spots { worn = worn.chipped(spot, all_patches) }
   worn
 }
-
-fn all_but(kept: Patch) -> List<Patch> { all_patches.filter(patch => patch != kept) }
 
 const entries = [ones(0, 0), ones(0, 1), ones(1, 0), ones(1, 1)]
 

@@ -1,11 +1,11 @@
 import ./carving { Digit }
 import ./deduction { is_deducible }
 import ./grid { Spot, Table }
-import ./samples { ones }
+import ./samples { all_but, ones, small_entries }
 import ./stone { Stone }
 
 fn entry_choices(stone: Stone, row: Index, column: Index) -> List<Digit> {
-  stone.candidates(Spot { row, column, place: 0 })
+  stone.candidates(ones(row, column))
 }
 
 // Counts the answers to a two-row stone of one-place entries by trying them all, with no deduction.
@@ -62,12 +62,12 @@ test "nothing is carved outside the grade's rows, columns and places" {
 }
 
 test "the setter stops at the chip that would leave two answers" {
-  var puzzle = Puzzle([6, 17, 0, 8, 5, 0, 0, 0, 0], 4)
+  var puzzle = Puzzle(small_entries, 4)
   for (row, column) in [(0, 0), (0, 1), (1, 0)] {
-    expect puzzle.chip(Spot { row, column, place: 0 }, all_patches)
+    expect puzzle.chip(ones(row, column), all_patches)
   }
 
-  last = Spot { row: 1, column: 1, place: 0 }
+  last = ones(1, 1)
   expect count_answers(puzzle.stone.chipped(last, all_patches)) > 1
   expect not puzzle.chip(last, all_patches)
   expect not puzzle.stone.is_worn(last)
@@ -75,31 +75,19 @@ test "the setter stops at the chip that would leave two answers" {
 
 test "the setter stops at the chip that would leave one answer, but only for a guesser" {
   // The 6 could be an 8. That would make the 5 a 7, which it can't be, but no one sum says so.
-  var puzzle = Puzzle([6, 17, 0, 8, 5, 0, 0, 0, 0], 4)
+  var puzzle = Puzzle(small_entries, 4)
   expect puzzle.chip(ones(0, 1), all_patches) and puzzle.chip(ones(1, 0), all_patches)
-  expect puzzle.chip(ones(0, 0), all_patches.filter(patch => patch != 10))
+  expect puzzle.chip(ones(0, 0), all_but(10))
 
-  lost = all_patches.filter(patch => patch != 9)
+  lost = all_but(9)
   expect count_answers(puzzle.stone.chipped(ones(1, 1), lost)) == 1
   expect not puzzle.chip(ones(1, 1), lost)
 }
 
 test "a chip that leaves its digit in no doubt isn't made, since no hint would fill it in" {
-  var puzzle = Puzzle([6, 17, 0, 8, 5, 0, 0, 0, 0], 4)
+  var puzzle = Puzzle(small_entries, 4)
   expect not puzzle.chip(ones(0, 0), [0])
   expect puzzle.stone.worn_spots().is_empty()
-}
-
-// These sums only record what the setter made. If they change, then so have people's stones.
-test "a stone stays the same, since links and saved games only name it" {
-  checksums = Grade.all.map(grade => {
-    puzzle = set(grade, 2)
-    puzzle.stone.worn_spots().sum(spot => {
-      spot.number() * puzzle.stone.candidates(spot).size + puzzle.original.digit(spot)
-    })
-  })
-
-  expect checksums == [775, 1189, 1822, 4384]
 }
 
 // Takes in every digit of the table, and every patch that's lost.
@@ -114,6 +102,8 @@ fn fingerprint(puzzle: Puzzle) -> Int {
   print
 }
 
+// Links and saved games only name a stone. These prints record what the setter made, so if they
+// change, then so have people's stones.
 test "a stone keeps every patch that it was first released with" {
   (grade, prints) = each(
     (Grade.step, [412068, 496023, 696079, 374754, 499690]),

@@ -1,4 +1,4 @@
-import ./samples { ones, small_puzzle }
+import ./samples { all_but, ones, small_puzzle }
 
 expect choices([]) == "nothing"
 expect choices([7]) == "7"
@@ -20,7 +20,7 @@ test "a list of choices reads back as the same numbers" (is_chosen: [Bool; 20]) 
 }
 
 test "an objection names the marks that clash" {
-  centered_dot = Face.carved(6).without(all_patches.filter(patch => patch != 10))
+  centered_dot = Face.carved(6).without(all_but(10))
   expect objection(centered_dot, 8) is none
   expect objection(centered_dot, 7) == "7 needs bare stone where a dot survives."
   expect objection(centered_dot, 12) == "12 needs a bar where a dot survives."
