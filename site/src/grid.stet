@@ -92,6 +92,7 @@ pub fn Table.carry(self, line: Line, place: Place) -> Int {
 // Nine of these add up to less than 8,000, so the grand total always fits in three places.
 pub type Entry = Int where 0 <= it < 400
 
+// `stone.digit_in` says this again for the claims that check it, so don't merge the two.
 pub fn digit_of(number: Int, place: Place) -> Digit {
   require 0 <= number < 8000
 

@@ -153,6 +153,8 @@ pub fn Stone.largest_carry(self, line: Line, place: Place) -> Int {
 // from one that's whole.
 pub type Misfit = too_large | ruled_out(Place, Digit) | differs(Place, Digit)
 
+// The claims about sums use this, and the code uses `grid.digit_of`. They're alike but kept apart,
+// so that a slip in one is caught by the other. This one also takes a number that's too large.
 pub spec fn digit_in(number: Int, place: Place) -> Int {
   match place {
     0 => number % 20

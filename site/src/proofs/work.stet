@@ -73,3 +73,43 @@ proof fn place_adds_up(work: Work, options: Options, sum: PlaceSum) {
     ])
   }
 }
+
+// The steps of `Work.add_up`.
+
+// A line's sum is that of the draft's numerals. If they're right, so are it and its carries.
+proof fn sums_the_draft(work: Work, line: Line, sum: Int) {
+  require work.sum(line) == sum
+
+  spec draft = work.draft()
+  spec original = work.puzzle.original
+  claim sum == draft.numeral(line, 0) + draft.numeral(line, 1) + draft.numeral(line, 2)
+  claim if work.has_right_numerals(line) {
+    sum == original.numeral(line, grid.totals)
+      and every place: Place { draft.carry(line, place) == original.carry(line, place) }
+  }
+}
+
+// Whatever the numerals are, the stone takes a note of each carry that it asks for.
+proof fn carries_fit(work: Work, line: Line) {
+  claim every place: Place {
+    if work.puzzle.stone.largest_carry(line, place) > 0 {
+      can_write(work.puzzle.stone, :carry(line, place), work.draft().carry(line, place))
+    }
+  }
+}
+
+// Whether this is `before`, with the sum's digits and carries written in the places below `height`.
+spec fn Work.is_added_up_below(self, height: Int, before: Work, line: Line, sum: Int) -> Bool {
+  found = before.puzzle.stone
+  @puzzle == before.puzzle and @pencilled == before.pencilled and every unknown: Unknown {
+    @written_at(unknown) == match unknown {
+      :digit(at)
+        if at.place < height and at == line.spot(grid.totals, at.place) and found.is_worn(at) =>
+          some(digit_in(sum, at.place))
+      :carry(other, done)
+        if done < height and other == line and found.largest_carry(line, done) > 0 =>
+          some(before.draft().carry(line, done))
+      else => before.written_at(unknown)
+    }
+  }
+}
