@@ -17,7 +17,8 @@ pub type Digit = Int where 0 <= it <= 19
 // Patches are numbered from the bottom left, a tier at a time.
 pub type Patch = Int where 0 <= it < patch_count
 
-pub type Mark = bare | dot | bar | shell
+// What one patch shows. The word "mark" is kept for the pencil's.
+pub type Motif = bare | dot | bar | shell
 
 pub const all_digits: List<Digit> = List.filled_by(20, digit => digit)
 pub const all_patches: List<Patch> = List.filled_by(patch_count, patch => patch)
@@ -30,7 +31,7 @@ table has_dot(dots: Int, across: Int) -> Bool {
   _ | _                => false
 }
 
-pub fn mark_at(digit: Digit, patch: Patch) -> Mark {
+pub fn motif_at(digit: Digit, patch: Patch) -> Motif {
   (tier, across) = (patch / patches_per_tier, patch % patches_per_tier)
   bars = digit / 5
   if digit == 0 and tier <= 1 and 1 <= across <= 5 { return :shell }
@@ -41,44 +42,44 @@ pub fn mark_at(digit: Digit, patch: Patch) -> Mark {
 
 // A carving is worth its digit, at one for a dot and five for a bar, and only zero has a shell.
 const is_each_read_rightly: Bool = all_digits.all(digit => {
-  marks = all_patches.map(patch => mark_at(digit, patch))
-  bars = marks.count(mark => mark == :bar) / patches_per_tier
-  marks.count(mark => mark == :dot) + 5 * bars == digit and marks.has(:shell) == (digit == 0)
+  motifs = all_patches.map(patch => motif_at(digit, patch))
+  bars = motifs.count(motif => motif == :bar) / patches_per_tier
+  motifs.count(motif => motif == :dot) + 5 * bars == digit and motifs.has(:shell) == (digit == 0)
 })
 
 claim is_each_read_rightly
 
 // What survives of one digit. A lost patch is none, so a face can't give away what was there.
-pub data Face { marks: [Mark?; patch_count] }
+pub data Face { patches: [Motif?; patch_count] }
 
 pub fn Face.carved(digit: Digit) -> Face {
-  claim every patch: Patch { result.marks[patch] == mark_at(digit, patch) }
+  claim every patch: Patch { result.patches[patch] == motif_at(digit, patch) }
 
-  var marks: [Mark?; patch_count] = [none; patch_count]
-  for patch in 0..patch_count { marks[patch] = mark_at(digit, patch) }
-  Face { marks }
+  var patches: [Motif?; patch_count] = [none; patch_count]
+  for patch in 0..patch_count { patches[patch] = motif_at(digit, patch) }
+  Face { patches }
 }
 
 pub fn Face.without(self, lost: [Patch]) -> Face {
   claim every patch: Patch {
-    result.marks[patch] == if lost.has(patch) { none } else { @marks[patch] }
+    result.patches[patch] == if lost.has(patch) { none } else { @patches[patch] }
   }
 
-  var marks = @marks
-  for patch in lost { marks[patch] = none }
-  Face { marks }
+  var patches = @patches
+  for patch in lost { patches[patch] = none }
+  Face { patches }
 }
 
-pub fn Face.is_worn(self) -> Bool { @marks.any(mark => mark is none) }
+pub fn Face.is_worn(self) -> Bool { @patches.any(motif => motif is none) }
 
 pub fn Face.clashes_at(self, patch: Patch, digit: Digit) -> Bool {
-  @marks[patch] is some(mark) and mark != mark_at(digit, patch)
+  @patches[patch] is some(motif) and motif != motif_at(digit, patch)
 }
 
 pub fn Face.allows(self, digit: Digit) -> Bool {
   // A candidate is allowed just when its carving agrees with all the surviving stone.
   claim result == every patch: Patch {
-    @marks[patch] is none or @marks[patch] == mark_at(digit, patch)
+    @patches[patch] is none or @patches[patch] == motif_at(digit, patch)
   }
 
   for patch in 0..patch_count {

@@ -1,5 +1,5 @@
 fn picture(digit: Digit) -> List<Text> {
-  symbols = all_patches.map(patch => match mark_at(digit, patch) {
+  symbols = all_patches.map(patch => match motif_at(digit, patch) {
     :bare => "."
     :dot => "o"
     :bar => "="

@@ -23,7 +23,7 @@ test "three lost entries can be deduced, but all four could trade ones among the
   expect not is_deducible(erased(whole, entries), 4)
 }
 
-test "surviving marks can settle two doubtful digits in one place" {
+test "surviving motifs can settle two doubtful digits in one place" {
   // A centered dot leaves 6 or 8, and a bar leaves 15 to 19. Either pair could make 23.
   worn = erased(whole, entries[2..]).chipped(ones(0, 0), all_but(10))
   expect not is_deducible(worn.chipped(ones(0, 1), all_but(14)), 2)

@@ -6,7 +6,7 @@
 .scar { fill: #a29377 }
 .plaster { fill: var(--plaster, #f7f1e0); transition: fill 1.2s }
 
-.shell-mark { fill-opacity: 0.22; stroke: currentColor; stroke-width: 3.4; stroke-linejoin: round }
+.shell-outline { fill-opacity: 0.22; stroke: currentColor; stroke-width: 3.4; stroke-linejoin: round }
 .shell-ribs { fill: none; stroke: currentColor; stroke-width: 2.4; stroke-linecap: round }
 
 .clashes { position: relative }

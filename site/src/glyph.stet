@@ -4,18 +4,18 @@ import ./outlines
 
 pub view Glyph(digit: Digit) {
   <svg class="glyph" viewBox="-8 -7 114 74" aria-hidden="true">
-    <Marks face={Face.carved(digit)}/>
+    <Motifs face={Face.carved(digit)}/>
   </svg>
 }
 
-// A face in relief. Once it has been recarved, its scar is filled and the new marks show in blue.
+// A face in relief. Once it has been recarved, its scar is filled and the new motifs show in blue.
 pub view Relief(face: Face, seed: Int, recarved: Digit? = none) {
   <svg class="glyph" viewBox="-8 -7 114 74" aria-hidden="true">
     if recarved is some(digit) {
       <path class="plaster" d={outlines.scar(face, seed)} filter="url(#plaster)"/>
       <g filter="url(#raised)">
-        <g class="recarved" key={digit}><Marks face={Face.carved(digit)}/></g>
-        <g class="surviving"><Marks face={face}/></g>
+        <g class="recarved" key={digit}><Motifs face={Face.carved(digit)}/></g>
+        <g class="surviving"><Motifs face={face}/></g>
       </g>
     } else {
       <g class="surviving" filter="url(#raised)"><Shell face={face}/></g>
@@ -31,7 +31,7 @@ pub view Relief(face: Face, seed: Int, recarved: Digit? = none) {
 // Lays a digit's outline over a relief, and crosses the patches where the two disagree.
 pub view Clashes(face: Face, digit: Digit) {
   <svg class="glyph clashes" viewBox="-8 -7 114 74" aria-hidden="true">
-    <g class="tracing"><Marks face={Face.carved(digit)}/></g>
+    <g class="tracing"><Motifs face={Face.carved(digit)}/></g>
     for patch in all_patches if face.clashes_at(patch, digit) {
       middle = outlines.center(patch)
       cross = "M{middle.x - 3.5} {middle.y - 3.5}l7 7m0 -7l-7 7"
@@ -41,14 +41,14 @@ pub view Clashes(face: Face, digit: Digit) {
   </svg>
 }
 
-view Marks(face: Face) {
+view Motifs(face: Face) {
   <Shell face={face}/>
   <BarsAndDots face={face}/>
 }
 
 view Shell(face: Face) {
   if outlines.has_shell(face) {
-    <path class="shell-mark" d="M16 45C20 27 78 27 82 45C78 63 20 63 16 45Z"/>
+    <path class="shell-outline" d="M16 45C20 27 78 27 82 45C78 63 20 63 16 45Z"/>
     <path class="shell-ribs" d="M17 45Q49 51 81 45M36 33Q33 40 36 47M49 32V48M62 33Q65 40 62 47"/>
   }
 }

@@ -13,7 +13,7 @@ fn reply(tab: BrowserTab) -> Text { tab.texts(css("dialog [role=status]")).join(
 
 test "dots and bars build a digit, which stops at nineteen" {
   tab = open_lesson(1)
-  expect tab.count(css("dialog .shell-mark")) == 1
+  expect tab.count(css("dialog .shell-outline")) == 1
   for _ in 0..8 { tab.click("Add a dot") }
   tab.click("Add a bar")
   expect reply(tab) == "Yes: two bars and three dots."

@@ -14,7 +14,7 @@ test "whole digits are drawn with their own dots, bars and shells" {
   tab = open_tab("/")
   expect reading(tab, name) == digit
   drawn =
-    ["dot", "bar", "shell-mark"].map(mark => tab.count(css("[aria-label^='{name}:'] .{mark}")))
+    ["dot", "bar", "shell-outline"].map(motif => tab.count(css("[aria-label^='{name}:'] .{motif}")))
   expect drawn == [dots, bars, shells]
 }
 
@@ -28,7 +28,7 @@ test "a scrap of bar is long and lies over its scar, on the stone and in the clo
   set_time_limit(120s)
   tab = open_tab("/")
   tab.resize(each(1280, 390), 800)
-  for (slug, name, allowed, mark) in [
+  for (slug, name, allowed, motif) in [
     ("step-18", "Heron total, ones", "5–10", "bar"),
     ("stela-1", "Heron total, twenties", "5–11 or 13", "bar"),
     ("lintel-1", "Heron total, ones", "1 or 3", "dot"),
@@ -38,8 +38,12 @@ test "a scrap of bar is long and lies over its scar, on the stone and in the clo
     expect tab.is_visible("What survives allows {allowed}.")
     for picture in [".close-up", ".worn[aria-pressed=true]"] {
       expect tab.count(css("{picture} .bar, {picture} .dot")) == 1
-      box = tab.bounding_box(css("{picture} .scar ~ g .{mark}"))
-      expect if mark == "bar" { box.width > 2.4 * box.height } else { box.width < 1.1 * box.height }
+      box = tab.bounding_box(css("{picture} .scar ~ g .{motif}"))
+      expect if motif == "bar" {
+        box.width > 2.4 * box.height
+      } else {
+        box.width < 1.1 * box.height
+      }
     }
   }
 }
@@ -52,9 +56,9 @@ test "on every grade, no scar covers a bar or a dot, and every bar is much longe
   for number in 1..=4 {
     tab.visit("/?stone={grade}-{number}")
     scarred = ".monument .glyph:has(.scar)"
-    marks = tab.count(css("{scarred} .bar, {scarred} .dot"))
-    expect marks > 0
-      and tab.count(css(".monument .scar ~ g .bar, .monument .scar ~ g .dot")) == marks
+    motifs = tab.count(css("{scarred} .bar, {scarred} .dot"))
+    expect motifs > 0
+      and tab.count(css(".monument .scar ~ g .bar, .monument .scar ~ g .dot")) == motifs
     dot = tab.bounding_boxes(css(".monument .dot"))[0]
     expect tab.bounding_boxes(css(".monument .bar")).all(bar => bar.width > 1.7 * dot.width)
   }

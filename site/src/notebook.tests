@@ -36,7 +36,7 @@ test "a carry steps through the values that it could have, and is checked agains
   expect tab.is_visible("Carry into the twenties of the Heron row: not noted")
 }
 
-test "the stone marks each finished line as exact or wrong" {
+test "the stone says whether each finished line is exact or wrong" {
   tab = open_tab("/")
   expect tab.count(css(".monument [aria-label^='The Turtle row']")) == 0
   carve(tab, "Turtle jade, ones", 7)

@@ -1,7 +1,7 @@
 // The shapes that draw a face. They come from its surviving patches alone, so the picture shows
 // just what the rules know.
 import random
-import ./carving { Face, Mark, all_patches, patches_per_tier, tiers }
+import ./carving { Face, Motif, all_patches, patches_per_tier, tiers }
 
 const patch_width = 14.0
 const patch_height = 15.0
@@ -18,8 +18,8 @@ fn point(across: F64, tier: F64) -> Point {
   Point { x: across * patch_width, y: (F64(tiers) - tier) * patch_height }
 }
 
-fn mark(face: Face, across: Int, tier: Int) -> Mark? {
-  face.marks[tier.clamp(0, tiers - 1) * patches_per_tier + across.clamp(0, patches_per_tier - 1)]
+fn surviving(face: Face, across: Int, tier: Int) -> Motif? {
+  face.patches[tier.clamp(0, tiers - 1) * patches_per_tier + across.clamp(0, patches_per_tier - 1)]
 }
 
 pub fn center(patch: Int) -> Point {
@@ -27,10 +27,10 @@ pub fn center(patch: Int) -> Point {
 }
 
 pub fn dots(face: Face) -> List<Point> {
-  all_patches.filter(patch => face.marks[patch] == :dot).map(patch => center(patch))
+  all_patches.filter(patch => face.patches[patch] == :dot).map(patch => center(patch))
 }
 
-pub fn has_shell(face: Face) -> Bool { face.marks.any(mark => mark == :shell) }
+pub fn has_shell(face: Face) -> Bool { face.patches.any(motif => motif == :shell) }
 
 // One patch of bar is no longer than a dot is wide. So a broken end juts this far into the scar,
 // which is short of the lost patch's middle.
@@ -42,7 +42,7 @@ pub fn bars(face: Face) -> List<Bar> {
   for tier in 0..tiers {
     var start = 0
     for end in 0..=patches_per_tier {
-      if end < patches_per_tier and mark(face, end, tier) == :bar { continue }
+      if end < patches_per_tier and surviving(face, end, tier) == :bar { continue }
       if end > start {
         middle = point(F64(start), F64(tier) + 0.5)
         left = middle.x - if start == 0 { 0.0 } else { broken_end }
@@ -82,7 +82,7 @@ pub fn Bar.path(self) -> Text {
 pub fn scar(face: Face, seed: Int) -> Text {
   var path = ""
   for patch in all_patches {
-    if face.marks[patch] is not none { continue }
+    if face.patches[patch] is not none { continue }
     (across, tier) = (patch % patches_per_tier, patch / patches_per_tier)
     corners = [(across, tier), (across + 1, tier), (across + 1, tier + 1), (across, tier + 1)]
     points = corners.map(((x, y)) => ragged_corner(face, x, y, seed))
@@ -96,7 +96,7 @@ pub fn scar(face: Face, seed: Int) -> Text {
 fn ragged_corner(face: Face, across: Int, tier: Int, seed: Int) -> Point {
   var lost = 0, pull_x = 0.0, pull_y = 0.0
   for (left, below) in [(0, 0), (0, 1), (1, 0), (1, 1)] {
-    if mark(face, across - left, tier - below) is none {
+    if surviving(face, across - left, tier - below) is none {
       lost += 1
       pull_x += 0.5 - F64(left)
       pull_y += 0.5 - F64(below)

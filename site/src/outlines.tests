@@ -16,7 +16,7 @@ test "a chip breaks a bar in two, and takes a dot" {
   expect scar(face, 1).split('M').list().size - 1 == 2
 }
 
-test "a worn face is drawn with just the marks that survive" (digit: Digit, lost: List<Patch>) {
+test "a worn face is drawn with just the motifs that survive" (digit: Digit, lost: List<Patch>) {
   face = Face.carved(digit).without(lost)
   for patch in all_patches {
     middle = center(patch)
@@ -24,8 +24,8 @@ test "a worn face is drawn with just the marks that survive" (digit: Digit, lost
       bar.x < middle.x < bar.x + bar.width and bar.y < middle.y < bar.y + bar_height
     })
 
-    expect is_under_bar == (face.marks[patch] == :bar)
-    expect dots(face).has(middle) == (face.marks[patch] == :dot)
+    expect is_under_bar == (face.patches[patch] == :bar)
+    expect dots(face).has(middle) == (face.patches[patch] == :dot)
   }
 
   expect has_shell(face)

@@ -151,9 +151,9 @@ fn telling_chips(face: Face, edit rng: Rng) -> List<List<Patch>> {
 // lost. It's none for a face that's no use in a puzzle.
 fn rank(left: Face, target: Int) -> (Int, Int)? {
   doubt = left.candidates().size
-  surviving = left.marks.count(mark => mark is not none)
+  surviving = left.patches.count(motif => motif is not none)
   if doubt == 1 or surviving < fewest_patches { return none }
-  is_blank = left.marks.all(mark => mark is none or mark == :bare)
+  is_blank = left.patches.all(motif => motif is none or motif == :bare)
   ((doubt - target).abs() + if is_blank { 5 } else { 0 }, -surviving)
 }
 

@@ -96,7 +96,7 @@ fn fingerprint(puzzle: Puzzle) -> Int {
   for spot in all_spots {
     print = (print * 31 + puzzle.original.digit(spot)) % 999_983
     face = puzzle.stone.face(spot) else continue
-    for mark in face.marks { print = (print * 31 + Int(mark is none)) % 999_983 }
+    for motif in face.patches { print = (print * 31 + Int(motif is none)) % 999_983 }
   }
 
   print

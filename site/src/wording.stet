@@ -1,5 +1,5 @@
 // Puts the stone's limits, and the steps of a solution, into words.
-import ./carving { Digit, Face, Mark, all_patches, mark_at }
+import ./carving { Digit, Face, Motif, all_patches, motif_at }
 import ./deduction { Deduction, Options, PlaceSum, Term, Unknown }
 import ./grid { Line }
 import ./names
@@ -26,7 +26,7 @@ pub fn choices(values: [Int]) -> Text {
 // How a screen reader hears a digit's pencil marks.
 pub fn pencilled(marks: [Digit]) -> Text { "pencilled {choices(marks.map(digit => Int(digit)))}" }
 
-table mark_name(mark: Mark) -> Str {
+table motif_name(motif: Motif) -> Str {
   :bare  => "bare stone"
   :dot   => "a dot"
   :bar   => "a bar"
@@ -36,8 +36,8 @@ table mark_name(mark: Mark) -> Str {
 // Why the stone rules a digit out, or none if it doesn't.
 pub fn objection(face: Face, digit: Digit) -> Text? {
   patch = try all_patches.first_where(patch => face.clashes_at(patch, digit))
-  surviving = try face.marks[patch]
-  "{digit} needs {mark_name(mark_at(digit, patch))} where {mark_name(surviving)} survives."
+  surviving = try face.patches[patch]
+  "{digit} needs {motif_name(motif_at(digit, patch))} where {motif_name(surviving)} survives."
 }
 
 pub fn place_sum(sum: PlaceSum) -> Text {

@@ -19,7 +19,7 @@ test "a list of choices reads back as the same numbers" (is_chosen: [Bool; 20]) 
   expect read_back == values
 }
 
-test "an objection names the marks that clash" {
+test "an objection names the motifs that clash" {
   centered_dot = Face.carved(6).without(all_but(10))
   expect objection(centered_dot, 8) is none
   expect objection(centered_dot, 7) == "7 needs bare stone where a dot survives."

@@ -1,6 +1,6 @@
 // A restoration in progress: the digits that the player has recarved, the carries noted, and the
 // candidates pencilled. This file writes and reads them, and its parts in work/ have the rest.
-import ./carving { Digit, Patch, all_digits, mark_at }
+import ./carving { Digit, Patch, all_digits, motif_at }
 import ./deduction { Options, PlaceSum, Filling, Unknown, could_be, unknown_count }
 import ./grid { Index, Line, Place, Spot, Table, all_spots, spot_count }
 import ./puzzle { Puzzle }
@@ -30,10 +30,10 @@ pub fn can_write(stone: Stone, unknown: Unknown, value: Int) -> Bool {
   claim if unknown is :digit(spot) {
     result
       == (stone.face(spot) is some(face)
-        and face.marks.has(none)
+        and face.patches.has(none)
         and 0 <= value <= 19
         and every patch: Patch {
-          face.marks[patch] is none or face.marks[patch] == mark_at(value, patch)
+          face.patches[patch] is none or face.patches[patch] == motif_at(value, patch)
         })
   }
 
