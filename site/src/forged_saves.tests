@@ -4,7 +4,7 @@ import test_tabs { BrowserTab }
 import ./deduction { Unknown }
 import ./grid { Spot, all_spots }
 import ./names
-import ./progress { Note, Pencilling, Progress, Record }
+import ./progress { Writing, Pencilling, Progress, Record }
 import ./setter { Grade }
 
 pub const save_key = "worn-number-stone"
@@ -20,7 +20,7 @@ pub fn forge_save(tab: BrowserTab, stones: [(Text, Record)], is_heard: Bool = tr
 
 // A stone on which only this digit, such as "Heron total, ones", is carved.
 pub fn with_carving(name: Str, digit: Int) -> Record {
-  Record { notes: [carving(spot_named(name), digit)] }
+  Record { written: [carving(spot_named(name), digit)] }
 }
 
 // A stone that has only this pencil mark.
@@ -32,12 +32,12 @@ pub fn with_mark(name: Str, digit: Int) -> Record {
 pub fn with_right_digits(grade: Grade, number: Int, count: Int) -> Record {
   puzzle = setter.set(grade, number)
   worn = puzzle.stone.worn_spots()
-  notes = worn[..count].map(spot => carving(spot, puzzle.original.digit(spot)))
-  Record { notes, is_restored: count == worn.size }
+  written = worn[..count].map(spot => carving(spot, puzzle.original.digit(spot)))
+  Record { written, is_restored: count == worn.size }
 }
 
-fn carving(spot: Spot, digit: Int) -> Note {
-  Note { unknown: Unknown.digit(spot).number(), value: digit }
+fn carving(spot: Spot, digit: Int) -> Writing {
+  Writing { unknown: Unknown.digit(spot).number(), value: digit }
 }
 
 fn spot_named(name: Str) -> Spot {

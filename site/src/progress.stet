@@ -20,14 +20,18 @@ pub fn StoneName.read(slug: Str) -> StoneName? {
   StoneName { grade: try Grade.from_name(grade), number: try StoneNumber.of(try number.to_int()) }
 }
 
-pub data Note is Json { unknown: UnknownNumber, value: Int }
+// A digit that's recarved, or a carry that's noted.
+pub data Writing is Json { unknown: UnknownNumber, value: Int }
 pub data Pencilling is Json { spot: SpotNumber, digits: List<Int> }
 
-pub data Record is Json {
-  notes: List<Note> = [],
+pub data Record {
+  written: List<Writing> = [],
   is_restored: Bool = false,
   pencilled: List<Pencilling> = [],
 }
+
+// Saves have had this name since the first release, though it covers digits as well as carries.
+pub Record is Json { written as "notes" }
 
 // The stones are found by their slugs.
 pub data Progress is Json { stones: Map<Text, Record> = Map(), last_opened: Text = "" }
@@ -35,8 +39,8 @@ pub data Progress is Json { stones: Map<Text, Record> = Map(), last_opened: Text
 pub fn Progress.keep(edit self, name: StoneName, work: Work) {
   edit record = @stones.get_or_insert(name.slug(), Record {})
   record.is_restored = work.is_restored()
-  record.notes = all_unknowns.filter_map(unknown => {
-    Note { unknown: unknown.number(), value: try work.written_at(unknown) }
+  record.written = all_unknowns.filter_map(unknown => {
+    Writing { unknown: unknown.number(), value: try work.written_at(unknown) }
   })
 
   record.pencilled = all_spots.filter_map(spot => {
@@ -45,8 +49,8 @@ pub fn Progress.keep(edit self, name: StoneName, work: Work) {
   })
 }
 
-// Saved marks and notes are made again one by one, so any that the stone rules out are dropped. The
-// marks go first, since a recarved digit takes no pencil.
+// Saved marks, digits and carries are made again one by one, so any that the stone rules out are
+// dropped. The marks go first, since a recarved digit takes no pencil.
 pub fn Progress.resume(self, name: StoneName) -> Work {
   var work = Work(setter.set(name.grade, name.number))
   record = @stones.get(name.slug()) else return work
@@ -56,7 +60,7 @@ pub fn Progress.resume(self, name: StoneName) -> Work {
     }
   }
 
-  for note in record.notes { _ = work.write(unknown_at(note.unknown), note.value) }
+  for writing in record.written { _ = work.write(unknown_at(writing.unknown), writing.value) }
   work
 }
 

@@ -11,12 +11,15 @@ test "a slug that names no stone is refused" {
     is none
 }
 
-test "saved notes that the stone rules out are dropped" {
+test "saved digits that the stone rules out are dropped" {
   turtle_jade = ones(1, 1).number()
   heron_total = ones(0, 3).number()
-  notes = [Note { unknown: turtle_jade, value: 12 }, Note { unknown: heron_total, value: 5 }]
+  written = [
+    Writing { unknown: turtle_jade, value: 12 },
+    Writing { unknown: heron_total, value: 5 },
+  ]
   var progress = Progress {}
-  progress.stones["step-1"] = Record { notes }
+  progress.stones["step-1"] = Record { written }
   work = progress.resume(first_step)
   expect work.digit(ones(1, 1)) is none and work.digit(ones(0, 3)) == 5
 }

@@ -1,6 +1,6 @@
 part of work
 
-// Lemmas that say what a Work's options mean, in terms of the player's digits and notes.
+// Lemmas that say what a Work's options mean, in terms of the player's digits and carries.
 
 spec fn Work.has_options(self, options: Options) -> Bool {
   every unknown: Unknown {
