@@ -46,12 +46,17 @@ pub const all_sums: List<PlaceSum> =
 // A place's terms are the carry in, three digits to add, the total's digit and the carry out.
 pub type Term = Int where 0 <= it < 6
 
+pub const carry_in_term = 0
+pub const first_addend_term = 1
+pub const total_term = 4
+pub const carry_out_term = 5
+
 pub fn PlaceSum.term(self, term: Term) -> Unknown {
   match term {
-    0 => :carry(@line, @place)
+    deduction.carry_in_term => :carry(@line, @place)
     // The top place carries nothing out, so it borrows the carry into the ones, which is also 0.
-    5 => :carry(@line, (@place + 1) % 3)
-    else => :digit(@line.spot(term - 1, @place))
+    deduction.carry_out_term => :carry(@line, (@place + 1) % 3)
+    else => :digit(@line.spot(term - first_addend_term, @place))
   }
 }
 

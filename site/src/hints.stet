@@ -1,7 +1,7 @@
 // Finds what a player could work out next, from the stone and from what they've written and
 // pencilled.
 import ./carving { Digit }
-import ./deduction { Deduction, Options, PlaceSum, Unknown }
+import ./deduction { Deduction, Options, PlaceSum, Unknown, carry_in_term }
 import ./grid { Spot }
 import ./stone { Stone }
 import ./work { Work, can_write }
@@ -140,7 +140,7 @@ fn is_useful(options: Options, unknown: Unknown) -> Bool {
 fn effort(options: Options, step: Deduction) -> Int {
   open_digits = options.open_digits(step.sum)
   if step.unknown is :carry(_, _) { return 2 * open_digits + 3 }
-  2 * open_digits + if options.is_open(step.sum.term(0)) { 2 } else { 0 }
+  2 * open_digits + if options.is_open(step.sum.term(carry_in_term)) { 2 } else { 0 }
 }
 
 // Good work is on the way to the original, so the puzzle's promise of a forced step applies to it.

@@ -1,6 +1,9 @@
 // Puts the stone's limits, and the steps of a solution, into words.
 import ./carving { Digit, Face, Motif, all_patches, motif_at }
-import ./deduction { Deduction, Options, PlaceSum, Term, Unknown }
+import ./deduction {
+  Deduction, Options, PlaceSum, Term, Unknown, carry_in_term, carry_out_term, first_addend_term,
+  total_term,
+}
 import ./grid { Line }
 import ./names
 import ./work { Work }
@@ -61,9 +64,16 @@ pub fn goal(step: Deduction) -> Text {
 // A step's sum as it's said at school, as in "1 carried + ? + (6 or 8) → write 3, carry 1".
 pub fn working(options: Options, step: Deduction, addends: Int) -> Text {
   var added = List<Text>()
-  if options.of(step.sum.term(0)) != [0] { added.push("{term_text(options, step, 0)} carried") }
-  for term in 1..=addends { added.push(term_text(options, step, term)) }
-  "{added.join(" + ")} → write {term_text(options, step, 4)}, carry {term_text(options, step, 5)}"
+  if options.of(step.sum.term(carry_in_term)) != [0] {
+    added.push("{term_text(options, step, carry_in_term)} carried")
+  }
+
+  for along in 0..addends {
+    added.push(term_text(options, step, first_addend_term + along))
+  }
+
+  total = term_text(options, step, total_term)
+  "{added.join(" + ")} → write {total}, carry {term_text(options, step, carry_out_term)}"
 }
 
 fn term_text(options: Options, step: Deduction, term: Term) -> Text {

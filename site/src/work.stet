@@ -1,7 +1,9 @@
 // A restoration in progress: the digits that the player has recarved, the carries noted, and the
 // candidates pencilled. This file writes and reads them, and its parts in work/ have the rest.
 import ./carving { Digit, Patch, all_digits, motif_at }
-import ./deduction { Options, PlaceSum, Filling, Unknown, could_be, unknown_count }
+import ./deduction {
+  Options, PlaceSum, Filling, Unknown, carry_in_term, carry_out_term, could_be, unknown_count,
+}
 import ./grid { Index, Line, Place, Spot, Table, all_spots, spot_count }
 import ./puzzle { Puzzle }
 import ./stone { Stone, digit_in }

@@ -61,8 +61,8 @@ proof fn cover_allows(
 
   // The top place's carry out is the exception, but it's 0 for everyone.
   if sum.place == 2 {
-    prove could_be(stone, sum.term(5), filling[5])
-    prove filling[5] == sum.term(5).value_in(table)
+    prove could_be(stone, sum.term(carry_out_term), filling[carry_out_term])
+    prove filling[carry_out_term] == sum.term(carry_out_term).value_in(table)
   }
 }
 
@@ -82,7 +82,7 @@ proof fn is_offered_too(
 
   sum = step.sum
   allows_the_truth(other, table, sum)
-  prove every term in 1..5 {
+  prove every term in first_addend_term..=total_term {
     if other.is_open(sum.term(term)) { solver.is_open(sum.term(term)) }
   }
 

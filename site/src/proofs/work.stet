@@ -40,17 +40,18 @@ proof fn place_adds_up(work: Work, options: Options, sum: PlaceSum) {
   open_digit_is_missing(work, options, c)
   open_digit_is_missing(work, options, total)
   prove every value: Digit {
-    options.of(sum.term(0)).has(value) == work.may_carry(line, place, value)
+    options.of(sum.term(carry_in_term)).has(value) == work.may_carry(line, place, value)
   }
 
   prove every value: Digit {
-    options.of(sum.term(5)).has(value) == work.may_carry(line, place + 1, value)
+    options.of(sum.term(carry_out_term)).has(value) == work.may_carry(line, place + 1, value)
   }
 
   prove every filling: Filling {
     if options.allow(sum, filling) { work.can_add_up(line, place) }
   } by {
-    prove work.may_carry(line, place, filling[0]) and work.may_carry(line, place + 1, filling[5])
+    prove work.may_carry(line, place, filling[carry_in_term])
+      and work.may_carry(line, place + 1, filling[carry_out_term])
   }
 
   prove every carried in 0..=2 {

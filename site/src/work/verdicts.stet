@@ -91,5 +91,9 @@ pub fn Work.place_verdict(self, sum: PlaceSum) -> Verdict {
   proof place_adds_up(self, options, sum)
   if options.open_digits(sum) > 0 { return :open }
   if not options.can_balance(sum) { return :wrong }
-  if options.is_open(sum.term(0)) or options.is_open(sum.term(5)) { :open } else { :exact }
+  if options.is_open(sum.term(carry_in_term)) or options.is_open(sum.term(carry_out_term)) {
+    :open
+  } else {
+    :exact
+  }
 }
