@@ -2,15 +2,22 @@
 import ./carving { Digit, Face, all_patches }
 import ./outlines
 
+// Every drawing has this frame. A face is 98 units by 60, and the margin round it is for a scar
+// that spills over its rim, and for shadows.
+data Frame { x: Int, y: Int, width: Int, height: Int }
+
+const frame = Frame { x: -8, y: -7, width: 114, height: 74 }
+const view_box = "{frame.x} {frame.y} {frame.width} {frame.height}"
+
 pub view Glyph(digit: Digit) {
-  <svg class="glyph" viewBox="-8 -7 114 74" aria-hidden="true">
+  <svg class="glyph" viewBox={view_box} aria-hidden="true">
     <Motifs face={Face.carved(digit)}/>
   </svg>
 }
 
 // A face in relief. Once it has been recarved, its scar is filled and the new motifs show in blue.
 pub view Relief(face: Face, seed: Int, recarved: Digit? = none) {
-  <svg class="glyph" viewBox="-8 -7 114 74" aria-hidden="true">
+  <svg class="glyph" viewBox={view_box} aria-hidden="true">
     if recarved is some(digit) {
       <path class="plaster" d={outlines.scar(face, seed)} filter="url(#plaster)"/>
       <g filter="url(#raised)">
@@ -30,7 +37,7 @@ pub view Relief(face: Face, seed: Int, recarved: Digit? = none) {
 
 // Lays a digit's outline over a relief, and crosses the patches where the two disagree.
 pub view Clashes(face: Face, digit: Digit) {
-  <svg class="glyph clashes" viewBox="-8 -7 114 74" aria-hidden="true">
+  <svg class="glyph clashes" viewBox={view_box} aria-hidden="true">
     <g class="tracing"><Motifs face={Face.carved(digit)}/></g>
     for patch in all_patches if face.clashes_at(patch, digit) {
       middle = outlines.center(patch)
@@ -63,7 +70,7 @@ view BarsAndDots(face: Face) {
 // The lighting that every relief shares. Draw it once on the page.
 pub view Lighting() {
   <svg class="definitions" aria-hidden="true">
-    <filter id="raised" filterUnits="userSpaceOnUse" x="-8" y="-7" width="114" height="74">
+    <Filter id="raised">
       <feDropShadow
         dx="-0.7"
         dy="-0.8"
@@ -72,8 +79,8 @@ pub view Lighting() {
         flood-opacity="0.8"
       />
       <feDropShadow dx="1.2" dy="1.6" stdDeviation="0.7" flood-color="#2a1708" flood-opacity="0.6"/>
-    </filter>
-    <filter id="plaster" filterUnits="userSpaceOnUse" x="-8" y="-7" width="114" height="74">
+    </Filter>
+    <Filter id="plaster">
       <feTurbulence type="fractalNoise" baseFrequency="0.16" numOctaves="3" result="grain"/>
       <feDisplacementMap
         in="SourceGraphic"
@@ -82,16 +89,8 @@ pub view Lighting() {
         xChannelSelector="R"
         yChannelSelector="G"
       />
-    </filter>
-    <filter
-      id="hollow"
-      filterUnits="userSpaceOnUse"
-      x="-8"
-      y="-7"
-      width="114"
-      height="74"
-      color-interpolation-filters="sRGB"
-    >
+    </Filter>
+    <Filter id="hollow" color-interpolation-filters="sRGB">
       <feTurbulence type="fractalNoise" baseFrequency="0.16" numOctaves="3" result="grain"/>
       <feDisplacementMap
         in="SourceGraphic"
@@ -111,6 +110,20 @@ pub view Lighting() {
       <feComposite in2="lit" operator="out"/>
       <feComposite in2="floor" operator="atop"/>
       <feDropShadow dx="0.7" dy="0.9" stdDeviation="0.2" flood-color="#fff8e4" flood-opacity="0.8"/>
-    </filter>
+    </Filter>
   </svg>
+}
+
+// A filter that covers the whole frame.
+view Filter(children: view(), ...filter) {
+  <filter
+    filterUnits="userSpaceOnUse"
+    x={frame.x}
+    y={frame.y}
+    width={frame.width}
+    height={frame.height}
+    ...
+  >
+    children()
+  </filter>
 }

@@ -1,10 +1,13 @@
 .monument {
+  /* This is the shape of the drawing's frame, in glyph.stet. */
+  --face-aspect: 1.54;
+
   /* A face is as large as the window's height and width both allow. */
   --room-across: clamp(23rem, 100vw - 58rem, 25rem);
   --fit-down: max(2.5rem, (100dvh - 19rem) / var(--faces-high));
-  --fit-across: calc(var(--room-across) / var(--faces-wide) / 1.54);
+  --fit-across: calc(var(--room-across) / var(--faces-wide) / var(--face-aspect));
   --face-height: min(var(--fit-down), var(--fit-across), 4.6rem);
-  --face-width: calc(var(--face-height) * 1.54);
+  --face-width: calc(var(--face-height) * var(--face-aspect));
   --gap: clamp(0.5rem, 1.4vw, 1.1rem);
   --cut: #5b4a31;
 

@@ -100,6 +100,10 @@ view Carry(sum: PlaceSum) {
   </button>
 }
 
+// A figure's box has room for two short lines of small type. So a longer list from the stone, such
+// as "5–10, 12 or 14", shows as "?", and is left for the chisel to give.
+const longest_list_shown = 12
+
 // Until it's recarved, a worn digit shows its pencil marks, or else what the stone allows.
 view Figure(spot: Spot) {
   live digit = game.work.digit(spot)
@@ -120,7 +124,7 @@ view Figure(spot: Spot) {
     >
       if @digit is some(value) {
         "{value}"
-      } else if @is_pencilled or @could_be.char_count() <= 12 {
+      } else if @is_pencilled or @could_be.char_count() <= longest_list_shown {
         {@could_be.replace(" or", ",")}
       } else {
         "?"
