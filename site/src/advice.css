@@ -6,11 +6,11 @@
   justify-content: space-between;
   min-height: 3.4rem;
   padding-top: 0.5rem;
-  border-top: 1px dashed #b9a988;
-  color: #6a5c44;
+  border-top: 1px dashed var(--ruled-line);
+  color: var(--faded-ink);
 }
 
-.has-hint { color: #33281a }
+.has-hint { color: var(--ink) }
 p { margin: 0 }
 .working { font-weight: 700 }
-button { flex: none; min-width: 7.5rem; border-color: #b9822a; background: var(--gold); color: #33281a }
+button { flex: none; min-width: 7.5rem; border-color: var(--dark-gold); background: var(--gold); color: var(--ink) }

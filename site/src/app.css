@@ -14,15 +14,15 @@ header, main { max-width: 80rem; margin-inline: auto }
 
 header { display: flex; flex-wrap: wrap; gap: 0.5rem 1.5rem; align-items: center; justify-content: space-between }
 h1 { margin: 0; color: var(--gold); font-size: 1.75rem; letter-spacing: 0 }
-hgroup p { margin: 0; color: #b9cdc4 }
+hgroup p { margin: 0; color: var(--mist) }
 
 main { display: grid; grid-template-columns: 1fr minmax(26rem, 41rem); gap: 2rem; align-items: start; padding: 1.2rem 0 0 }
 .site { display: grid; gap: 0.7rem }
 .bench { position: sticky; top: 0.5rem; display: grid; gap: 0.7rem; min-width: 0 }
 
 .toolbar { display: flex; gap: 0.2rem; align-items: center }
-.count { margin: 0 auto 0 0; color: #b9cdc4 }
-.invitation { background: var(--gold); color: #33281a; font-weight: 600 }
+.count { margin: 0 auto 0 0; color: var(--mist) }
+.invitation { background: var(--gold); color: var(--ink); font-weight: 600 }
 
 /* With no room beside the stone, the tools go above it, and the notebook below. */
 @media (width < 66rem) {

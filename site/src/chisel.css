@@ -1,25 +1,14 @@
 .chisel { display: grid; grid-template-columns: auto 1fr auto; gap: 0.4rem 1rem; align-items: center }
 
-.close-up {
-  grid-row: span 2;
-  display: grid;
-  width: 9.5rem;
-  padding: 0.35rem;
-  border-radius: 0.7rem;
-  background: var(--limestone);
-  box-shadow: inset 2px 2px 4px #4a351680, 0 0 0 1px #6b573350;
-}
-
-.close-up > :global(svg) { grid-area: 1 / 1 }
+.close-up { grid-row: span 2; width: 9.5rem; padding: 0.35rem }
 .caption p { margin: 0.2rem 0 0 }
-.prompt { color: #6a5c44; font-size: 0.82rem }
+.prompt { color: var(--faded-ink); font-size: 0.82rem }
 .refusal { color: var(--cinnabar); font-weight: 600 }
 
 .pencil { grid-column: 2 / -1; display: flex; gap: 0.4rem; align-items: stretch }
-.pencil label, .pencil button { height: 1.9rem; min-height: 0; margin: 0; padding: 0 0.6rem; border: 1px solid #a58f62; border-radius: 0.45rem; font-size: 0.85rem; font-weight: 600; white-space: nowrap }
+.pencil label, .pencil button { height: 1.9rem; margin: 0 }
 .pencil label { display: flex; gap: 0.4rem; align-items: center; cursor: pointer }
 .pencil input { margin: 0 }
-.pencil button { background: #fffaf0 }
 
 /* While the pencil is on, the chisel is edged in graphite, and its carvings are drawn in it. */
 .pencilling { outline: 3px solid var(--graphite); outline-offset: -5px }
@@ -41,13 +30,13 @@
 }
 
 .candidate span { color: #7b6e55 }
-.allowed { border: 1px solid #a58f62; background: #fffaf0; color: #7d3a26; box-shadow: 0 2px 0 #a58f62 }
+.allowed { border: 1px solid var(--button-edge); background: var(--fresh-paper); color: var(--red-ochre); box-shadow: 0 2px 0 var(--button-edge) }
 .allowed span { color: inherit; font-weight: 700 }
 .pencilling .allowed:not(.chosen) { color: var(--graphite) }
 .allowed:hover { border-color: var(--maya-blue); color: var(--maya-blue) }
 .candidate.marked { border-color: var(--graphite); background: var(--slip); box-shadow: 0 2px 0 var(--graphite) }
 .marked span { border-radius: 1rem; background: var(--graphite); color: white; font-style: italic }
-.candidate.chosen { border-color: #0a5764; background: var(--maya-blue); color: white; box-shadow: 0 2px 0 #0a5764 }
+.candidate.chosen { border-color: var(--dark-blue); background: var(--maya-blue); color: white; box-shadow: 0 2px 0 var(--dark-blue) }
 
 /* On a narrow screen the chisel stays at the bottom, within reach of any digit. */
 @media (width < 66rem) {

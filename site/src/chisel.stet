@@ -15,7 +15,7 @@ pub view Chisel(spot: Spot, face: Face) {
   live ruled_out: Digit? = if choosing.reply is some(:ruled_out(digit)) { digit } else { none }
 
   <section class="chisel paper light" class.pencilling={game.is_pencil_on} aria-label="Chisel">
-    <div class="close-up">
+    <div class="close-up tablet layered">
       <Relief
         face={face}
         seed={spot.number()}
@@ -68,7 +68,7 @@ fn status(face: Face, reply: Reply?) -> Text {
 
 view Pencil(marks: List<Digit>) {
   <div class="pencil">
-    <label>
+    <label class="paper-control">
       <input
         type="checkbox"
         role="switch"
@@ -77,7 +77,11 @@ view Pencil(marks: List<Digit>) {
       />
       "Pencil"
     </label>
-    <button class="small" disabled={not game.is_pencil_on} on.click={choosing.pencil_all()}>
+    <button
+      class="small paper-control"
+      disabled={not game.is_pencil_on}
+      on.click={choosing.pencil_all()}
+    >
       "Pencil all"
     </button>
     // The keys work wherever the focus is, so a screen reader is told here what they did.

@@ -1,9 +1,9 @@
 p { margin: 0 }
 .question { font-weight: 700 }
 [role="status"] { color: var(--cinnabar) }
-[role="status"].right { color: #226b45; font-weight: 600 }
+[role="status"].right { color: var(--jade); font-weight: 600 }
 
-button { min-width: 3.4rem; border: 1px solid #a58f62; background: #fffaf0 }
+button { min-width: 3.4rem; border: 1px solid var(--button-edge); background: var(--fresh-paper) }
 button[aria-pressed="true"] { background: var(--maya-blue); color: white }
 
 figure {
@@ -18,16 +18,7 @@ figure {
 
 .value { min-width: 3.5rem }
 
-.tablet {
-  display: grid;
-  width: min(7.2rem, 20vw);
-  padding: 0.3rem;
-  border-radius: 0.7rem;
-  background: var(--limestone);
-  box-shadow: inset 2px 2px 4px #4a351680, 0 0 0 1px #6b573350;
-}
-
+.tablet { width: min(7.2rem, 20vw); padding: 0.3rem }
 .tablet:only-child { width: 13rem }
-.tablet:not(.layered) > :global(svg + svg) { border-top: 1px solid #6b573350 }
-.layered > :global(svg) { grid-area: 1 / 1 }
+.tablet:not(.layered) > :global(svg + svg) { border-top: 1px solid var(--groove) }
 .place-values { display: grid; font-size: 0.85rem }

@@ -1,7 +1,7 @@
 .glyph { display: block; margin: 0; width: 100%; height: auto; fill: currentColor; overflow: visible }
 .definitions { position: absolute; width: 0; height: 0 }
 
-.surviving { color: var(--old-paint, #7d3a26); fill: currentColor; transition: color 1.2s }
+.surviving { color: var(--old-paint, var(--red-ochre)); fill: currentColor; transition: color 1.2s }
 .recarved { color: var(--new-paint, var(--maya-blue)); fill: currentColor; transition: color 1.2s }
 .scar { fill: #a29377 }
 .plaster { fill: var(--plaster, #f7f1e0); transition: fill 1.2s }

@@ -10,6 +10,7 @@
   --face-width: calc(var(--face-height) * var(--face-aspect));
   --gap: clamp(0.5rem, 1.4vw, 1.1rem);
   --cut: #5b4a31;
+  --lit-edge: drop-shadow(1px 1px 0 #fff6ddc0);
 
   position: relative;
   display: grid;
@@ -49,7 +50,7 @@
   stroke-width: 3;
   stroke-linejoin: round;
   stroke-linecap: round;
-  filter: drop-shadow(1px 1px 0 #fff6ddc0);
+  filter: var(--lit-edge);
   transition: stroke 1.2s;
 }
 
@@ -82,7 +83,7 @@
 }
 
 .town { display: grid; gap: 0.25rem; place-content: center; justify-items: center }
-.town :global(svg) { width: 1.9rem; height: 1.9rem; filter: drop-shadow(1px 1px 0 #fff6ddc0) }
+.town :global(svg) { width: 1.9rem; height: 1.9rem; filter: var(--lit-edge) }
 .place-values { display: grid; align-items: center; margin-left: -0.3rem; letter-spacing: 0; text-align: left }
 
 .numeral {
@@ -143,13 +144,13 @@
 .slip + :global(.glyph) { scale: 0.74; transform-origin: 50% 108% }
 
 .blank { display: grid; place-items: center; color: var(--ornament, #9c8860); transition: color 1.2s }
-.blank :global(svg) { width: auto; height: calc(var(--face-height) * 0.52); filter: drop-shadow(1px 1px 0 #fff6ddc0) }
+.blank :global(svg) { width: auto; height: calc(var(--face-height) * 0.52); filter: var(--lit-edge) }
 
 /* A restored stone gets its paint back, and catches the sun. */
 .restored { --old-paint: var(--cinnabar); --new-paint: var(--cinnabar); --plaster: #fff8e050; --ornament: var(--maya-blue) }
 .restored .numeral { background: #fff6dca0; box-shadow: inset 2px 2px 4px #4a351660, 0 0 0 2.5px var(--maya-blue) }
 .restored .numeral.total { background: #f3c25fb0 }
-.restored .town { color: #226b45 }
+.restored .town { color: var(--jade) }
 
 .restored::after {
   content: "";

@@ -10,7 +10,7 @@
 /* A heading is as tall without its button, so the figures stay put as that comes and goes. */
 .heading { grid-column: 1 / -1; display: flex; gap: 0.4rem; align-items: center; justify-content: space-between; height: 1.7rem; margin-bottom: 0.15rem }
 .heading h2 { display: flex; gap: 0.4rem; align-items: center; font-size: 1rem }
-.heading button { height: 100%; min-height: 0; padding: 0 0.6rem; border: 1px solid #a58f62; border-radius: 0.45rem; background: #fffaf0; font-size: 0.85rem; font-weight: 600; white-space: nowrap }
+.heading button { height: 100% }
 .misfit { grid-column: 1 / -1; margin: 0; color: var(--cinnabar); font-size: 0.85rem; font-weight: 600; line-height: 1.3 }
 
 .figures {
@@ -23,14 +23,14 @@
 }
 
 .current { background: #e0c99160 }
-.hinted { background: #f0c268a0; box-shadow: 0 0 0 1.5px #b9822a }
-.whole { min-height: 2rem; margin-top: 0.15rem; border-top: 1px solid #b9a988; border-radius: 0; color: #6a5c44 }
+.hinted { background: #f0c268a0; box-shadow: 0 0 0 1.5px var(--dark-gold) }
+.whole { min-height: 2rem; margin-top: 0.15rem; border-top: 1px solid var(--ruled-line); border-radius: 0; color: var(--faded-ink) }
 .whole .caption { grid-column: span 2 }
-.caption { justify-self: start; padding-left: 0.2rem; color: #6a5c44; font-size: 0.72rem }
+.caption { justify-self: start; padding-left: 0.2rem; color: var(--faded-ink); font-size: 0.72rem }
 .sign, .uncarved { color: #7b6b4d; font-size: 0.75rem }
 
 .figure { display: grid; place-items: center; width: 100%; max-width: 3.2rem; height: 2.1rem; font-size: 1.1rem; font-weight: 600; text-align: center }
-button.figure { padding: 0; border: 1px solid #b9a988; border-radius: 0.35rem; background: #fffaf0; color: #0b6a7a }
+button.figure { padding: 0; border: 1px solid var(--ruled-line); border-radius: 0.35rem; background: var(--fresh-paper); color: #0b6a7a }
 button.open { background: #e3d8bf; color: #4d402b; font-size: 0.72rem; line-height: 1.05 }
 
 /* A player's own list is never cut short, so its row grows to hold it. */

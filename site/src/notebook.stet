@@ -33,7 +33,7 @@ view Addition(line: Line) {
       </h2>
       if game.work.offers_adding(line) {
         <button
-          class="small"
+          class="small paper-control"
           aria-label="Add it up: {names.line(line)}"
           on.click={game.add_up(line)}
         >
