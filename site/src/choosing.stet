@@ -22,13 +22,13 @@ live has_typed_one = @attempt.before_one is not none
 
 // A 1 that's refused is no mistake yet, if it could be the start of a number that fits.
 pub live reply: Reply? = match game.selected {
-  some(spot) if @has_typed_one and allows_two_figures(spot) => if game.is_pencil_on
-      and game.work.digit(spot) is not none {
-    :erase_first
-  } else {
-    :half_typed
-  }
+  some(spot) if @has_typed_one and allows_two_figures(spot) => reply_to_half_typed(spot)
   else => @attempt.refusal
+}
+
+// A recarved digit takes no pencil, so there's no use in asking for a second figure.
+fn reply_to_half_typed(spot: Spot) -> Reply {
+  if game.is_pencil_on and game.work.digit(spot) is not none { :erase_first } else { :half_typed }
 }
 
 fn allows_two_figures(spot: Spot) -> Bool { game.stone.candidates(spot).any(digit => digit >= 10) }
