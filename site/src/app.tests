@@ -1,10 +1,23 @@
 import test_tabs { BrowserTab, css, open_blank_tab, open_tab }
 import ./forged_saves { forge_save }
-import ./playing { Screen, face, press_each, reading, restore_step_1 }
+import ./playing {
+  Screen, chisel_says, face, numerals, press_each, reading, restore_step_1, seal, selected_name,
+}
 import ./progress { Record }
 
 test "the page has its name" with test_tabs {
   expect open_tab("/").texts(css("h1")) == ["The Worn Number Stone"]
+}
+
+test "the README's first digit plays as it says" with test_tabs {
+  tab = open_tab("/")
+  expect tab.is_visible("Step 1") and selected_name(tab) == "Heron total, ones"
+  expect numerals(tab, "Heron row") == ["14", "11", "?"] and tab.count(css(".close-up .bar")) == 2
+  expect chisel_says(tab) == "What survives allows 5–8."
+  tab.press("5")
+  expect tab.is_visible("1 of 6 recarved")
+  press_each(tab, "up 1")
+  expect seal(tab, "Heron row") == "The Heron row adds up" and tab.is_visible("2 of 6 recarved")
 }
 
 test "every grade fits a phone, a tablet and a laptop, with the chisel in view" with test_tabs {
